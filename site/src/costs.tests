@@ -1,0 +1,31 @@
+const usual = Costs { fee_rate: 12.9, flat_fee: 0.30, postage: 7.45 }
+
+test "fees and postage come off the price" {
+  expect usual.commission(30) == 3.87
+  expect usual.proceeds(30) == 18.38
+  expect Costs {}.proceeds(30) == 30
+}
+
+test "the fee goes to the nearest cent, and half a cent goes to the site" {
+  tenth = Costs { fee_rate: 10 }
+  expect tenth.commission(20.04) == 2.00
+  expect tenth.commission(20.05) == 2.01
+  expect tenth.commission(20.25) == 2.03
+}
+
+test "a cheap sale can cost her money" { expect usual.proceeds(5) == -3.40 }
+
+test "the lowest price is found to the cent" {
+  expect usual.lowest_price(18.38, 50) == some(30)
+  expect usual.lowest_price(0, 50) == some(8.90)
+  expect usual.lowest_price(35.80, 50) == some(50)
+  expect usual.lowest_price(35.81, 50) is none
+}
+
+test "no price is enough if the site takes it all" {
+  expect Costs { fee_rate: 100 }.lowest_price(0.01, 100_000) is none
+}
+
+test "the fee agrees with the library's decimal arithmetic" (costs: Costs, price: Amount) {
+  expect price.mul_div(costs.fee_rate.units, 10_000, :half_up) == some(costs.commission(price))
+}
