@@ -1,4 +1,4 @@
-import ./helpers { date }
+import ./helpers { date, is_near }
 
 test "a season ends on the last day of February or August" {
   expect Season.cold.last_day(date("2027-01-08")) == date("2027-02-28")
@@ -16,5 +16,5 @@ test "a listing gets less notice out of season, and as it ages" {
 
 test "notice adds up across the end of a month" {
   total = Kind.coat.total_attention(date("2027-02-28"), 2)
-  expect (total - (1.10 + 0.55 * 60.0 / 61.0)).abs() < 1e-9
+  expect is_near(total, 1.10 + 0.55 * 60.0 / 61.0)
 }

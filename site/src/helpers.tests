@@ -1,3 +1,22 @@
 import time { Date }
+import ./costs { Costs }
+import ./listing { Listing }
 
 pub fn date(text: Str) -> Date { Date.parse(text) else panic("that isn't a date") }
+
+pub fn is_near(a: F64, b: F64) -> Bool { (a - b).abs() < 1e-9 }
+
+// The coat from the brief.
+pub fn coat() -> Listing {
+  Listing {
+    kind: :coat,
+    condition: :good,
+    price: 50,
+    days_listed: 12,
+    earlier_offers: [28],
+    costs: Costs { fee_rate: 10, flat_fee: 0.30, postage: 7.45 },
+    today: date("2027-01-08"),
+    days_left: 49,
+    fallback: 0,
+  }
+}
