@@ -1,0 +1,38 @@
+// How far buyers come up when they're countered, going by the similar sales.
+import ./money { Amount, Usd }
+import ./sales { Sale }
+
+// A buyer's top price, as a percentage of their first offer.
+pub type Stretch = Int where 100 <= it <= 1000
+
+pub data Haggling {
+  stretches: List<Stretch>,
+  // One buyer in ten came up this far. A counter that needs more isn't worth sending.
+  reach: Stretch,
+}
+
+pub fn Haggling.of(similar: [Sale]) -> Haggling {
+  // Someone who offered the full price had nothing to haggle over.
+  bids = similar.flat_map(sale => sale.bids.filter(bid => bid.opening < sale.listed))
+  stretches = bids.map(bid => Stretch(bid.top * 100 / bid.opening)).sorted()
+  Haggling { reach: stretches[stretches.size * 9 / 10], stretches }
+}
+
+// The share of buyers who would come up from `offer` to `price`.
+pub fn Haggling.chance_of_yes(self, offer: Amount, price: Usd) -> F64 {
+  willing = @stretches.count(stretch => offer * stretch >= price * 100)
+  F64(willing) / F64(@stretches.size)
+}
+
+// The lowest offer from which `price` is within reach.
+pub fn Haggling.lowest_opening(self, price: Amount) -> Amount {
+  claim result <= price
+  claim every offer: Amount { (offer >= result) == (offer * @reach >= price * 100) }
+
+  Usd.units((price.units * 100).ceil_div(@reach))
+}
+
+// The whole-dollar prices at which the buyers would have stopped, if they'd begun at `offer`.
+pub fn Haggling.top_prices(self, offer: Amount) -> List<Usd> {
+  @stretches.map(stretch => Usd(offer.units * stretch / 10_000))
+}
