@@ -53,9 +53,3 @@ fn Position.best_counter(self, offer: Amount, lowest: Amount) -> Amount {
 fn Position.expected_gain(self, offer: Amount, counter: Amount) -> F64 {
   @haggling.chance_of_yes(offer, counter) * F64(@costs.proceeds(counter) - @waiting)
 }
-
-pub proof fn a_higher_offer_never_fares_worse(position: Position, low: Amount, high: Amount) {
-  require low <= high
-  claim if position.advise(low) is :accept { position.advise(high) is :accept }
-  claim if position.advise(high) is :decline { position.advise(low) is :decline }
-}

@@ -65,12 +65,19 @@ fn chance_on(listing: Listing, days_ahead: Int, rate: F64) -> Chance {
   (at_least_one * F64(certain)).round().to_int_clamped(0, certain)
 }
 
-pub fn Forecast.expected_offers(self) -> F64 { F64(@chances.sum()) / F64(certain) }
+pub fn fraction(chance: Chance) -> F64 { F64(chance) / F64(certain) }
+
+pub fn Forecast.expected_offers(self) -> F64 { @chances.sum(fraction) }
+
+// The share of offers that will be for this much or more.
+pub fn Forecast.share_from(self, price: Usd) -> F64 {
+  F64(@offers.count(offer => offer >= price)) / F64(@offers.size)
+}
 
 // The chance that someone offers more than this before the deadline.
 pub fn Forecast.chance_of_better(self, offer: Amount) -> F64 {
-  share = F64(@offers.count(other => other > offer)) / F64(@offers.size)
+  share = @share_from(offer + 0.01)
   var none_yet = 1.0
-  for chance in @chances { none_yet *= 1.0 - share * F64(chance) / F64(certain) }
+  for chance in @chances { none_yet *= 1.0 - share * fraction(chance) }
   1.0 - none_yet
 }

@@ -1,0 +1,118 @@
+// A listing's lowest price for each day until its deadline, and the advice that follows from it.
+import time { Date }
+import ./advice { Advice, Position }
+import ./forecast { Forecast }
+import ./haggling { Haggling }
+import ./listing { Listing }
+import ./money { Amount, Usd }
+import ./sales { Sale }
+import ./waiting
+
+pub data Day {
+  days_ahead: Int,
+  date: Date,
+  // What she can expect to clear if she passes on this day's offer.
+  waiting: Amount,
+  // It's none if not even the listed price is as good as waiting.
+  lowest: Amount?,
+}
+
+pub type Plan {
+  pub readonly listing: Listing,
+  pub readonly forecast: Forecast,
+  pub readonly haggling: Haggling,
+  // These run from today to the deadline.
+  pub readonly days: List<Day>,
+}
+  claim @days.size == @listing.days_left + 1
+  claim every day in @days {
+    day.lowest == @listing.costs.lowest_price(day.waiting, @listing.price)
+  }
+  claim every day in @days { day.waiting >= @listing.fallback }
+  claim every day in @days {
+    day.waiting <= max(@listing.fallback, @listing.costs.proceeds(@listing.price))
+  }
+  claim every i in 1..@days.size { @days[i - 1].waiting >= @days[i].waiting }
+
+pub fn Plan.of(listing: Listing, similar: [Sale]) -> Plan {
+  claim result.listing == listing
+
+  expected = Forecast.of(listing, similar)
+  takes = expected.offers.map(offer => listing.costs.proceeds(offer))
+  worths = waiting.worth_by_day(takes, expected.chances, listing.fallback)
+  days = List.filled_by(worths.size, i => plan_day(listing, i, worths[i]))
+  Plan { listing, forecast: expected, haggling: Haggling.of(similar), days }
+}
+
+fn plan_day(listing: Listing, days_ahead: Int, worth: Amount) -> Day {
+  lowest = listing.costs.lowest_price(worth, listing.price)
+  Day { days_ahead, date: listing.day(days_ahead), waiting: worth, lowest }
+}
+
+pub fn Plan.today(self) -> Day { @days[0] }
+
+// The first day of each week, counting from today, and then the last day.
+pub fn Plan.weeks(self) -> List<Day> {
+  @days.filter(day => day.days_ahead % 7 == 0 or day.days_ahead == @listing.days_left)
+}
+
+pub fn Plan.advise(self, offer: Amount) -> Advice {
+  claim if result is :counter(price) { offer < price <= @listing.price }
+
+  // The advice agrees with the lowest price that she's shown.
+  claim if @today().lowest is some(lowest) {
+    (result is :accept) == (offer >= lowest) and if result is :counter(price) { price >= lowest }
+  }
+
+  claim if @lowest_to_counter() is some(least) { (result is :decline) == (offer < least) }
+
+  // She never sells for less than her fallback, and only that makes her refuse the full price.
+  claim if result is :accept { @listing.costs.proceeds(offer) >= @listing.fallback }
+  claim if result is :counter(price) { @listing.costs.proceeds(price) >= @listing.fallback }
+  claim if offer >= @listing.price and @listing.costs.proceeds(offer) >= @listing.fallback {
+    result is :accept
+  }
+
+  @position().advise(offer)
+}
+
+fn Plan.position(self) -> Position {
+  Position {
+    listed: @listing.price,
+    costs: @listing.costs,
+    waiting: @today().waiting,
+    haggling: @haggling,
+  }
+}
+
+// Offers below this are declined.
+pub fn Plan.lowest_to_counter(self) -> Amount? { @haggling.lowest_opening(try @today().lowest) }
+
+// The first day on which she'd accept this much.
+pub fn Plan.first_day_for(self, offer: Amount) -> Day? {
+  @days.first_where(day => @listing.costs.proceeds(offer) >= day.waiting)
+}
+
+// For each day, the chance that a new offer has reached her lowest price by the end of it.
+pub fn Plan.chances_sold(self) -> List<F64> {
+  var sold: List<F64> = [0.0]
+  for i, chance in @forecast.chances {
+    share = @days[i + 1].lowest.map(lowest => @forecast.share_from(lowest)) else 0.0
+    sold.push(sold[i] + (1.0 - sold[i]) * share * forecast.fraction(chance))
+  }
+
+  sold
+}
+
+pub proof fn a_higher_offer_never_fares_worse(plan: Plan, low: Amount, high: Amount) {
+  require low <= high
+  claim if plan.advise(low) is :accept { plan.advise(high) is :accept }
+  claim if plan.advise(high) is :decline { plan.advise(low) is :decline }
+}
+
+pub proof fn the_lowest_price_never_rises(plan: Plan, day: Int) {
+  require 1 <= day < plan.days.size
+  claim if plan.days[day - 1].lowest is some(earlier) {
+    plan.days[day].lowest is some(later) and later <= earlier
+  }
+}

@@ -1,0 +1,73 @@
+import ./clothes { Condition, Kind }
+import ./costs { Costs }
+import ./helpers { coat, date, is_near }
+import ./sales { Bid }
+
+fn plan_for(listing: Listing) -> Plan {
+  Plan.of(listing, sales.similar_sales(listing.kind, listing.condition))
+}
+
+fn worth(listing: Listing) -> Usd { plan_for(listing).today().waiting }
+
+test "two days, worked by hand" {
+  // Offers of $20 and $40 leave her $10.25 and $28.25. One comes tomorrow with a chance of 0.626,
+  // and the next day with 0.6201.
+  bids = [Bid { opening: 8, top: 10 }, Bid { opening: 16, top: 18 }]
+  sale = Sale { listed: 20, listed_on: date("2025-01-01"), days: 1, bids: [], sold_for: 18 }
+  jeans = Listing { ..coat(), kind: :jeans, days_listed: 0, earlier_offers: [], days_left: 2 }
+  plan = Plan.of(jeans, bids.map(bid => Sale { ..sale, bids: [bid] }))
+
+  // 0.6201 × 19.25 is 11.937, and 11.937 + 0.313 × (28.25 − 11.937) is 17.043.
+  expect plan.days.map(day => day.waiting) == [17.04, 11.94, 0]
+  expect plan.days.filter_map(day => day.lowest) == [27.54, 21.88, 8.61]
+  expect plan.lowest_to_counter() == some(22.04)
+  expect plan.first_day_for(22)?.date == date("2027-01-09")
+  expect is_near(plan.chances_sold()[1], 0.313)
+  expect is_near(plan.chances_sold()[2], 0.313 + 0.687 * 0.6201)
+}
+
+test "the weeks run from today, and end with the last day" {
+  expect week_starts(0) == [0]
+  expect week_starts(14) == [0, 7, 14]
+  expect week_starts(17) == [0, 7, 14, 17]
+}
+
+fn week_starts(days_left: listing.DaysLeft) -> List<Int> {
+  plan_for(Listing { ..coat(), days_left }).weeks().map(day => day.days_ahead)
+}
+
+test "each of her answers moves the worth of waiting the way that it should" {
+  usual = worth(coat())
+  expect worth(Listing { ..coat(), condition: :unworn }) > usual
+  expect worth(Listing { ..coat(), condition: :worn }) < usual
+  expect worth(Listing { ..coat(), days_listed: 120 }) < usual
+  expect worth(Listing { ..coat(), earlier_offers: [45] }) > usual
+  expect worth(Listing { ..coat(), earlier_offers: [10] }) < usual
+  expect worth(Listing { ..coat(), costs: Costs {} }) > usual
+  expect worth(Listing { ..coat(), days_left: 7 }) < usual
+  expect worth(Listing { ..coat(), fallback: 10 }) > usual
+  expect worth(Listing { ..coat(), today: date("2027-06-01") }) < usual
+}
+
+test "there's no lowest price if the fallback beats the full price" {
+  plan = plan_for(Listing { ..coat(), fallback: 37.26 })
+  expect plan.days.all(day => day.lowest is none and day.waiting == 37.26)
+  expect plan.advise(50) == :decline
+  expect plan.chances_sold().all(chance => chance == 0.0)
+}
+
+test "the largest and smallest listings have plans" {
+  price: listing.Price = each(0.01, 100_000)
+  plan = plan_for(Listing {
+    ..coat(),
+    kind: each(Kind.all),
+    price,
+    days_listed: each(0, 9999),
+    earlier_offers: List.filled(200, Amount(price)),
+    costs: Costs {},
+    days_left: 366,
+  })
+
+  expect plan.advise(price) == :accept
+  expect plan.chances_sold().all(chance => 0.0 <= chance <= 1.0)
+}
