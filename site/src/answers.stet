@@ -1,0 +1,145 @@
+// What the seller has typed about one item, and the listing that it describes. It's kept as she
+// typed it, so a form that's half filled in is still there when she comes back.
+import json { Json }
+import time { Date }
+import ./clothes { Condition, Kind }
+import ./costs { Costs }
+import ./listing { DaysLeft, DaysListed, Listing, Price }
+import ./money { Amount, FeeRate }
+import ./typed
+
+pub data Answers {
+  name: Text = "",
+  kind: Kind = :coat,
+  condition: Condition = :good,
+  offer: Text = "",
+  price: Text = "",
+  days_listed: Text = "",
+  // This is when she gave `days_listed`, which goes up by itself from then on.
+  counted_on: Date,
+  earlier_offers: Text = "",
+  fee_rate: Text = "",
+  flat_fee: Text = "",
+  postage: Text = "",
+  deadline: Text = "",
+  fallback: Text = "",
+}
+
+pub Answers is Json
+
+// The answers that are typed, and so can be wrong.
+pub table Question | label: Str                    | complaint: Str {
+  offer            | "Their offer"                 | "Enter an amount from $0.01 to $100,000."
+  price            | "Listed price"                | "Enter an amount from $0.01 to $100,000."
+  days_listed      | "Days listed"                 | "Enter a whole number from 0 to 9999."
+  earlier_offers   | "Earlier offers"              | "Put a space between offers, and no comma inside one: 25, 28.50, 1200."
+  fee_rate         | "Site's fee"                  | "Enter 0 to 100, such as 12.9."
+  flat_fee         | "Flat fee"                    | "Enter an amount, such as 0.30."
+  postage          | "Postage"                     | "Enter an amount, such as 7.45."
+  deadline         | "Gone by"                     | "Choose a day from today to a year from now."
+  fallback         | "If it doesn't sell, I'd get" | "Enter an amount, such as 5."
+}
+
+pub fn Answers.text(self, question: Question, today: Date) -> Text {
+  match question {
+    :offer => @offer
+    :price => @price
+    :days_listed => @days_listed_text(today)
+    :earlier_offers => @earlier_offers
+    :fee_rate => @fee_rate
+    :flat_fee => @flat_fee
+    :postage => @postage
+    :deadline => @deadline
+    :fallback => @fallback
+  }
+}
+
+fn Answers.days_listed_text(self, today: Date) -> Text {
+  if today > @counted_on and read_days(@days_listed) is some(days) {
+    "{days + time.days_between(@counted_on, today)}"
+  } else {
+    @days_listed
+  }
+}
+
+pub fn Answers.enter(edit self, question: Question, text: Str, today: Date) {
+  claim @text(question, today) == text
+  claim every other: Question {
+    other == question or @text(other, today) == old @text(other, today)
+  }
+
+  match question {
+    :offer => @offer = text
+    :price => @price = text
+    :days_listed => (@days_listed, @counted_on) = (text, today)
+    :earlier_offers => @earlier_offers = text
+    :fee_rate => @fee_rate = text
+    :flat_fee => @flat_fee = text
+    :postage => @postage = text
+    :deadline => @deadline = text
+    :fallback => @fallback = text
+  }
+}
+
+pub fn Answers.is_valid(self, question: Question, today: Date) -> Bool {
+  text = @text(question, today)
+  match question {
+    :offer | :price => read_price(text) is not none
+    :days_listed => read_days(text) is not none
+    :earlier_offers => read_offers(text) is not none
+    :fee_rate => read_rate(text) is not none
+    :flat_fee | :postage | :fallback => read_cost(text) is not none
+    :deadline => read_deadline(text, today) is not none
+  }
+}
+
+// The answers that she has to give or mend before there can be a plan, which needs no offer.
+pub fn Answers.missing(self, today: Date) -> List<Question> {
+  Question.all.filter(question => question != :offer and not @is_valid(question, today))
+}
+
+pub fn Answers.listing(self, today: Date) -> Listing? {
+  claim (result is not none)
+    == every question: Question { question == :offer or @is_valid(question, today) }
+
+  Listing {
+    kind: @kind,
+    condition: @condition,
+    price: try read_price(@price),
+    days_listed: try read_days(@days_listed_text(today)),
+    earlier_offers: try read_offers(@earlier_offers),
+    costs: Costs {
+      fee_rate: try read_rate(@fee_rate),
+      flat_fee: try read_cost(@flat_fee),
+      postage: try read_cost(@postage),
+    },
+    today,
+    days_left: try read_deadline(@deadline, today),
+    fallback: try read_cost(@fallback),
+  }
+}
+
+pub fn Answers.offered(self) -> Price? { read_price(@offer) }
+
+pub proof fn the_offer_is_no_part_of_the_listing(answers: Answers, offer: Text, today: Date) {
+  claim Answers { ..answers, offer }.listing(today) == answers.listing(today)
+}
+
+fn read_price(text: Str) -> Price? { Price.of(try typed.amount(text)) }
+
+fn read_cost(text: Str) -> Amount? { typed.amount(or_zero(text)) }
+
+fn read_rate(text: Str) -> FeeRate? { typed.rate(or_zero(text)) }
+
+fn read_days(text: Str) -> DaysListed? { DaysListed.of(try or_zero(text).parse_digits(10)) }
+
+// Someone who types 0 here means that there were none.
+fn read_offers(text: Str) -> List<Amount>? { (try typed.amounts(text)).filter(offer => offer > 0) }
+
+fn read_deadline(text: Str, today: Date) -> DaysLeft? {
+  DaysLeft.of(time.days_between(today, try Date.parse(text)))
+}
+
+fn or_zero(text: Str) -> Str {
+  if text.is_blank() { "0" } else { text.trim() }
+}

@@ -1,0 +1,46 @@
+import ./helpers { coat, date }
+
+fn typed_coat() -> Answers {
+  Answers {
+    price: "$50",
+    days_listed: "12",
+    counted_on: date("2027-01-08"),
+    earlier_offers: "28",
+    fee_rate: "10",
+    flat_fee: ".30",
+    postage: "7.45",
+    deadline: "2027-02-26",
+  }
+}
+
+test "each answer goes to its place in the listing" {
+  expect typed_coat().listing(date("2027-01-08")) == coat()
+  other = Answers {
+    ..typed_coat(),
+    kind: :bag,
+    condition: :worn,
+    fallback: "4",
+    earlier_offers: "0",
+  }
+
+  expect other.listing(date("2027-01-08"))
+    == Listing { ..coat(), kind: :bag, condition: :worn, fallback: 4, earlier_offers: [] }
+}
+
+test "a week later it has been listed a week longer, and has a week less" {
+  today = date("2027-01-15")
+  expect typed_coat().listing(today) == Listing { ..coat(), today, days_listed: 19, days_left: 42 }
+}
+
+test "the deadline is from today to a year ahead" {
+  expect typed_coat().missing(date("2027-02-26")) == []
+  expect typed_coat().missing(date("2027-02-27")) == [:deadline]
+  expect Answers { ..typed_coat(), deadline: "2028-01-08" }.missing(date("2027-01-08")) == []
+  far = Answers { ..typed_coat(), deadline: each("2028-01-10", "9999-12-31", "0002-01-01", "") }
+  expect far.missing(date("2027-01-08")) == [:deadline]
+}
+
+test "only the price and the deadline can't be left blank" {
+  today = date("2027-01-08")
+  expect Answers { counted_on: today }.missing(today) == [:price, :deadline]
+}
