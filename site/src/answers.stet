@@ -27,6 +27,22 @@ pub data Answers {
 
 pub Answers is Json
 
+// The page opens with this, so that there's something to look at.
+pub fn Answers.example(today: Date) -> Answers {
+  Answers {
+    name: "Example coat",
+    offer: "30",
+    price: "50",
+    days_listed: "12",
+    counted_on: today,
+    earlier_offers: "28",
+    fee_rate: "10",
+    flat_fee: "0.30",
+    postage: "7.45",
+    deadline: "{Kind.coat.season.last_day(today) else today}",
+  }
+}
+
 // The answers that are typed, and so can be wrong.
 pub table Question | label: Str                    | complaint: Str {
   offer            | "Their offer"                 | "Enter an amount from $0.01 to $100,000."

@@ -1,0 +1,17 @@
+header { margin-bottom: 1.5rem }
+
+.desk, .findings {
+  display: grid;
+  grid-template-columns: minmax(0, 1fr);
+  align-items: start;
+  gap: 1.25rem;
+}
+
+@media (min-width: 62rem) {
+  .desk {
+    grid-template-columns: 22.5rem minmax(0, 1fr);
+    grid-template-rows: auto 1fr;
+  }
+
+  .asking { grid-area: 1 / 1 / span 2 }
+}

@@ -1,0 +1,10 @@
+// Helpers for the page tests.
+import clock { FakeClock }
+import test_tabs { BrowserTab, open_tab }
+import ./helpers { date }
+
+// Opens the page at noon on January 8, 2027.
+pub fn open_page() -> BrowserTab {
+  noon = date("2027-01-08").start_of_day() + 12h
+  with Clock = FakeClock { ms: noon.ms() } { open_tab("/") }
+}

@@ -1,0 +1,43 @@
+import test_tabs { css, wait }
+import ../pages { open_page }
+
+with test_tabs
+
+test "the page opens on an example, which runs to the end of the season" {
+  tab = open_page()
+  expect tab.value("Listed price") == "50"
+  expect tab.value("Gone by") == "2027-02-28"
+  expect tab.texts(css(".questions [aria-pressed=true]")) == ["Good", "Season's end"]
+}
+
+test "the quick dates count from today, and follow the kind of clothes" {
+  tab = open_page()
+  tab.click("2 weeks")
+  expect tab.value("Gone by") == "2027-01-22"
+  tab.click("6 weeks")
+  expect tab.value("Gone by") == "2027-02-19"
+  tab.type("Kind", "Dress")
+  tab.click("Season's end")
+  expect tab.value("Gone by") == "2027-08-31"
+  tab.type("Kind", "Jeans")
+  expect not tab.is_visible("Season's end")
+}
+
+test "a mistake stays in its field, with a complaint, until it's mended" {
+  tab = open_page()
+  tab.type("Postage", "7,45")
+  expect tab.value("Postage") == "7,45"
+  expect tab.texts(css(".wrong")) == ["Enter an amount, such as 7.45."]
+  tab.type("Postage", "")
+  expect tab.count(css(".wrong")) == 0
+}
+
+test "the days listed go up at midnight" {
+  tab = open_page()
+  wait(11h)
+  expect tab.value("Days listed") == "12"
+  wait(62m)
+  expect tab.value("Days listed") == "13"
+  tab.type("Days listed", "3")
+  expect tab.value("Days listed") == "3"
+}

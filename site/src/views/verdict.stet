@@ -1,0 +1,82 @@
+// The offer and the advice on it, drawn as a price tag.
+import locale
+import ../advice { Advice }
+import ../desk
+import ../money { Amount, exact, spoken }
+import ../plan { Plan }
+import ../wording
+import ./field { MoneyField }
+
+pub view Verdict() {
+  <section class="panel" aria-label="The advice">
+    <div class="tag" data-advice={desk.advice.map(style_name)}>
+      <div class="offer">
+        <MoneyField
+          question={:offer}
+          hint={desk.current_plan.map(plan => "Listed at {spoken(plan.listing.price)}") else ""}
+        />
+      </div>
+      <div class="answer" role="status"><Answer/></div>
+    </div>
+    if desk.current_plan is some(plan) { <Figures plan={plan} offer={desk.offer}/> }
+  </section>
+}
+
+table style_name(advice: Advice) -> Literal {
+  :accept     => "accept"
+  :counter(_) => "counter"
+  :decline    => "decline"
+}
+
+view Answer() {
+  match (desk.current_plan, desk.offer) {
+    (some(plan), some(offer)) => {
+      <h2>{wording.headline(plan.advise(offer))}</h2>
+      <p>{wording.reason(plan, offer)}</p>
+    }
+    (some(_), none) => {
+      <h2>"Got an offer?"</h2>
+      <p>"Enter it to see what to do. Your lowest price for each week is ready below."</p>
+    }
+    (none, _) => {
+      labels = desk.item.missing(desk.today).map(question => "“{question.label}”")
+      <h2>"Nearly there"</h2>
+      <p>"Fill in or correct {locale.list(labels)} to get advice."</p>
+    }
+  }
+}
+
+view Figures(plan: Plan, offer: Amount?) {
+  deadline = locale.date(plan.listing.deadline(), :month_and_day)
+
+  <dl>
+    if offer is some(offered) {
+      <Figure
+        name="Take it now"
+        figure={exact(plan.listing.costs.proceeds(offered))}
+        note="after fees and postage"
+      />
+    }
+    <Figure
+      name="Waiting is worth"
+      figure={exact(plan.today().waiting)}
+      note="on average, after costs"
+    />
+    <Figure
+      name="Lowest price today"
+      figure={plan.today().lowest.map(price => exact(price)) else "None"}
+      note="that's as good as waiting"
+    />
+    if offer is some(offered) {
+      <Figure
+        name="Chance of better"
+        figure={wording.percent(plan.forecast.chance_of_better(offered))}
+        note="a higher offer by {deadline}"
+      />
+    }
+  </dl>
+}
+
+view Figure(name: Str, figure: Str, note: Str) {
+  <div><dt>{name}</dt><dd class="figure">{figure}</dd><dd class="note">{note}</dd></div>
+}

@@ -1,0 +1,66 @@
+// The figures for the example coat, here and in the other page tests, were worked out from the
+// made-up sales by a separate calculation.
+import test_tabs { BrowserTab, css }
+import ../pages { open_page }
+
+with test_tabs
+
+fn answer(tab: BrowserTab) -> List<Text> { tab.texts(css(".answer > *")) }
+
+test "thirty dollars for a fifty-dollar coat gets a counter" {
+  tab = open_page()
+  expect answer(tab) == [
+    "Counter at $37",
+    "Their offer leaves you $2.02 less than you can expect from waiting. Going by similar sales, 28% of buyers would come up to $37.",
+  ]
+  expect tab.texts(css(".figure")) == ["$19.25", "$21.27", "$32.24", "82%"]
+}
+
+test "the lowest price that's shown is accepted, and a cent less isn't" {
+  tab = open_page()
+  tab.type("Their offer", "32.24")
+  expect answer(tab) == [
+    "Take it",
+    "Their offer leaves you just as much as you can expect from waiting. Say yes while they're keen.",
+  ]
+  tab.type("Their offer", "32.23")
+  expect answer(tab)[0].starts_with("Counter at")
+}
+
+test "a lowball is declined" {
+  tab = open_page()
+  tab.type("Their offer", "20")
+  expect answer(tab) == [
+    "Decline",
+    "Their offer leaves you $11.02 less than you can expect from waiting. You need $32.24 today, and few buyers come up that far.",
+  ]
+}
+
+test "on the last day an offer only has to beat the fallback" {
+  tab = open_page()
+  tab.click("Today")
+  expect answer(tab)[1]
+    == "Their offer leaves you $19.25 more than giving it away. Say yes while they're keen."
+  tab.type("If it doesn't sell, I'd get", "40")
+  expect answer(tab) == [
+    "Decline",
+    "Their offer leaves you $20.75 less than you'd get if it didn't sell. Even your full price wouldn't do, so raise it or cut your costs.",
+  ]
+  expect tab.texts(css(".figure")) == ["$19.25", "$40.00", "None", "0%"]
+}
+
+test "no old advice is left showing while an answer is missing or wrong" {
+  tab = open_page()
+  tab.type("Listed price", "")
+  tab.type("Gone by", "2027-01-07")
+  expect answer(tab)
+    == ["Nearly there", "Fill in or correct “Listed price” and “Gone by” to get advice."]
+  expect tab.count(css(".figure")) == 0
+}
+
+test "without an offer there's still a lowest price" {
+  tab = open_page()
+  tab.type("Their offer", each("", "0", "thirty"))
+  expect answer(tab)[0] == "Got an offer?"
+  expect tab.texts(css(".figure")) == ["$21.27", "$32.24"]
+}
