@@ -9,6 +9,7 @@
   --font-size: 15px;
   --radius: 10px;
 
+  --receipt-paper: light-dark(#fff, #302b26);
   --accept: light-dark(#1f6b43, #86d6a6);
   --accept-paper: light-dark(#dcefdc, #1f3628);
   --counter: light-dark(#84500a, #f2c26b);

@@ -15,3 +15,9 @@ header { margin-bottom: 1.5rem }
 
   .asking { grid-area: 1 / 1 / span 2 }
 }
+
+.pair {
+  display: grid;
+  grid-template-columns: repeat(auto-fit, minmax(min(22rem, 100%), 1fr));
+  gap: 1.25rem;
+}

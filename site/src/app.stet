@@ -1,4 +1,8 @@
+import widgets/toasts
+import ./desk
 import ./views/questions { Questions }
+import ./views/receipt { Receipts }
+import ./views/reply { Reply }
 import ./views/verdict { Verdict }
 
 view Page() {
@@ -10,8 +14,18 @@ view Page() {
       </hgroup>
     </header>
     <div class="desk">
-      <div class="findings"><Verdict/></div>
+      <div class="findings">
+        <Verdict/>
+        if desk.current_plan is some(plan) and desk.offer is some(offer) {
+          advice = plan.advise(offer)
+          <div class="pair">
+            <Reply advice={advice} offer={offer}/>
+            <Receipts costs={plan.listing.costs} offer={offer} advice={advice}/>
+          </div>
+        }
+      </div>
       <div class="asking"><Questions/></div>
     </div>
+    <toasts.ToastList/>
   </main>
 }

@@ -1,0 +1,45 @@
+// A message for the buyer. It's given nothing but the offer and the advice, so it can't let slip
+// her deadline.
+import json { Json }
+import ./advice { Advice }
+import ./money { Amount, spoken }
+
+pub table Tone | label: Str {
+  friendly     | "Friendly"
+  brief        | "Brief"
+  firm         | "Firm"
+}
+
+pub Tone is Json
+
+pub fn reply(advice: Advice, offer: Amount, tone: Tone) -> Text {
+  match advice {
+    :accept => acceptance(spoken(offer), tone)
+    :counter(price) => counteroffer(spoken(offer), spoken(price), tone)
+    :decline => refusal(spoken(offer), tone)
+  }
+}
+
+fn acceptance(offer: Str, tone: Tone) -> Text {
+  match tone {
+    :friendly => "Hi! Yes, {offer} works for me. Thank you so much, and I hope you love it!"
+    :brief => "{offer} works. It's yours!"
+    :firm => "I accept your offer of {offer}. It's yours as soon as you've paid."
+  }
+}
+
+fn counteroffer(offer: Str, price: Str, tone: Tone) -> Text {
+  match tone {
+    :friendly => "Hi, and thanks for the offer! I can't quite do {offer}, but I'd be happy to let it go for {price}. Would that work for you?"
+    :brief => "Thanks! Could you do {price}?"
+    :firm => "Thanks for your offer. I can't accept {offer}, but it's yours for {price}."
+  }
+}
+
+fn refusal(offer: Str, tone: Tone) -> Text {
+  match tone {
+    :friendly => "Hi, and thanks for your interest! I'm afraid {offer} is lower than I can go right now, but you're very welcome to make another offer."
+    :brief => "Thanks, but I'll pass at {offer}."
+    :firm => "Thanks for your offer, but {offer} is too low."
+  }
+}

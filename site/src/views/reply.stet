@@ -1,0 +1,44 @@
+import icons { Icon }
+import storage
+import widgets/toasts
+import ../advice { Advice }
+import ../money { Amount }
+import ../replies { Tone }
+
+live tone = storage.slot("tone", Tone.friendly)
+
+pub view Reply(advice: Advice, offer: Amount) {
+  live message = replies.reply(advice, offer, @tone.value)
+
+  <section class="panel">
+    <header class="row">
+      <h2>"Your reply"</h2>
+      <div class="segmented end" role="group" aria-label="Tone">
+        for choice in Tone.all {
+          <button aria-pressed={choice == @tone.value} on.click={@tone.set(choice)}>
+            {choice.label}
+          </button>
+        }
+      </div>
+    </header>
+    <p class="message">{@message}</p>
+    <div class="row">
+      <button class="primary" on.click={copy_reply(@message)}>
+        <Icon name={icons.clipboard_copy}/>"Copy reply"
+      </button>
+    </div>
+  </section>
+}
+
+action copy_reply(message: Text) {
+  restart if running
+
+  if await Clipboard.write(message) {
+    toasts.show("Copied. Paste it to your buyer.", kind: :success)
+  } else {
+    toasts.show(
+      "This browser wouldn't copy it. Select the reply, and copy it yourself.",
+      kind: :error,
+    )
+  }
+}

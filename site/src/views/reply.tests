@@ -1,0 +1,30 @@
+import test_tabs { css }
+import ../pages { open_page }
+
+with test_tabs
+
+test "the reply follows the advice, and is what gets copied" {
+  tab = open_page()
+  tab.click("Brief")
+  for (offer, message) in [
+    ("30", "Thanks! Could you do $37?"),
+    ("20", "Thanks, but I'll pass at $20."),
+    ("35.5", "$35.50 works. It's yours!"),
+  ] {
+    tab.type("Their offer", offer)
+    tab.click("Copy reply")
+    expect tab.texts(css(".message")) == [message]
+    expect tab.copied() == message
+  }
+}
+
+test "every tone asks for the counter and not the offer, and the tone is remembered" {
+  tab = open_page()
+  expect tab.has_text(
+    css(".message"),
+    "I can't quite do $30, but I'd be happy to let it go for $37.",
+  )
+  tab.click("Firm")
+  tab.reload()
+  expect tab.has_text(css(".message"), "I can't accept $30, but it's yours for $37.")
+}
