@@ -10,6 +10,7 @@
   --radius: 10px;
 
   --receipt-paper: light-dark(#fff, #302b26);
+  --plain-paper: light-dark(#efe7d7, #35302a);
   --accept: light-dark(#1f6b43, #86d6a6);
   --accept-paper: light-dark(#dcefdc, #1f3628);
   --counter: light-dark(#84500a, #f2c26b);
@@ -36,6 +37,8 @@ h2 {
 }
 
 .panel {
+  /* A table paints its rows in this color. */
+  --background: var(--card);
   display: grid;
   grid-template-columns: minmax(0, 1fr);
   align-content: start;
@@ -45,3 +48,6 @@ h2 {
   border-radius: 14px;
   background: var(--card);
 }
+
+.panel td { padding-block: 0.4rem }
+.panel th { white-space: normal }

@@ -4,6 +4,7 @@ import ./views/questions { Questions }
 import ./views/receipt { Receipts }
 import ./views/reply { Reply }
 import ./views/verdict { Verdict }
+import ./views/weeks { Weeks }
 
 view Page() {
   <main>
@@ -25,6 +26,11 @@ view Page() {
         }
       </div>
       <div class="asking"><Questions/></div>
+      if desk.current_plan is some(plan) {
+        <div class="findings">
+          <Weeks plan={plan} offer={desk.offer}/>
+        </div>
+      }
     </div>
     <toasts.ToastList/>
   </main>

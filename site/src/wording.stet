@@ -1,7 +1,7 @@
 // The advice, in words.
 import ./advice { Advice }
 import ./money { Amount, exact, spoken }
-import ./plan { Plan }
+import ./plan { Day, Plan }
 
 pub fn headline(advice: Advice) -> Text {
   match advice {
@@ -44,6 +44,8 @@ fn next_step(plan: Plan, offer: Amount) -> Text {
     (:decline, none) => "Even your full price wouldn't do, so raise it or cut your costs."
   }
 }
+
+pub fn lowest_price(day: Day) -> Text { day.lowest.map(price => exact(price)) else "None" }
 
 // A chance that's neither nil nor certain isn't rounded to look as if it were.
 pub fn percent(chance: F64) -> Text {

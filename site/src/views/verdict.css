@@ -2,7 +2,7 @@
 
 .tag {
   --ink: var(--foreground);
-  --paper: var(--background);
+  --paper: var(--plain-paper);
   --point: 2.5rem;
   position: relative;
   display: grid;

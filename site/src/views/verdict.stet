@@ -64,7 +64,7 @@ view Figures(plan: Plan, offer: Amount?) {
     />
     <Figure
       name="Lowest price today"
-      figure={plan.today().lowest.map(price => exact(price)) else "None"}
+      figure={wording.lowest_price(plan.today())}
       note="that's as good as waiting"
     />
     if offer is some(offered) {

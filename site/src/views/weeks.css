@@ -1,0 +1,1 @@
+.weeks :global(td:nth-child(2)) { font-weight: 600 }

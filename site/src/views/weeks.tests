@@ -1,0 +1,60 @@
+import test_tabs { BrowserTab, css }
+import ../pages { open_page }
+
+with test_tabs
+
+fn table_rows(tab: BrowserTab) -> List<Text> {
+  tab.texts(css(".weeks td")).filter(cell => cell != "").chunks(4).map(cells => cells.join(" | "))
+}
+
+test "the table has every week, and the last day" {
+  tab = open_page()
+  expect table_rows(tab) == [
+    "Today | $32.24 | $21.27 | 0%",
+    "Jan 15 | $30.89 | $20.05 | 24%",
+    "Jan 22 | $29.21 | $18.54 | 45%",
+    "Jan 29 | $27.01 | $16.56 | 62%",
+    "Feb 5 | $24.40 | $14.21 | 73%",
+    "Feb 12 | $21.09 | $11.23 | 81%",
+    "Feb 19 | $16.64 | $7.23 | 87%",
+    "Feb 26 | $10.66 | $1.84 | 91%",
+    "Feb 28, last day | $8.61 | $0.00 | 92%",
+  ]
+  expect tab.has_text(css(".weeks .summary"), "is 92%. $30 becomes enough on Jan 19.")
+}
+
+test "it says when an offer is already enough, or never will be" {
+  tab = open_page()
+  tab.type("Their offer", "33")
+  expect tab.has_text(css(".weeks .summary"), "$33 is already enough.")
+  tab.type("Their offer", "8.60")
+  expect tab.has_text(css(".weeks .summary"), "$8.60 wouldn't be enough even on the last day.")
+}
+
+test "the chart draws the table's prices, on a scale from $0 to $50" {
+  tab = open_page()
+  points = (tab.attribute(css("polyline.lowest"), "points") else "").words().list()
+  expect points.size == 52
+  expect [points[0], points[14], points[51]] == ["0.00,35.52", "27.45,41.58", "100.00,82.78"]
+  expect tab.attribute(css(".price-chart .offered"), "y1") == "40%"
+  expect tab.texts(css(".price-chart .price")) == ["$32.24", "$29.21", "$24.40", "$16.64", "$8.61"]
+  expect tab.texts(css(".price-chart .date")) == ["Jan 8", "Jan 22", "Feb 5", "Feb 19", "Feb 28"]
+}
+
+test "the chart shades the days after the season ends" {
+  tab = open_page()
+  expect not tab.is_visible("Out of season")
+
+  // March 1 is day 52 of these 104.
+  tab.type("Gone by", "2027-04-22")
+  expect tab.is_visible("Out of season")
+  expect tab.attribute(css("rect.off-season"), "x") == "50%"
+  expect tab.attribute(css("rect.off-season"), "width") == "50%"
+}
+
+test "on the last day there's one row and no chart" {
+  tab = open_page()
+  tab.click("Today")
+  expect table_rows(tab) == ["Today | $8.61 | $0.00 | 0%"]
+  expect tab.count(css(".price-chart")) == 0
+}
