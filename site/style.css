@@ -51,3 +51,9 @@ h2 {
 
 .panel td { padding-block: 0.4rem }
 .panel th { white-space: normal }
+
+/* Each kind of advice has its own colors, wherever it's drawn. */
+.accept { --ink: var(--accept); --paper: var(--accept-paper) }
+.counter { --ink: var(--counter); --paper: var(--counter-paper) }
+.decline { --ink: var(--decline); --paper: var(--decline-paper) }
+.undecided { --ink: var(--foreground); --paper: var(--plain-paper) }

@@ -19,7 +19,8 @@ pub fn Position.advise(self, offer: Amount) -> Advice {
   claim if result is :accept { @costs.proceeds(offer) >= 0 }
   claim if result is :counter(price) { @costs.proceeds(price) >= @waiting }
 
-  // A buyer is only turned away if no price that's within their reach would do.
+  // A counter is within the buyer's reach, and they're only turned away if no such price would do.
+  claim if result is :counter(price) { price * 100 <= offer * @haggling.reach }
   claim if result is :decline {
     every price: Amount {
       if price <= @listed and price * 100 <= offer * @haggling.reach {
@@ -38,6 +39,7 @@ pub fn Position.advise(self, offer: Amount) -> Advice {
 fn Position.best_counter(self, offer: Amount, lowest: Amount) -> Amount {
   require lowest <= @listed
   claim lowest <= result <= @listed
+  claim result == lowest or result * 100 <= offer * @haggling.reach
 
   var best = lowest
   for top in @haggling.top_prices(offer) {

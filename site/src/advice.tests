@@ -20,6 +20,11 @@ test "a counter weighs what it gains against who would agree" {
   expect position().advise(38) == :counter(45)
 }
 
+test "a counter doesn't chase the rare buyer who'd come up further" {
+  haggling = Haggling { stretches: [100, 125, 150], reach: 125 }
+  expect Position { ..position(), haggling }.advise(32) == :counter(40)
+}
+
 test "a counter stops at the listed price" {
   expect Position { ..position(), listed: 41.50 }.advise(39) == :counter(41.50)
 }

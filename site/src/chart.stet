@@ -1,8 +1,19 @@
 // Where things go on the page's drawings, as percentages of their width and height.
+import ./advice { Advice }
 import ./money { Usd }
 import ./plan { Day, Plan }
 
 pub fn share(amount: Usd, whole: Usd) -> F64 { 100.0 * F64(amount) / F64(whole) }
+
+// The class in style.css that has the colors for this advice.
+pub fn color_class(advice: Advice?) -> Literal {
+  match advice {
+    some(:accept) => "accept"
+    some(:counter(_)) => "counter"
+    some(:decline) => "decline"
+    none => "undecided"
+  }
+}
 
 // Days run across, from today to the deadline, and prices run up, from nothing to `top`.
 pub data Scale { days: Int, top: Usd } where days > 0 and top > 0

@@ -32,7 +32,7 @@ pub fn Haggling.lowest_opening(self, price: Amount) -> Amount {
   Usd.units((price.units * 100).ceil_div(@reach))
 }
 
-// The whole-dollar prices at which the buyers would have stopped, if they'd begun at `offer`.
+// The whole-dollar prices within reach at which the buyers would stop, if they began at `offer`.
 pub fn Haggling.top_prices(self, offer: Amount) -> List<Usd> {
-  @stretches.map(stretch => Usd(offer.units * stretch / 10_000))
+  @stretches.map(stretch => Usd(offer.units * min(stretch, @reach) / 10_000))
 }

@@ -21,5 +21,12 @@ pub fn spoken(amount: Usd) -> Text {
   text.strip_suffix(".00") else text
 }
 
+// Writes an amount as it's typed in a field, as in "1200" or "29.50".
+pub fn plain(amount: Amount) -> Text {
+  text = "{amount}"
+  text.strip_suffix(".00") else text
+}
+
+expect plain(1200) == "1200" and plain(29.50) == "29.50"
 expect exact(1200) == "$1,200.00" and exact(-0.05) == "−$0.05"
 expect spoken(30) == "$30" and spoken(29.50) == "$29.50" and spoken(0) == "$0"

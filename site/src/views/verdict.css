@@ -1,8 +1,6 @@
 .panel { container-type: inline-size }
 
 .tag {
-  --ink: var(--foreground);
-  --paper: var(--plain-paper);
   --point: 2.5rem;
   position: relative;
   display: grid;
@@ -18,10 +16,6 @@
   );
   transition: background-color 200ms;
 }
-
-.tag[data-advice="accept"] { --ink: var(--accept); --paper: var(--accept-paper) }
-.tag[data-advice="counter"] { --ink: var(--counter); --paper: var(--counter-paper) }
-.tag[data-advice="decline"] { --ink: var(--decline); --paper: var(--decline-paper) }
 
 /* This is the hole for the tag's string. */
 .tag::before {

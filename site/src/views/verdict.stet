@@ -1,15 +1,16 @@
 // The offer and the advice on it, drawn as a price tag.
 import locale
-import ../advice { Advice }
+import ../chart
 import ../desk
 import ../money { Amount, exact, spoken }
 import ../plan { Plan }
 import ../wording
 import ./field { MoneyField }
+import ./ruler { Ruler }
 
 pub view Verdict() {
   <section class="panel" aria-label="The advice">
-    <div class="tag" data-advice={desk.advice.map(style_name)}>
+    <div class="tag {chart.color_class(desk.advice)}">
       <div class="offer">
         <MoneyField
           question={:offer}
@@ -18,14 +19,11 @@ pub view Verdict() {
       </div>
       <div class="answer" role="status"><Answer/></div>
     </div>
-    if desk.current_plan is some(plan) { <Figures plan={plan} offer={desk.offer}/> }
+    if desk.current_plan is some(plan) {
+      <Ruler plan={plan} offer={desk.offer}/>
+      <Figures plan={plan} offer={desk.offer}/>
+    }
   </section>
-}
-
-table style_name(advice: Advice) -> Literal {
-  :accept     => "accept"
-  :counter(_) => "counter"
-  :decline    => "decline"
 }
 
 view Answer() {

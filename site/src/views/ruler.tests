@@ -1,0 +1,40 @@
+import test_tabs { css }
+import ../pages { open_page }
+
+with test_tabs
+
+test "the ruler's labels and colors change where the advice does" {
+  tab = open_page()
+  expect tab.texts(css(".ruler span"))
+    == ["Decline under $23.89", "Counter in between", "Take $32.24 or more"]
+  tape = tab.bounding_box(css(".tape"))
+  for (zone, dollars) in [(".zone.counter", 23.89), (".zone.accept", 32.24)] {
+    expect (tab.bounding_box(css(zone)).x - tape.x - tape.width * dollars / 50.0).abs() < 1.0
+  }
+
+  tab.type("Their offer", "23.88")
+  expect tab.texts(css(".answer h2")) == ["Decline"]
+  tab.type("Their offer", "23.89")
+  expect tab.texts(css(".answer h2")) == ["Counter at $32.24"]
+}
+
+test "dragging the pin, or pressing an arrow, tries another offer" {
+  tab = open_page()
+  width = tab.bounding_box(css(".tape")).width
+  tab.point_at(css(".tape"), width * 0.6, 10.0)
+  tab.pointer_down()
+  tab.point_at(css(".tape"), width * 0.8, 10.0)
+  tab.pointer_up()
+  expect tab.value("Their offer") == "40" and tab.is_visible("Take it")
+  tab.press_in("Try another offer", "left")
+  expect tab.value("Their offer") == "39"
+}
+
+test "the ends of the ruler are offers that could be made" {
+  tab = open_page()
+  tab.type("Listed price", "49.50")
+  tab.press_in("Try another offer", "end")
+  expect tab.value("Their offer") == "49.50"
+  tab.press_in("Try another offer", "home")
+  expect tab.value("Their offer") == "1"
+}
