@@ -1,4 +1,5 @@
 header { margin-bottom: 1.5rem }
+footer { margin-top: 2rem; text-align: center }
 
 .desk, .findings {
   display: grid;

@@ -1,5 +1,6 @@
 import widgets/toasts
 import ./desk
+import ./views/evidence { Evidence }
 import ./views/questions { Questions }
 import ./views/receipt { Receipts }
 import ./views/reply { Reply }
@@ -11,7 +12,9 @@ view Page() {
     <header>
       <hgroup>
         <h1>"Should I take this offer?"</h1>
-        <p>"Weigh the money in hand against the chance of a better buyer."</p>
+        <p>
+          "Weigh the money in hand against the chance of a better buyer, going by made-up sales."
+        </p>
       </hgroup>
     </header>
     <div class="desk">
@@ -29,9 +32,14 @@ view Page() {
       if desk.current_plan is some(plan) {
         <div class="findings">
           <Weeks plan={plan} offer={desk.offer}/>
+          <Evidence plan={plan} similar={desk.similar}/>
         </div>
       }
     </div>
+    <footer class="muted">
+      "The sales are made up, and your listed price is taken to be a fair one, so treat the odds as "
+      "a guide. Nothing that you type leaves this browser."
+    </footer>
     <toasts.ToastList/>
   </main>
 }

@@ -54,3 +54,30 @@ pub fn off_seasons(plan: Plan) -> List<(Int, Int)> {
 
   spans
 }
+
+// How many of the likely offers fall in one band of prices, by the advice that they'd get today.
+pub data Bar { decline: Int = 0, counter: Int = 0, accept: Int = 0 }
+
+pub fn Bar.total(self) -> Int { @decline + @counter + @accept }
+
+// The bars run from nothing to `top`, and each includes the price at its right edge.
+pub data Histogram { bars: List<Bar>, top: Usd }
+
+const most_bars = 25
+
+pub fn histogram(plan: Plan) -> Histogram {
+  // Offers are whole dollars, so bands of any other width would catch uneven shares of them.
+  dollars = plan.listing.price.to_int(:ceiling)
+  band = dollars.ceil_div(most_bars)
+  var bars = List.filled(dollars.ceil_div(band), Bar {})
+  for offer in plan.forecast.offers {
+    edit bar = bars[(offer.to_int(:ceiling) - 1) / band]
+    match plan.advise(offer) {
+      :accept => bar.accept += 1
+      :counter(_) => bar.counter += 1
+      :decline => bar.decline += 1
+    }
+  }
+
+  Histogram { top: Usd(bars.size * band), bars }
+}

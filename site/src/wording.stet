@@ -2,6 +2,7 @@
 import ./advice { Advice }
 import ./money { Amount, exact, spoken }
 import ./plan { Day, Plan }
+import ./sales { Sale }
 
 pub fn headline(advice: Advice) -> Text {
   match advice {
@@ -43,6 +44,35 @@ fn next_step(plan: Plan, offer: Amount) -> Text {
     (:decline, some(lowest)) => "You need {exact(lowest)} today, and few buyers come up that far."
     (:decline, none) => "Even your full price wouldn't do, so raise it or cut your costs."
   }
+}
+
+pub fn about_sales(plan: Plan, similar: [Sale]) -> Text {
+  sort = "{plan.listing.kind.plural}, all {plan.listing.condition.phrase}"
+  "{similar.size} made-up sales of {sort}, drew {plan.forecast.offers.size} offers between them."
+}
+
+pub fn about_listing(plan: Plan) -> Text {
+  offers = plan.listing.earlier_offers.size.with_noun("earlier offer", "earlier offers")
+  days = plan.listing.days_listed.with_noun("day", "days")
+  usual = plan.forecast.usual_offers_by_now.to_fixed(1)
+  pace = compared(plan.forecast.pace, "less often", "just as often", "more often")
+  height = compared(plan.forecast.height, "lower", "just as high", "higher")
+  "It has had {offers} in {days}, where {usual} is usual. So expect offers {pace}, and {height}."
+}
+
+pub fn about_waiting(plan: Plan) -> Text {
+  start = "At the deadline it's worth {exact(plan.listing.fallback)}."
+  if plan.listing.days_left == 0 { return "{start} That's today, so waiting adds nothing." }
+  step = "Each day before that adds the chance of an offer worth taking."
+  days = plan.listing.days_left.with_noun("day", "days")
+  offers = "about {plan.forecast.expected_offers().to_fixed(1)} offers"
+  "{start} {step} With {days} and {offers} to come, that builds to {exact(plan.today().waiting)}."
+}
+
+fn compared(ratio: F64, less: Str, same: Str, more: Str) -> Text {
+  points = ((ratio - 1.0) * 100.0).round()
+  if points == 0.0 { return same }
+  "{points.abs().to_fixed(0)}% {if points < 0.0 { less } else { more }}"
 }
 
 pub fn lowest_price(day: Day) -> Text { day.lowest.map(price => exact(price)) else "None" }
