@@ -43,6 +43,21 @@ pub fn Answers.example(today: Date) -> Answers {
   }
 }
 
+// Her next item most likely sells on the same site, and has to go by the same day.
+pub fn Answers.for_next_item(self, today: Date) -> Answers {
+  Answers {
+    counted_on: today,
+    fee_rate: @fee_rate,
+    flat_fee: @flat_fee,
+    postage: @postage,
+    deadline: @deadline,
+  }
+}
+
+pub fn Answers.title(self) -> Str {
+  if @name.is_blank() { @kind.label } else { @name.trim() }
+}
+
 // The answers that are typed, and so can be wrong.
 pub table Question | label: Str                    | complaint: Str {
   offer            | "Their offer"                 | "Enter an amount from $0.01 to $100,000."

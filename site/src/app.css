@@ -1,4 +1,13 @@
-header { margin-bottom: 1.5rem }
+header {
+  display: flex;
+  flex-wrap: wrap;
+  align-items: center;
+  gap: 1rem 1.25rem;
+  margin-bottom: 1.25rem;
+}
+
+hgroup { flex: 0 1 22.5rem }
+.alert { margin-bottom: 1.25rem }
 footer { margin-top: 2rem; text-align: center }
 
 .desk, .findings {

@@ -1,7 +1,10 @@
+import widgets/tabs
 import widgets/toasts
+import widgets/tooltips
 import ./desk
 import ./views/evidence { Evidence }
 import ./views/questions { Questions }
+import ./views/rail { Rail }
 import ./views/receipt { Receipts }
 import ./views/reply { Reply }
 import ./views/verdict { Verdict }
@@ -16,30 +19,40 @@ view Page() {
           "Weigh the money in hand against the chance of a better buyer, going by made-up sales."
         </p>
       </hgroup>
+      <Rail/>
     </header>
-    <div class="desk">
-      <div class="findings">
-        <Verdict/>
-        if desk.current_plan is some(plan) and desk.offer is some(offer) {
-          advice = plan.advise(offer)
-          <div class="pair">
-            <Reply advice={advice} offer={offer}/>
-            <Receipts costs={plan.listing.costs} offer={offer} advice={advice}/>
-          </div>
-        }
-      </div>
-      <div class="asking"><Questions/></div>
-      if desk.current_plan is some(plan) {
-        <div class="findings">
-          <Weeks plan={plan} offer={desk.offer}/>
-          <Evidence plan={plan} similar={desk.similar}/>
-        </div>
-      }
-    </div>
+    if desk.is_unreadable {
+      <p class="alert warning" role="alert">
+        "Your saved closet couldn't be read, so this is the example."
+      </p>
+    }
+    <tabs.Panel id="closet"><OpenItem key={desk.open.id}/></tabs.Panel>
     <footer class="muted">
       "The sales are made up, and your listed price is taken to be a fair one, so treat the odds as "
       "a guide. Nothing that you type leaves this browser."
     </footer>
     <toasts.ToastList/>
+    <tooltips.Tooltips/>
   </main>
+}
+
+view OpenItem() {
+  <div class="desk">
+    <div class="findings">
+      <Verdict/>
+      if (desk.current_plan, desk.offer, desk.advice) is (some(plan), some(offer), some(advice)) {
+        <div class="pair">
+          <Reply advice={advice} offer={offer}/>
+          <Receipts costs={plan.listing.costs} offer={offer} advice={advice}/>
+        </div>
+      }
+    </div>
+    <div class="asking"><Questions/></div>
+    if desk.current_plan is some(plan) {
+      <div class="findings">
+        <Weeks plan={plan} offer={desk.offer}/>
+        <Evidence plan={plan} similar={desk.similar}/>
+      </div>
+    }
+  </div>
 }

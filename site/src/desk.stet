@@ -1,22 +1,34 @@
-// The page's state: her answers and today's date, and all that follows from them.
+// The page's state: her closet, the item that's open and today's date, and all that follows.
 import locale
+import storage
 import time { Date }
+import widgets/toasts
 import ./answers { Answers, Question }
+import ./closet { Closet }
 import ./clothes { Condition, Kind }
 import ./plan { Plan }
 import ./sales
 
 pub var today = local_today()
-pub var item = Answers.example(local_today())
+
+var example = Closet(Answers.example(local_today()))
+live saved = storage.slot("closet", @example)
+
+// Each tab has its own, so that one can't switch items while she's typing in another.
+live chosen_id = storage.slot("chosen", 0, area: :session)
+
+pub live items = @saved.value.items
+pub live is_unreadable = @saved.is_unreadable
+pub live open = @items[@saved.value.place_of(@chosen_id.value) else 0]
+pub live item = @open.answers
 
 pub live similar = sales.similar_sales(@kind, @condition)
 pub live current_plan = @listing.map(it => Plan.of(it, @similar))
 pub live offer = @item.offered()
 
-pub live advice = if @offer is some(offered) {
-  @current_plan.map(it => it.advise(offered))
-} else {
-  none
+pub live advice = match (@current_plan, @offer) {
+  (some(planned), some(offered)) => some(planned.advise(offered))
+  else => none
 }
 
 // These stand between the answers and the slower sums, so that a new offer doesn't redo those.
@@ -34,10 +46,36 @@ task follow_the_date {
 
 fn local_today() -> Date { locale.local_date(Clock.now()) else time.date(Clock.now()) }
 
-pub fn enter(question: Question, text: Str) { @item.enter(question, text, @today) }
+pub fn enter(question: Question, text: Str) {
+  var changed = copy @item
+  changed.enter(question, text, @today)
+  save(changed)
+}
 
-pub fn rename(name: Str) { @item.name = name }
+pub fn rename(name: Str) { save(Answers { ..@item, name }) }
 
-pub fn set_kind(chosen: Kind) { @item.kind = chosen }
+pub fn set_kind(chosen: Kind) { save(Answers { ..@item, kind: chosen }) }
 
-pub fn set_condition(chosen: Condition) { @item.condition = chosen }
+pub fn set_condition(chosen: Condition) { save(Answers { ..@item, condition: chosen }) }
+
+fn save(changed: Answers) {
+  id = @open.id
+  @saved.change(it => it.update(id, changed))
+}
+
+pub fn choose(id: Int) { @chosen_id.set(id) }
+
+pub fn add_item() { hang(@item.for_next_item(@today), @items.size) }
+
+fn hang(added: Answers, place: Size) { choose(@saved.change(it => it.hang(added, place))) }
+
+pub action remove_item() {
+  overlap if running
+
+  (removed, day) = (@open, @today)
+  place = @saved.value.place_of(removed.id) else return
+  @saved.change(it => it.remove(removed.id, day))
+  if await toasts.show_with_button("Removed “{removed.answers.title()}”.", "Undo") {
+    hang(removed.answers, place)
+  }
+}

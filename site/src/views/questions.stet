@@ -1,4 +1,5 @@
 // What the page asks the seller.
+import icons { Icon }
 import time { Date }
 import ../clothes { Condition, Kind }
 import ../desk
@@ -14,7 +15,17 @@ pub view Questions() {
 
 view AboutTheItem() {
   <section class="panel">
-    <h2>"What are you selling?"</h2>
+    <header class="row">
+      <h2>"What are you selling?"</h2>
+      <button
+        class="ghost icon end"
+        aria-label="Remove"
+        data-tip="Remove this item"
+        on.click={desk.remove_item()}
+      >
+        <Icon name={icons.trash_2}/>
+      </button>
+    </header>
     <div class="fields name-and-kind">
       <label>
         "Name"

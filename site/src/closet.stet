@@ -1,0 +1,45 @@
+// Everything that she's selling.
+import json { Json }
+import time { Date }
+import ./answers { Answers }
+
+pub data Item { key id: Int, answers: Answers }
+
+// There's always an item to show, and no two share an id.
+pub type Closet { pub readonly items: List<Item>, next_id: Int }
+  claim not @items.is_empty()
+  claim every item in @items { item.id < @next_id }
+  // allow(slow-guard): She adds each item by hand, so there are never many.
+  claim every later in 0..@items.size {
+    every earlier in 0..later { @items[earlier].id != @items[later].id }
+  }
+
+pub Closet is Json
+
+pub fn Closet.new(first: Answers) -> Closet {
+  Closet { items: [Item { id: 0, answers: first }], next_id: 1 }
+}
+
+pub fn Closet.place_of(self, id: Int) -> Size? { @items.find_where(item => item.id == id) }
+
+// Hangs an item at that place, or at the end if there are fewer items now. It returns the new id.
+pub fn Closet.hang(edit self, answers: Answers, place: Size) -> Int {
+  @items.insert(min(place, @items.size), Item { id: @next_id, answers })
+  @next_id += 1
+  @next_id - 1
+}
+
+// It does nothing if the item has gone, as when another tab removed it.
+pub fn Closet.update(edit self, id: Int, answers: Answers) {
+  place = @place_of(id) else return
+  @items[place].answers = answers
+}
+
+// A blank item takes the place of the only one.
+pub fn Closet.remove(edit self, id: Int, today: Date) {
+  claim every item in old @items { item.id == id or @items.has(item) }
+
+  place = @place_of(id) else return
+  if @items.size == 1 { _ = @hang(Answers { counted_on: today }, 1) }
+  _ = @items.remove(place)
+}
