@@ -152,6 +152,24 @@ pub fn Answers.listing(self, today: Date) -> Listing? {
 
 pub fn Answers.offered(self) -> Price? { read_price(@offer) }
 
+// An offer that came to nothing still says something about the ones to come.
+pub fn Answers.with_offer_filed(self) -> Answers {
+  offer = @offered() else return self
+  separator = if @earlier_offers.is_blank() {
+    ""
+  } else if @earlier_offers.trim().ends_with(",") {
+    " "
+  } else {
+    ", "
+  }
+
+  Answers {
+    ..self,
+    offer: "",
+    earlier_offers: "{@earlier_offers.trim()}{separator}{money.plain(offer)}",
+  }
+}
+
 pub proof fn the_offer_is_no_part_of_the_listing(answers: Answers, offer: Text, today: Date) {
   claim Answers { ..answers, offer }.listing(today) == answers.listing(today)
 }

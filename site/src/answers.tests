@@ -44,3 +44,15 @@ test "only the price and the deadline can't be left blank" {
   today = date("2027-01-08")
   expect Answers { counted_on: today }.missing(today) == [:price, :deadline]
 }
+
+test "an offer joins the earlier ones, however those were typed, and only once" {
+  answers = Answers {
+    ..typed_coat(),
+    offer: "$1,200.50",
+    earlier_offers: each("28", "28, ", " 28 "),
+  }
+
+  filed = answers.with_offer_filed().with_offer_filed()
+  expect filed.offer == "" and filed.earlier_offers == "28, 1200.50"
+  expect Answers { ..answers, earlier_offers: " " }.with_offer_filed().earlier_offers == "1200.50"
+}

@@ -58,6 +58,8 @@ pub fn set_kind(chosen: Kind) { save(Answers { ..@item, kind: chosen }) }
 
 pub fn set_condition(chosen: Condition) { save(Answers { ..@item, condition: chosen }) }
 
+pub fn file_offer() { save(@item.with_offer_filed()) }
+
 fn save(changed: Answers) {
   id = @open.id
   @saved.change(it => it.update(id, changed))

@@ -2,7 +2,8 @@ import icons { Icon }
 import storage
 import widgets/toasts
 import ../advice { Advice }
-import ../money { Amount }
+import ../desk
+import ../money { Amount, spoken }
 import ../replies { Tone }
 
 live tone = storage.slot("tone", Tone.friendly)
@@ -26,8 +27,15 @@ pub view Reply(advice: Advice, offer: Amount) {
       <button class="primary" on.click={copy_reply(@message)}>
         <Icon name={icons.clipboard_copy}/>"Copy reply"
       </button>
+      <button on.click={file_offer(offer)}>"They walked away"</button>
     </div>
   </section>
+}
+
+fn file_offer(offer: Amount) {
+  toasts.show("Added {spoken(offer)} to your earlier offers.")
+  desk.file_offer()
+  Window.focus("offer")
 }
 
 action copy_reply(message: Text) {

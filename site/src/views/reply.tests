@@ -28,3 +28,12 @@ test "every tone asks for the counter and not the offer, and the tone is remembe
   tab.reload()
   expect tab.has_text(css(".message"), "I can't accept $30, but it's yours for $37.")
 }
+
+test "when a buyer walks away, the plan learns from their offer and waits for the next" {
+  tab = open_page()
+  tab.click("They walked away")
+  expect tab.value("Earlier offers") == "28, 30"
+  expect tab.value("Their offer") == "" and tab.is_focused("Their offer")
+  expect tab.texts(css(".figure")) == ["$22.14", "$33.21"]
+  expect tab.count(css(".message")) == 0
+}
