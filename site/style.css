@@ -37,8 +37,6 @@ h2 {
 }
 
 .panel {
-  /* A table paints its rows in this color. */
-  --background: var(--card);
   display: grid;
   grid-template-columns: minmax(0, 1fr);
   align-content: start;
@@ -49,8 +47,21 @@ h2 {
   background: var(--card);
 }
 
-.panel td { padding-block: 0.4rem }
-.panel th { white-space: normal }
+/* The tables hold a few short figures, so they're made tight enough to fit a phone. */
+.panel table { min-width: 0 !important; table-layout: auto }
+.panel :is(thead, tr) { background: var(--card) }
+.panel th, .panel th button { height: auto; white-space: normal }
+
+.panel :is(th, td) {
+  min-width: 0;
+  height: auto;
+  padding: 0.45rem 0.25rem;
+  background: var(--card);
+}
+
+@media (max-width: 30rem) {
+  .panel table { font-size: 0.85rem }
+}
 
 /* Each kind of advice has its own colors, wherever it's drawn. */
 .accept { --ink: var(--accept); --paper: var(--accept-paper) }

@@ -24,6 +24,7 @@ footer { margin-top: 2rem; text-align: center }
   }
 
   .asking { grid-area: 1 / 1 / span 2 }
+  .working { grid-column: 1 / -1 }
 }
 
 .pair {

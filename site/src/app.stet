@@ -7,7 +7,7 @@ import ./views/questions { Questions }
 import ./views/rail { Rail }
 import ./views/receipt { Receipts }
 import ./views/reply { Reply }
-import ./views/verdict { Verdict }
+import ./views/verdict { AdviceLink, Verdict }
 import ./views/weeks { Weeks }
 
 view Page() {
@@ -47,12 +47,10 @@ view OpenItem() {
         </div>
       }
     </div>
-    <div class="asking"><Questions/></div>
+    <div class="asking"><Questions/><AdviceLink/></div>
     if desk.current_plan is some(plan) {
-      <div class="findings">
-        <Weeks plan={plan} offer={desk.offer}/>
-        <Evidence plan={plan} similar={desk.similar}/>
-      </div>
+      <Weeks plan={plan} offer={desk.offer}/>
+      <div class="working"><Evidence plan={plan} similar={desk.similar}/></div>
     }
   </div>
 }

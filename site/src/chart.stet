@@ -30,6 +30,12 @@ pub fn Scale.line(self, days: [Day]) -> Text {
   points.join(" ")
 }
 
+// Each week gets a dot, unless there are so many that they'd hide the line.
+pub fn dotted_weeks(plan: Plan) -> List<Day> {
+  weeks = plan.weeks()
+  if weeks.size <= 16 { weeks } else { labeled_weeks(plan) }
+}
+
 // At most five of the weeks, which are far enough apart for their labels to fit on a phone.
 pub fn labeled_weeks(plan: Plan) -> List<Day> {
   last = plan.listing.days_left

@@ -69,7 +69,7 @@ view SalesTable(similar: List<Sale>) {
   var query = data_table.Query { page_size: 10 }
 
   live columns = [
-    data_table.column("listed_on", "Listed on"),
+    data_table.column("listed_on", "Listed"),
     data_table.column("listed", "Asked", numeric: true),
     data_table.column("days", "Days to sell", numeric: true),
     data_table.column("offers", "Offers", numeric: true),
@@ -90,7 +90,7 @@ view SalesTable(similar: List<Sale>) {
     <data_table.Table table={@ledger} label="Made-up sales" cards={false}>
       view cell(row, field) {
         match field {
-          "listed_on" => "{locale.date(row.listed_on)}"
+          "listed_on" => "{locale.date(row.listed_on, :month_and_day)}"
           "listed" | "sold_for" => "${@ledger.cell_text(row, field)}"
           else => "{@ledger.cell_text(row, field)}"
         }

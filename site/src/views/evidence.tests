@@ -37,7 +37,7 @@ test "the made-up sales can be sorted, and follow the kind of clothes" {
   tab.click("See the made-up sales")
   tab.click("Days to sell")
   first_row = css(".evidence tbody tr:first-child td")
-  expect tab.texts(first_row) == ["Feb 10, 2025", "$63", "3", "2", "$63"]
+  expect tab.texts(first_row) == ["Feb 10", "$63", "3", "2", "$63"]
   tab.type("Kind", "Shorts")
   expect tab.has_text(css(".evidence"), "sales of shorts")
   expect tab.texts(first_row)[1] != "$63"

@@ -34,7 +34,7 @@ pub view PriceChart(plan: Plan, offer: Amount?) {
       if offer is some(offered) {
         <line class="offered" x2="100%" y1="{scale.y(offered)}%" y2="{scale.y(offered)}%"/>
       }
-      for day in plan.weeks() key day.days_ahead {
+      for day in chart.dotted_weeks(plan) key day.days_ahead {
         lowest = day.lowest else continue
         <circle cx="{scale.x(day.days_ahead)}%" cy="{scale.y(lowest)}%" r="3.5"/>
       }

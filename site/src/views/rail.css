@@ -7,7 +7,13 @@
   background: linear-gradient(#cbb592, #a68d68) 0 5px / 100% 5px no-repeat;
 }
 
-.rail > button { flex: none }
+.adding {
+  display: grid;
+  flex: none;
+  gap: 0.25rem;
+  margin-top: 1rem;
+  text-align: center;
+}
 
 .rail :global([role="tablist"]) {
   flex-wrap: nowrap;
@@ -42,11 +48,11 @@
 .rail :global([role="tab"]:hover svg) { rotate: 5deg; opacity: 1 }
 
 .title {
-  max-width: 100%;
+  width: 100%;
   overflow: hidden;
   font-size: 0.85rem;
   text-overflow: ellipsis;
   white-space: nowrap;
 }
 
-small { font-size: 0.75rem }
+small, .muted { font-size: 0.75rem }

@@ -7,6 +7,12 @@ import ../money { spoken }
 import ./garment { Garment }
 
 pub view Rail() {
+  task show_the_open_item {
+    restart on desk.open.id
+
+    Window.scroll_into_view("item-{desk.open.id}")
+  }
+
   <div class="rail">
     <tabs.Tabs
       id="closet"
@@ -17,23 +23,31 @@ pub view Rail() {
     >
       view label(id) {
         if desk.items.first_where(item => item.id == id) is some(found) {
-          <Hanger item={found.answers}/>
+          <Hanger id={id} item={found.answers}/>
         }
       }
     </tabs.Tabs>
-    <button on.click={add_item()}><Icon name={icons.plus}/>"Add item"</button>
+    <div class="adding">
+      <button on.click={add_item()}><Icon name={icons.plus}/>"Add item"</button>
+      <span class="muted">"{desk.items.size} in your closet"</span>
+    </div>
   </div>
 }
 
-view Hanger(item: Answers) {
+view Hanger(id: Int, item: Answers) {
   <Garment kind={item.kind}/>
-  <span class="title">{item.title()}</span>
+  <span id="item-{id}" class="title">{item.title()}</span>
   <small>
     if item.offered() is some(offer) { "{spoken(offer)} offered" } else { "No offer" }
   </small>
 }
 
-fn add_item() {
+action add_item() {
+  restart if running
+
   desk.add_item()
+
+  // The rail scrolls first, so that the page ends up at the field.
+  await next_draw()
   Window.focus("name")
 }

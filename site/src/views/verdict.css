@@ -72,6 +72,24 @@ dd { margin: 0 }
   font-size: 0.8rem;
 }
 
+.advice-link {
+  position: sticky;
+  bottom: 0.75rem;
+  display: flex;
+  margin: 0.75rem auto 0;
+  padding: 0.6rem 1.25rem;
+  border: 1px solid var(--ink);
+  border-radius: 2rem;
+  background: var(--paper);
+  color: var(--ink);
+  font-weight: 700;
+  box-shadow: 0 2px 10px #0003;
+}
+
+@media (min-width: 62rem) {
+  .advice-link { display: none }
+}
+
 /* On a phone the tag hangs upright. */
 @container (max-width: 34rem) {
   .tag {

@@ -1,4 +1,5 @@
 // The offer and the advice on it, drawn as a price tag.
+import icons { Icon }
 import locale
 import ../chart
 import ../desk
@@ -9,7 +10,7 @@ import ./field { MoneyField }
 import ./ruler { Ruler }
 
 pub view Verdict() {
-  <section class="panel" aria-label="The advice">
+  <section id="advice" class="panel" aria-label="The advice">
     <div class="tag {chart.color_class(desk.advice)}">
       <div class="offer">
         <MoneyField
@@ -24,6 +25,19 @@ pub view Verdict() {
       <Figures plan={plan} offer={desk.offer}/>
     }
   </section>
+}
+
+// On a narrow screen the tag is out of sight while she answers the questions, so this stands in.
+pub view AdviceLink() {
+  if desk.current_plan is none { return }
+
+  <button
+    class="advice-link {chart.color_class(desk.advice)}"
+    on.click={Window.scroll_to("advice")}
+  >
+    {desk.advice.map(wording.headline) else "Enter an offer"}
+    <Icon name={icons.arrow_up}/>
+  </button>
 }
 
 view Answer() {

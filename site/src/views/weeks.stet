@@ -18,7 +18,7 @@ pub view Weeks(plan: Plan, offer: Amount?) {
     data_table.column("waiting", "Waiting is worth", sortable: false, numeric: true),
     data_table.column("sold", "Chance it's sold", sortable: false, numeric: true),
   ]
-  live weeks = data_table.table(rows(plan), row => "{row.date}", @columns, is_paged: false)
+  live weeks = data_table.table(rows(plan), row => "{row.date}", @columns)
 
   <section class="panel weeks">
     <h2>"Your lowest price, week by week"</h2>
@@ -28,12 +28,8 @@ pub view Weeks(plan: Plan, offer: Amount?) {
     if plan.listing.days_left > 0 and plan.today().lowest is not none {
       <PriceChart plan={plan} offer={offer}/>
     }
-    <data_table.Table
-      table={@weeks}
-      label="Lowest price by week"
-      cards={false}
-      style.max-height="34rem"
-    />
+    <data_table.Table table={@weeks} label="Lowest price by week" cards={false}/>
+    if @weeks.page_count > 1 { <data_table.Footer table={@weeks}/> }
   </section>
 }
 

@@ -58,3 +58,12 @@ test "on the last day there's one row and no chart" {
   expect table_rows(tab) == ["Today | $8.61 | $0.00 | 0%"]
   expect tab.count(css(".price-chart")) == 0
 }
+
+test "a long plan is in pages, and a short one after it starts from today again" {
+  tab = open_page()
+  tab.type("Gone by", "2027-07-09")
+  tab.click("Next page")
+  expect table_rows(tab).map(row => Text(row.cut('|').0)) == ["Jul 2 ", "Jul 9, last day "]
+  tab.click("2 weeks")
+  expect table_rows(tab).size == 3
+}

@@ -1,0 +1,64 @@
+import test_tabs { becomes_true, css, open_tab, wait }
+import ./pages { open_page }
+
+with test_tabs
+
+test "nothing is cut off on a phone" {
+  tab = open_page()
+  tab.resize(360, 740)
+  tab.click("See the made-up sales")
+  expect not tab.overflows_horizontally(css("html"))
+  for box in tab.bounding_boxes(css("table")) { expect box.x + box.width <= 344.0 }
+}
+
+test "on a phone, the advice stays in sight while she answers, and leads back to the tag" {
+  tab = open_page()
+  tab.resize(390, 800)
+  tab.click("Worn")
+  expect tab.texts(css(".advice-link")) == ["Take it"]
+  expect 0.0 < tab.bounding_box(css(".advice-link")).y < 800.0
+  tab.click(css(".advice-link"))
+  expect 0.0 <= tab.bounding_box(css(".tag")).y < 100.0
+}
+
+test "a new item comes into sight on a full rail" {
+  tab = open_page()
+  tab.resize(390, 800)
+  for name in ["A", "B", "C", "D"] {
+    tab.click("Add item")
+    expect becomes_true(1s, () => tab.is_focused("Name"))
+    expect 0.0 < tab.bounding_box("Name").y < 800.0
+    tab.type("Name", name)
+  }
+
+  rail = tab.bounding_box(css("[role=tablist]"))
+  expect tab.bounding_box(css("[role=tab][aria-selected=true]")).overlaps(rail)
+}
+
+test "two weeks later, the same offer is worth taking" {
+  tab = open_page()
+  tab.type("Name", "Camel coat")
+  tab.close()
+  wait(24h * 14)
+  later = open_tab("/")
+  expect later.value("Days listed") == "26"
+  expect later.texts(css(".answer h2")) == ["Take it"]
+  expect later.texts(css(".figure")) == ["$19.25", "$17.00", "$27.50", "59%"]
+}
+
+test "the largest and smallest answers are all drawn" {
+  tab = open_page()
+  price = each("0.01", "100,000")
+  for cost in ["Site's fee", "Flat fee", "Postage"] { tab.type(cost, "") }
+  tab.type("Listed price", price)
+  tab.type("Their offer", price)
+  tab.type("Days listed", "9999")
+  tab.type("Gone by", "2028-01-08")
+  expect tab.texts(css(".answer h2")) == ["Take it"]
+  expect [".ruler", ".receipt", ".price-chart", ".bars"].all(part => tab.count(css(part)) == 1)
+}
+
+test "random use never breaks the page" {
+  set_time_limit(120s)
+  open_page().run_random_steps(60)
+}
