@@ -42,7 +42,7 @@ fn next_step(plan: Plan, offer: Amount) -> Text {
       "Going by similar sales, {chance} of buyers would come up to {spoken(price)}."
     }
     (:decline, some(lowest)) => "You need {exact(lowest)} today, and few buyers come up that far."
-    (:decline, none) => "Even your full price wouldn't do, so raise it or cut your costs."
+    (:decline, none) => "Not even your full price would make up for that."
   }
 }
 

@@ -44,7 +44,7 @@ test "on the last day an offer only has to beat the fallback" {
   tab.type("If it doesn't sell, I'd get", "40")
   expect answer(tab) == [
     "Decline",
-    "Their offer leaves you $20.75 less than you'd get if it didn't sell. Even your full price wouldn't do, so raise it or cut your costs.",
+    "Their offer leaves you $20.75 less than you'd get if it didn't sell. Not even your full price would make up for that.",
   ]
   expect tab.texts(css(".figure")) == ["$19.25", "$40.00", "None", "0%"]
 }
