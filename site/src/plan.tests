@@ -49,6 +49,12 @@ test "each of her answers moves the worth of waiting the way that it should" {
   expect worth(Listing { ..coat(), today: date("2027-06-01") }) < usual
 }
 
+test "every sort of clothes gets each sort of advice" {
+  plan = plan_for(Listing { ..coat(), kind: each(Kind.all), condition: each(Condition.all) })
+  expect plan.advise(5) == :decline and plan.advise(45) == :accept
+  expect plan.advise(plan.lowest_to_counter() else panic("there's no lowest price")) is :counter(_)
+}
+
 test "there's no lowest price if the fallback beats the full price" {
   plan = plan_for(Listing { ..coat(), fallback: 37.26 })
   expect plan.days.all(day => day.lowest is none and day.waiting == 37.26)

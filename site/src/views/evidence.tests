@@ -30,6 +30,8 @@ test "the likely offers are sorted by the advice that they'd get" {
   parts = tab.bounding_boxes(css(".bar:nth-child(12) :is(.counter, .decline)"))
   full = tab.bounding_box(css(".bar:nth-child(12)")).height
   expect parts.map(part => (part.height / full * 27.0).round()) == [8.0, 2.0]
+  taken = tab.bounding_boxes(css(".bar .accept")).sum(part => part.height)
+  expect (taken / full * 27.0).round() == 67.0
 }
 
 test "the made-up sales can be sorted, and follow the kind of clothes" {
@@ -41,4 +43,11 @@ test "the made-up sales can be sorted, and follow the kind of clothes" {
   tab.type("Kind", "Shorts")
   expect tab.has_text(css(".evidence"), "sales of shorts")
   expect tab.texts(first_row)[1] != "$63"
+}
+
+test "the bars' axis runs to the end of the last whole band" {
+  tab = open_page()
+  tab.type("Listed price", "52")
+  expect tab.count(css(".bar")) == 18
+  expect tab.texts(css(".evidence .axis span")) == ["$0", "$27", "$54"]
 }

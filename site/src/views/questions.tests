@@ -41,3 +41,9 @@ test "the days listed go up at midnight" {
   tab.type("Days listed", "3")
   expect tab.value("Days listed") == "3"
 }
+
+test "today is her own day, and not the one in Greenwich" {
+  tab = open_page(zone: "Pacific/Auckland")
+  tab.click("Today")
+  expect tab.value("Gone by") == "2027-01-09"
+}

@@ -12,6 +12,9 @@ test "the ruler's labels and colors change where the advice does" {
     expect (tab.bounding_box(css(zone)).x - tape.x - tape.width * dollars / 50.0).abs() < 1.0
   }
 
+  pin = tab.bounding_box(css(".pin"))
+  expect (pin.x + pin.width / 2.0 - tape.x - tape.width * 30.0 / 50.0).abs() < 1.0
+
   tab.type("Their offer", "23.88")
   expect tab.texts(css(".answer h2")) == ["Decline"]
   tab.type("Their offer", "23.89")

@@ -1,4 +1,5 @@
 import test_tabs { BrowserTab, css }
+import ../helpers { is_near }
 import ../pages { open_page }
 
 with test_tabs
@@ -66,4 +67,14 @@ test "a long plan is in pages, and a short one after it starts from today again"
   expect table_rows(tab).map(row => Text(row.cut('|').0)) == ["Jul 2 ", "Jul 9, last day "]
   tab.click("2 weeks")
   expect table_rows(tab).size == 3
+}
+
+test "an offer above the listed price stretches the chart, and its dots with it" {
+  tab = open_page()
+  tab.type("Their offer", "100")
+  expect tab.attribute(css(".price-chart .offered"), "y1") == "0%"
+  expect tab.attribute(css(".price-chart .listed"), "y1") == "50%"
+  expect tab.count(css(".price-chart circle")) == 9
+  height = tab.attribute(css(".price-chart circle:first-of-type"), "cy") else ""
+  expect is_near(height.replace("%", "").to_float() else 0.0, 100.0 - 32.24)
 }
