@@ -20,10 +20,31 @@ pub fn Closet.new(first: Answers) -> Closet {
   Closet { items: [Item { id: 0, answers: first }], next_id: 1 }
 }
 
-pub fn Closet.place_of(self, id: Int) -> Size? { @items.find_where(item => item.id == id) }
+pub fn Closet.place_of(self, id: Int) -> Size? {
+  claim every place, item in @items { (item.id == id) == (result == some(place)) }
+
+  @items.find_where(item => item.id == id)
+}
+
+// The item that she chose, or the first if that one has gone.
+pub fn Closet.item_to_show(self, chosen_id: Int) -> Item {
+  claim every item in @items {
+    if item.id == chosen_id { result == item }
+  }
+
+  claim result.id == chosen_id or result == @items[0]
+
+  @items[@place_of(chosen_id) else 0]
+}
 
 // Hangs an item at that place, or at the end if there are fewer items now. It returns the new id.
 pub fn Closet.hang(edit self, answers: Answers, place: Size) -> Int {
+  spec at = min(place, old @items.size)
+  claim @items == old @items[..at] + [Item { id: result, answers }] + old @items[at..]
+
+  // No id is given out twice, so a tab that's out of date can't take one item for another.
+  claim old @next_id <= result < @next_id
+
   @items.insert(min(place, @items.size), Item { id: @next_id, answers })
   @next_id += 1
   @next_id - 1
@@ -31,6 +52,11 @@ pub fn Closet.hang(edit self, answers: Answers, place: Size) -> Int {
 
 // It does nothing if the item has gone, as when another tab removed it.
 pub fn Closet.update(edit self, id: Int, answers: Answers) {
+  claim @items.size == old @items.size and @next_id == old @next_id
+  claim every place, item in old @items {
+    @items[place] == if item.id == id { Item { id, answers } } else { item }
+  }
+
   place = @place_of(id) else return
   @items[place].answers = answers
 }
@@ -38,6 +64,16 @@ pub fn Closet.update(edit self, id: Int, answers: Answers) {
 // A blank item takes the place of the only one.
 pub fn Closet.remove(edit self, id: Int, today: Date) {
   claim every item in old @items { item.id == id or @items.has(item) }
+  claim every item in @items { item.id != id }
+  claim @next_id >= old @next_id
+
+  // The others keep their answers and their order.
+  spec others = old @items.filter(item => item.id != id)
+  claim if others.is_empty() {
+    @items.size == 1 and @items[0].answers == Answers { counted_on: today }
+  } else {
+    @items == others
+  }
 
   place = @place_of(id) else return
   if @items.size == 1 { _ = @hang(Answers { counted_on: today }, 1) }

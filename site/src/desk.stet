@@ -19,7 +19,7 @@ live chosen_id = storage.slot("chosen", 0, area: :session)
 
 pub live items = @saved.value.items
 pub live is_unreadable = @saved.is_unreadable
-pub live open = @items[@saved.value.place_of(@chosen_id.value) else 0]
+pub live open = @saved.value.item_to_show(@chosen_id.value)
 pub live item = @open.answers
 
 pub live similar = sales.similar_sales(@kind, @condition)

@@ -33,6 +33,19 @@ test "each item keeps its own answers through a reload, even half typed" {
   expect tab.value("Listed price") == "50" and tab.is_visible("Counter at $37")
 }
 
+test "changing or removing the middle item leaves its neighbors alone" {
+  tab = open_page()
+  add(tab, "Red dress")
+  add(tab, "Boots")
+  tab.click(css(".title", text: "Red dress"))
+  tab.type("Their offer", "12")
+  expect tab.texts(css(".rail small")) == ["$30 offered", "$12 offered", "No offer"]
+  tab.click("Remove")
+  tab.reload()
+  expect titles(tab) == ["Example coat", "Boots"]
+  expect tab.texts(css(".rail small")) == ["$30 offered", "No offer"]
+}
+
 test "Undo puts a removed item back in its place" {
   tab = open_page()
   add(tab, "Red dress")
