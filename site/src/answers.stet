@@ -93,7 +93,7 @@ fn Answers.days_listed_text(self, today: Date) -> Text {
   }
 }
 
-pub fn Answers.enter(edit self, question: Question, text: Str, today: Date) {
+fn Answers.enter(edit self, question: Question, text: Str, today: Date) {
   claim @text(question, today) == text
   claim every other: Question {
     other == question or @text(other, today) == old @text(other, today)
@@ -110,6 +110,29 @@ pub fn Answers.enter(edit self, question: Question, text: Str, today: Date) {
     :deadline => @deadline = text
     :fallback => @fallback = text
   }
+}
+
+// One thing that she does to an item. It's applied to the newest saved answers, so a tab that's out
+// of date can't undo what another tab did to the rest of them.
+pub type Change =
+  | enter(Question, Text)
+  | rename(Text)
+  | set_kind(Kind)
+  | set_condition(Condition)
+  | file_offer(Price)
+
+pub fn Answers.changed(self, change: Change, today: Date) -> Answers {
+  var answers = copy self
+  match change {
+    :enter(question, text) => answers.enter(question, text, today)
+    :rename(name) => answers.name = name
+    :set_kind(kind) => answers.kind = kind
+    :set_condition(condition) => answers.condition = condition
+    // Another tab may have filed it already, and entered the next buyer's.
+    :file_offer(offer) => if @offered() == some(offer) { answers = @with_offer_filed() }
+  }
+
+  answers
 }
 
 pub fn Answers.is_valid(self, question: Question, today: Date) -> Bool {
@@ -153,7 +176,7 @@ pub fn Answers.listing(self, today: Date) -> Listing? {
 pub fn Answers.offered(self) -> Price? { read_price(@offer) }
 
 // An offer that came to nothing still says something about the ones to come.
-pub fn Answers.with_offer_filed(self) -> Answers {
+fn Answers.with_offer_filed(self) -> Answers {
   offer = @offered() else return self
   separator = if @earlier_offers.is_blank() {
     ""

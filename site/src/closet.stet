@@ -1,7 +1,7 @@
 // Everything that she's selling.
 import json { Json }
 import time { Date }
-import ./answers { Answers }
+import ./answers { Answers, Change }
 
 pub data Item { key id: Int, answers: Answers }
 
@@ -50,19 +50,29 @@ pub fn Closet.hang(edit self, answers: Answers, place: Size) -> Int {
   @next_id - 1
 }
 
-// It does nothing if the item has gone, as when another tab removed it.
-pub fn Closet.update(edit self, id: Int, answers: Answers) {
+// It returns whether anything changed. The item may have gone, as when another tab removed it.
+pub fn Closet.update(edit self, id: Int, change: Change, today: Date) -> Bool {
+  claim result == (@items != old @items)
   claim @items.size == old @items.size and @next_id == old @next_id
   claim every place, item in old @items {
-    @items[place] == if item.id == id { Item { id, answers } } else { item }
+    @items[place]
+      == if item.id == id {
+        Item { id, answers: item.answers.changed(change, today) }
+      } else {
+        item
+      }
   }
 
-  place = @place_of(id) else return
-  @items[place].answers = answers
+  place = @place_of(id) else return false
+  changed = @items[place].answers.changed(change, today)
+  if changed == @items[place].answers { return false }
+  @items[place].answers = changed
+  true
 }
 
-// A blank item takes the place of the only one.
-pub fn Closet.remove(edit self, id: Int, today: Date) {
+// It returns the item, for Undo to put back. A blank item takes the place of the only one.
+pub fn Closet.remove(edit self, id: Int, today: Date) -> Item? {
+  claim result == old @items.first_where(item => item.id == id)
   claim every item in old @items { item.id == id or @items.has(item) }
   claim every item in @items { item.id != id }
   claim @next_id >= old @next_id
@@ -75,7 +85,7 @@ pub fn Closet.remove(edit self, id: Int, today: Date) {
     @items == others
   }
 
-  place = @place_of(id) else return
+  place = try @place_of(id)
   if @items.size == 1 { _ = @hang(Answers { counted_on: today }, 1) }
-  _ = @items.remove(place)
+  @items.remove(place)
 }

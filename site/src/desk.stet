@@ -3,9 +3,10 @@ import locale
 import storage
 import time { Date }
 import widgets/toasts
-import ./answers { Answers, Question }
+import ./answers { Answers, Change, Question }
 import ./closet { Closet }
 import ./clothes { Condition, Kind }
+import ./listing { Price }
 import ./plan { Plan }
 import ./sales
 
@@ -46,23 +47,20 @@ task follow_the_date {
 
 fn local_today() -> Date { locale.local_date(Clock.now()) else time.date(Clock.now()) }
 
-pub fn enter(question: Question, text: Str) {
-  var changed = copy @item
-  changed.enter(question, text, @today)
-  save(changed)
-}
+pub fn enter(question: Question, text: Str) { _ = save(:enter(question, text)) }
 
-pub fn rename(name: Str) { save(Answers { ..@item, name }) }
+pub fn rename(name: Str) { _ = save(:rename(name)) }
 
-pub fn set_kind(chosen: Kind) { save(Answers { ..@item, kind: chosen }) }
+pub fn set_kind(chosen: Kind) { _ = save(:set_kind(chosen)) }
 
-pub fn set_condition(chosen: Condition) { save(Answers { ..@item, condition: chosen }) }
+pub fn set_condition(chosen: Condition) { _ = save(:set_condition(chosen)) }
 
-pub fn file_offer() { save(@item.with_offer_filed()) }
+// It returns false if another tab has filed or replaced that offer.
+pub fn file_offer(offered: Price) -> Bool { save(:file_offer(offered)) }
 
-fn save(changed: Answers) {
-  id = @open.id
-  @saved.change(it => it.update(id, changed))
+fn save(change: Change) -> Bool {
+  (id, day) = (@open.id, @today)
+  @saved.change(it => it.update(id, change, day))
 }
 
 pub fn choose(id: Int) { @chosen_id.set(id) }
@@ -74,9 +72,9 @@ fn hang(added: Answers, place: Size) { choose(@saved.change(it => it.hang(added,
 pub action remove_item() {
   overlap if running
 
-  (removed, day) = (@open, @today)
-  place = @saved.value.place_of(removed.id) else return
-  @saved.change(it => it.remove(removed.id, day))
+  (id, day) = (@open.id, @today)
+  place = @saved.value.place_of(id) else return
+  removed = @saved.change(it => it.remove(id, day)) else return
   if await toasts.show_with_button("Removed “{removed.answers.title()}”.", "Undo") {
     hang(removed.answers, place)
   }

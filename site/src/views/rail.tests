@@ -77,6 +77,55 @@ test "two tabs share the closet, and each stays on its own item" {
   expect titles(first) == ["Example coat"] and first.value("Their offer") == "41"
 }
 
+// Has another tab change the saved closet, as this one would miss while it's frozen.
+fn change_unheard(tab: BrowserTab, before: Str, after: Str) {
+  saved = tab.stored(:local, "closet") else panic("nothing has been saved")
+  expect saved.contains(before)
+  tab.store(:local, "closet", saved.replace(before, after), is_heard: false)
+}
+
+test "a tab that missed another's change doesn't undo it" {
+  tab = open_page()
+  tab.type("Name", "Camel coat")
+  change_unheard(tab, `"price":"50"`, `"price":"60"`)
+  match each(0..4) {
+    0 => tab.type("Postage", "5")
+    1 => tab.type("Name", "Wool coat")
+    2 => tab.type("Kind", "Boots")
+    else => tab.click("Worn")
+  }
+
+  tab.reload()
+  expect tab.value("Listed price") == "60"
+}
+
+test "a tab that's out of date files its offer after the ones that it missed" {
+  tab = open_page()
+  tab.type("Name", "Camel coat")
+  change_unheard(tab, `"earlier_offers":"28"`, `"earlier_offers":"28, 26"`)
+  tab.click("They walked away")
+  expect tab.value("Earlier offers") == "28, 26, 30"
+  expect tab.is_visible("Added $30 to your earlier offers.")
+}
+
+test "a tab that's out of date doesn't file the next buyer's offer" {
+  tab = open_page()
+  tab.type("Name", "Camel coat")
+  change_unheard(tab, `"offer":"30"`, `"offer":"35"`)
+  tab.click("They walked away")
+  expect tab.value("Earlier offers") == "28" and tab.value("Their offer") == "35"
+  expect not tab.is_visible("Added $30 to your earlier offers.")
+}
+
+test "Undo puts back the item as it was last saved" {
+  tab = open_page()
+  tab.type("Name", "Camel coat")
+  change_unheard(tab, `"price":"50"`, `"price":"60"`)
+  tab.click("Remove")
+  tab.click("Undo")
+  expect tab.value("Listed price") == "60"
+}
+
 test "she's told if her saved closet can't be read" {
   tab = open_page()
   tab.store(:local, "closet", each("nonsense", `{"items":[],"next_id":0}`))

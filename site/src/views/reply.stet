@@ -3,12 +3,13 @@ import storage
 import widgets/toasts
 import ../advice { Advice }
 import ../desk
-import ../money { Amount, spoken }
+import ../listing { Price }
+import ../money { spoken }
 import ../replies { Tone }
 
 live tone = storage.slot("tone", Tone.friendly)
 
-pub view Reply(advice: Advice, offer: Amount) {
+pub view Reply(advice: Advice, offer: Price) {
   live message = replies.reply(advice, offer, @tone.value)
 
   <section class="panel">
@@ -32,9 +33,8 @@ pub view Reply(advice: Advice, offer: Amount) {
   </section>
 }
 
-fn file_offer(offer: Amount) {
-  toasts.show("Added {spoken(offer)} to your earlier offers.")
-  desk.file_offer()
+fn file_offer(offer: Price) {
+  if desk.file_offer(offer) { toasts.show("Added {spoken(offer)} to your earlier offers.") }
   Window.focus("offer")
 }
 
