@@ -122,6 +122,18 @@ pub type Change =
   | file_offer(Price)
 
 pub fn Answers.changed(self, change: Change, today: Date) -> Answers {
+  // It changes what it names, and no other answer.
+  claim result.name == if change is :rename(name) { name } else { @name }
+  claim result.kind == if change is :set_kind(kind) { kind } else { @kind }
+  claim result.condition == if change is :set_condition(condition) { condition } else { @condition }
+  claim every question: Question {
+    match (change, question) {
+      (:enter(asked, text), _) if asked == question => result.text(question, today) == text
+      (:file_offer(_), :offer | :earlier_offers) => true
+      else => result.text(question, today) == @text(question, today)
+    }
+  }
+
   var answers = copy self
   match change {
     :enter(question, text) => answers.enter(question, text, today)
@@ -149,12 +161,15 @@ pub fn Answers.is_valid(self, question: Question, today: Date) -> Bool {
 
 // The answers that she has to give or mend before there can be a plan, which needs no offer.
 pub fn Answers.missing(self, today: Date) -> List<Question> {
+  claim result.is_empty() == (@listing(today) is not none)
+
   Question.all.filter(question => question != :offer and not @is_valid(question, today))
 }
 
 pub fn Answers.listing(self, today: Date) -> Listing? {
   claim (result is not none)
     == every question: Question { question == :offer or @is_valid(question, today) }
+  claim if result is some(listing) { @describe(listing, today) }
 
   Listing {
     kind: @kind,
@@ -173,7 +188,39 @@ pub fn Answers.listing(self, today: Date) -> Listing? {
   }
 }
 
-pub fn Answers.offered(self) -> Price? { read_price(@offer) }
+// The listing has what shows in each field, under that field's question. This doesn't go by the
+// `read_` functions below, so that it checks them too.
+pub spec fn Answers.describe(self, listing: Listing, today: Date) -> Bool {
+  deadline = Date.parse(@text(:deadline, today)) else return false
+  earlier = typed.amounts(@text(:earlier_offers, today)) else return false
+  (days, rate) = (@text(:days_listed, today), @text(:fee_rate, today))
+
+  listing.kind == @kind
+    and listing.condition == @condition
+    and typed.amount(@text(:price, today)) == some(listing.price)
+    and listing.days_listed
+      == (if days.is_blank() { some(0) } else { days.trim().parse_digits(10) })
+    and listing.earlier_offers == earlier.filter(offer => offer != 0)
+    and listing.costs.fee_rate == (if rate.is_blank() { some(0) } else { typed.rate(rate) })
+    and means(@text(:flat_fee, today), listing.costs.flat_fee)
+    and means(@text(:postage, today), listing.costs.postage)
+    and means(@text(:fallback, today), listing.fallback)
+    and listing.today == today
+    and listing.days_left == time.days_between(today, deadline)
+}
+
+// A blank cost counts as nothing.
+spec fn means(text: Str, cost: Amount) -> Bool {
+  if text.is_blank() { cost == 0 } else { typed.amount(text) == some(cost) }
+}
+
+pub fn Answers.offered(self) -> Price? {
+  claim every offer: Price {
+    (result == some(offer)) == (typed.amount(@offer) == some(offer))
+  }
+
+  read_price(@offer)
+}
 
 // An offer that came to nothing still says something about the ones to come.
 fn Answers.with_offer_filed(self) -> Answers {
@@ -193,25 +240,49 @@ fn Answers.with_offer_filed(self) -> Answers {
   }
 }
 
+// Each day that passes is one more day listed.
+pub proof fn the_days_listed_keep_count(answers: Answers, first: Listing, later: Listing) {
+  require answers.counted_on <= first.today <= later.today
+  require answers.listing(first.today) == some(first), answers.listing(later.today) == some(later)
+  claim later.days_listed - first.days_listed == time.days_between(first.today, later.today)
+  claim later.days_listed + later.days_left == first.days_listed + first.days_left
+
+  if read_days(answers.days_listed) is some(days) {
+    days_read_back(days + time.days_between(answers.counted_on, first.today))
+    days_read_back(days + time.days_between(answers.counted_on, later.today))
+  }
+}
+
+proof fn days_read_back(days: Int) {
+  require 0 <= days <= 100_000_000
+  claim read_days("{days}") == DaysListed.of(days)
+
+  number_reads_back(days, 0)
+  prove "{days}".trim() == "{days}"
+  prove not "{days}".is_blank()
+}
+
 pub proof fn the_offer_is_no_part_of_the_listing(answers: Answers, offer: Text, today: Date) {
   claim Answers { ..answers, offer }.listing(today) == answers.listing(today)
 }
 
 fn read_price(text: Str) -> Price? { Price.of(try typed.amount(text)) }
 
-fn read_cost(text: Str) -> Amount? { typed.amount(or_zero(text)) }
+fn read_cost(text: Str) -> Amount? {
+  if text.is_blank() { some(0) } else { typed.amount(text) }
+}
 
-fn read_rate(text: Str) -> FeeRate? { typed.rate(or_zero(text)) }
+fn read_rate(text: Str) -> FeeRate? {
+  if text.is_blank() { some(0) } else { typed.rate(text) }
+}
 
-fn read_days(text: Str) -> DaysListed? { DaysListed.of(try or_zero(text).parse_digits(10)) }
+fn read_days(text: Str) -> DaysListed? {
+  if text.is_blank() { some(0) } else { DaysListed.of(try text.trim().parse_digits(10)) }
+}
 
 // Someone who types 0 here means that there were none.
 fn read_offers(text: Str) -> List<Amount>? { (try typed.amounts(text)).filter(offer => offer > 0) }
 
 fn read_deadline(text: Str, today: Date) -> DaysLeft? {
   DaysLeft.of(time.days_between(today, try Date.parse(text)))
-}
-
-fn or_zero(text: Str) -> Str {
-  if text.is_blank() { "0" } else { text.trim() }
 }

@@ -56,3 +56,13 @@ test "an offer joins the earlier ones, however those were typed, and only once" 
   expect filed.offer == "" and filed.earlier_offers == "28, 1200.50"
   expect Answers { ..answers, earlier_offers: " " }.with_offer_filed().earlier_offers == "1200.50"
 }
+
+test "days listed that pass the limit stop the advice, and don't wrap or panic" {
+  answers = Answers { ..typed_coat(), days_listed: " 9998 " }
+  expect answers.listing(date("2027-01-09"))?.days_listed == some(9999)
+  expect answers.missing(date("2027-01-10")) == [:days_listed]
+}
+
+test "a clock that's set back doesn't take days off" {
+  expect typed_coat().listing(date("2027-01-07"))?.days_listed == some(12)
+}
