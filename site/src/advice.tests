@@ -34,3 +34,19 @@ test "the full price is declined if it would lose her money" {
   expect cheap.advise(4) == :decline and cheap.advise(5) == :decline
   expect cheap.advise(6) == :accept
 }
+
+test "a counter is in whole dollars even where that gains her nothing" {
+  // The fee is $4.51 on $34.99 and $4.52 on $35, so both leave her $30.48.
+  tied = Position { ..position(), costs: Costs { fee_rate: 12.9 }, waiting: 30.48 }
+  expect tied.lowest_price() == some(34.99)
+  expect tied.advise(28) == :counter(35)
+}
+
+test "the listed price is asked for, cents and all, if it gains the most" {
+  // The keenest buyer would stop at $41.75, so as many would pay $41.50 as $41.
+  expect Position { ..position(), listed: 41.50 }.advise(33.40) == :counter(41.50)
+}
+
+test "with no round price within reach, the counter is her lowest price" {
+  expect Position { ..position(), waiting: 31.18 }.advise(32.50) == :counter(40.20)
+}

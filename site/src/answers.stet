@@ -256,10 +256,6 @@ pub proof fn the_days_listed_keep_count(answers: Answers, first: Listing, later:
 proof fn days_read_back(days: Int) {
   require 0 <= days <= 100_000_000
   claim read_days("{days}") == DaysListed.of(days)
-
-  number_reads_back(days, 0)
-  prove "{days}".trim() == "{days}"
-  prove not "{days}".is_blank()
 }
 
 pub proof fn the_offer_is_no_part_of_the_listing(answers: Answers, offer: Text, today: Date) {

@@ -18,10 +18,17 @@ pub fn Haggling.of(similar: [Sale]) -> Haggling {
   Haggling { reach: stretches[stretches.size * 9 / 10], stretches }
 }
 
-// The share of buyers who would come up from `offer` to `price`.
+// How many of the buyers would come up from `offer` to `price`.
+pub fn Haggling.willing(self, offer: Amount, price: Usd) -> Size {
+  @stretches.count(stretch => offer * stretch >= price * 100)
+}
+
 pub fn Haggling.chance_of_yes(self, offer: Amount, price: Usd) -> F64 {
-  willing = @stretches.count(stretch => offer * stretch >= price * 100)
-  F64(willing) / F64(@stretches.size)
+  F64(@willing(offer, price)) / F64(@stretches.size)
+}
+
+pub fn Haggling.is_within_reach(self, offer: Amount, price: Usd) -> Bool {
+  offer * @reach >= price * 100
 }
 
 // The lowest offer from which `price` is within reach.
@@ -30,9 +37,4 @@ pub fn Haggling.lowest_opening(self, price: Amount) -> Amount {
   claim every offer: Amount { (offer >= result) == (offer * @reach >= price * 100) }
 
   Usd.units((price.units * 100).ceil_div(@reach))
-}
-
-// The whole-dollar prices within reach at which the buyers would stop, if they began at `offer`.
-pub fn Haggling.top_prices(self, offer: Amount) -> List<Usd> {
-  @stretches.map(stretch => Usd(offer.units * min(stretch, @reach) / 10_000))
 }

@@ -57,6 +57,8 @@ pub fn Plan.weeks(self) -> List<Day> {
 }
 
 pub fn Plan.advise(self, offer: Amount) -> Advice {
+  claim never panics
+  claim terminates
   claim if result is :counter(price) { offer < price <= @listing.price }
 
   // The advice agrees with the lowest price that she's shown.
