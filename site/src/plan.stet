@@ -25,6 +25,8 @@ pub type Plan {
   pub readonly days: List<Day>,
 }
   claim @days.size == @listing.days_left + 1
+  claim every i, day in @days { day.days_ahead == i }
+  claim @days[@listing.days_left].waiting == @listing.fallback
   claim every day in @days {
     day.lowest == @listing.costs.lowest_price(day.waiting, @listing.price)
   }
@@ -36,6 +38,7 @@ pub type Plan {
 
 pub fn Plan.of(listing: Listing, similar: [Sale]) -> Plan {
   claim result.listing == listing
+  claim every i, day in result.days { listing.today.plus_days(i) == some(day.date) }
 
   expected = Forecast.of(listing, similar)
   takes = expected.offers.map(offer => listing.costs.proceeds(offer))
@@ -53,7 +56,11 @@ pub fn Plan.today(self) -> Day { @days[0] }
 
 // The first day of each week, counting from today, and then the last day.
 pub fn Plan.weeks(self) -> List<Day> {
-  @days.filter(day => day.days_ahead % 7 == 0 or day.days_ahead == @listing.days_left)
+  claim result.size == Int(@listing.days_left).ceil_div(7) + 1
+  claim every week, day in result { day == @days[min(7 * week, @listing.days_left)] }
+
+  last = Int(@listing.days_left)
+  List.filled_by(last.ceil_div(7) + 1, week => @days[min(7 * week, last)])
 }
 
 pub fn Plan.advise(self, offer: Amount) -> Advice {
@@ -61,7 +68,8 @@ pub fn Plan.advise(self, offer: Amount) -> Advice {
   claim terminates
   claim if result is :counter(price) { offer < price <= @listing.price }
 
-  // The advice agrees with the lowest price that she's shown.
+  // The advice agrees with the worth of waiting and the lowest price that she's shown.
+  claim (result is :accept) == (@listing.costs.proceeds(offer) >= @today().waiting)
   claim if @today().lowest is some(lowest) {
     (result is :accept) == (offer >= lowest) and if result is :counter(price) { price >= lowest }
   }
@@ -92,6 +100,15 @@ pub fn Plan.lowest_to_counter(self) -> Amount? { @haggling.lowest_opening(try @t
 
 // The first day on which she'd accept this much.
 pub fn Plan.first_day_for(self, offer: Amount) -> Day? {
+  claim if result is some(first) { @days.has(first) }
+  claim every day in @days {
+    if day.lowest is some(lowest) {
+      (offer >= lowest) == (result is some(first) and first.days_ahead <= day.days_ahead)
+    }
+  }
+
+  claim (result is some(first) and first.days_ahead == 0) == (@advise(offer) is :accept)
+
   @days.first_where(day => @listing.costs.proceeds(offer) >= day.waiting)
 }
 
@@ -116,5 +133,13 @@ pub proof fn the_lowest_price_never_rises(plan: Plan, day: Int) {
   require 1 <= day < plan.days.size
   claim if plan.days[day - 1].lowest is some(earlier) {
     plan.days[day].lowest is some(later) and later <= earlier
+  }
+}
+
+pub proof fn no_lowest_price_loses_money(plan: Plan) {
+  claim every day in plan.days {
+    if day.lowest is some(lowest) {
+      lowest <= plan.listing.price and plan.listing.costs.proceeds(lowest) >= plan.listing.fallback
+    }
   }
 }
