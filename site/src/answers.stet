@@ -2,6 +2,7 @@
 // typed it, so a form that's half filled in is still there when she comes back.
 import json { Json }
 import time { Date }
+import ./amount_list
 import ./clothes { Condition, Kind }
 import ./costs { Costs }
 import ./listing { DaysLeft, DaysListed, Listing, Price }
@@ -134,6 +135,8 @@ pub fn Answers.changed(self, change: Change, today: Date) -> Answers {
     }
   }
 
+  claim if change is :file_offer(offer) and @offered() != some(offer) { result == self }
+
   var answers = copy self
   match change {
     :enter(question, text) => answers.enter(question, text, today)
@@ -192,7 +195,7 @@ pub fn Answers.listing(self, today: Date) -> Listing? {
 // `read_` functions below, so that it checks them too.
 pub spec fn Answers.describe(self, listing: Listing, today: Date) -> Bool {
   deadline = Date.parse(@text(:deadline, today)) else return false
-  earlier = typed.amounts(@text(:earlier_offers, today)) else return false
+  earlier = amount_list.amounts(@text(:earlier_offers, today)) else return false
   (days, rate) = (@text(:days_listed, today), @text(:fee_rate, today))
 
   listing.kind == @kind
@@ -225,19 +228,19 @@ pub fn Answers.offered(self) -> Price? {
 // An offer that came to nothing still says something about the ones to come.
 fn Answers.with_offer_filed(self) -> Answers {
   offer = @offered() else return self
-  separator = if @earlier_offers.is_blank() {
-    ""
-  } else if @earlier_offers.trim().ends_with(",") {
-    " "
-  } else {
-    ", "
-  }
+  Answers { ..self, offer: "", earlier_offers: amount_list.with_added(@earlier_offers, offer) }
+}
 
-  Answers {
-    ..self,
-    offer: "",
-    earlier_offers: "{@earlier_offers.trim()}{separator}{money.plain(offer)}",
-  }
+// Filing adds just that offer, after the earlier ones. Nothing else changes, and it's filed only
+// once.
+pub proof fn filing_adds_just_that_offer(answers: Answers, offer: Price, listing: Listing) {
+  require answers.offered() == some(offer), answers.listing(listing.today) == some(listing)
+
+  spec filed = answers.changed(:file_offer(offer), listing.today)
+  claim filed.offered() is none
+  claim filed.listing(listing.today) is some(after)
+    and after.earlier_offers == listing.earlier_offers + [offer]
+    and listing == Listing { ..after, earlier_offers: listing.earlier_offers }
 }
 
 // Each day that passes is one more day listed.
@@ -277,7 +280,9 @@ fn read_days(text: Str) -> DaysListed? {
 }
 
 // Someone who types 0 here means that there were none.
-fn read_offers(text: Str) -> List<Amount>? { (try typed.amounts(text)).filter(offer => offer > 0) }
+fn read_offers(text: Str) -> List<Amount>? {
+  (try amount_list.amounts(text)).filter(offer => offer > 0)
+}
 
 fn read_deadline(text: Str, today: Date) -> DaysLeft? {
   DaysLeft.of(time.days_between(today, try Date.parse(text)))

@@ -21,18 +21,6 @@ pub fn rate(text: Str) -> FeeRate? {
   FeeRate.of(Percent.units(try hundredths(trimmed.strip_suffix("%") else trimmed)))
 }
 
-// Reads "25, 28" or "25 28". It refuses "90,100", which could be one amount or two.
-pub fn amounts(text: Str) -> List<Amount>? {
-  var found = List<Amount>()
-  for word in text.words() {
-    number = word.strip_suffix(",") else word
-    if number.has(',') { return none }
-    if not number.is_empty() { found.push(try amount(number)) }
-  }
-
-  found
-}
-
 // The text is just that many hundredths, with no digit dropped or rounded.
 pub spec fn spells(text: [u8], hundredths: Int) -> Bool {
   (whole, after_point) = text.trim().cut('.')
@@ -52,7 +40,13 @@ fn hundredths(text: Str) -> Int? {
   (whole, after_point) = text.trim().cut('.')
   decimals = after_point else ""
   if decimals.size > 2 or (whole.is_empty() and decimals.is_empty()) { return none }
-  "{try without_thousands_commas(whole)}{decimals.pad_end(2, fill: '0')}".parse_digits(10)
+  zeros = match decimals.size {
+    0 => "00"
+    1 => "0"
+    else => ""
+  }
+
+  "{try without_thousands_commas(whole)}{decimals}{zeros}".parse_digits(10)
 }
 
 fn without_thousands_commas(whole: Str) -> Text? {
@@ -82,27 +76,27 @@ proof fn replacing_commas_drops_them(text: [u8]) {
   }
 }
 
-// Whatever amount the page writes, in a sentence, on a receipt or in a field, reads as that amount.
+// Whatever amount the page writes, in a sentence or on a receipt, reads as that amount.
 pub proof fn written_amounts_read_back(written: Amount) {
   claim amount(money.exact(written)) == some(written)
   claim amount(money.spoken(written)) == some(written)
-  claim amount(money.plain(written)) == some(written)
 
   grouped = decimal_with_commas(written.units / 100)
   amount_reads_as(money.exact(written), grouped, point_and_cents(written.units), written)
   amount_reads_as(money.spoken(written), grouped, any_cents(written.units), written)
-  amount_reads_as(
-    money.plain(written),
-    decimal(written.units / 100),
-    any_cents(written.units),
-    written,
-  )
+}
+
+pub proof fn plain_amounts_read_back(text: Str, written: Amount) {
+  require text == money.plain(written)
+  claim amount(text) returns _ and amount(text) == some(written)
+
+  amount_reads_as(text, decimal(written.units / 100), any_cents(written.units), written)
 }
 
 proof fn amount_reads_as(text: Str, whole: [u8], cents: [u8], written: Amount) {
   require text == "$" + whole + cents or text == whole + cents
   require is_written(whole, cents, written)
-  claim amount(text) == some(written)
+  claim amount(text) returns _ and amount(text) == some(written)
 
   prove text.trim() == text
 
@@ -118,14 +112,14 @@ spec fn is_written(whole: [u8], cents: [u8], written: Amount) -> Bool {
 
 proof fn number_reads_as(text: Str, whole: [u8], cents: [u8], written: Amount) {
   require text == whole + cents, is_written(whole, cents, written)
+  claim hundredths(text) returns _
   claim hundredths(text) == some(written.units)
 
   dollars = written.units / 100
   (before, after) = text.cut('.')
   dollars_read_back(before, dollars)
   decimals = after else ""
-  prove decimals.size == 0 or decimals == zero_padded(written.units % 100, 2)
-  padded = decimals.pad_end(2, fill: '0')
+  padded = if decimals.size == 0 { "00".bytes } else { decimals }
   prove padded == [u8(48 + written.units % 100 / 10), u8(48 + written.units % 10)]
   decimal_back(dollars)
   prove (decimal(dollars) + padded).parse_digits(10) == some(written.units)
@@ -134,6 +128,7 @@ proof fn number_reads_as(text: Str, whole: [u8], cents: [u8], written: Amount) {
 proof fn dollars_read_back(whole: Str, dollars: Int) {
   require 0 <= dollars <= 100_000
   require whole == decimal(dollars) or whole == decimal_with_commas(dollars)
+  claim without_thousands_commas(whole) returns _
   claim without_thousands_commas(whole) is some(digits) and digits == decimal(dollars)
 
   replacing_commas_drops_them(whole)
