@@ -67,15 +67,11 @@ proof fn a_number_joins_the_list(list: [u8], separator: [u8], number: [u8]) {
   require number.size > 0, every c in number { not c.is_space() and c != ',' }
   claim numbers_in(list + separator + number) == numbers_in(list) + [number]
 
-  one_word(number)
   prove numbers_in(number) == [number]
-  if list.ends_with(",") {
-    a_space_parts_words(list, ' ', number)
-    prove list + separator + number == list + [' '] + number
-  } else if list.size > 0 {
+
+  if list.size > 0 and not list.ends_with(",") {
     a_last_comma_is_no_number(list)
     a_space_parts_words(list + ",", ' ', number)
-    prove list + separator + number == list + "," + [' '] + number
   }
 }
 
@@ -87,14 +83,7 @@ proof fn a_last_comma_is_no_number(text: [u8]) {
     word = text[at + 1..]
     a_space_parts_words(text[..at], text[at], word + ",")
     one_word(word)
-    one_word(word + ",")
     prove text == text[..at] + [text[at]] + word
-    prove text + "," == text[..at] + [text[at]] + (word + ",")
-    prove number_in(word + ",") == number_in(word)
-  } else {
-    one_word(text)
-    one_word(text + ",")
-    prove number_in(text + ",") == number_in(text)
   }
 }
 

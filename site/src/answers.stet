@@ -6,7 +6,7 @@ import ./amount_list
 import ./clothes { Condition, Kind }
 import ./costs { Costs }
 import ./listing { DaysLeft, DaysListed, Listing, Price }
-import ./money { Amount, FeeRate }
+import ./money { Amount, FeeRate, Usd }
 import ./typed
 
 pub data Answers {
@@ -213,8 +213,8 @@ pub spec fn Answers.describe(self, listing: Listing, today: Date) -> Bool {
 }
 
 // A blank cost counts as nothing.
-spec fn means(text: Str, cost: Amount) -> Bool {
-  if text.is_blank() { cost == 0 } else { typed.amount(text) == some(cost) }
+pub spec fn means(text: Str, cost: Usd) -> Bool {
+  if text.is_blank() { cost == 0 } else { typed.amount(text) is some(amount) and amount == cost }
 }
 
 pub fn Answers.offered(self) -> Price? {

@@ -40,10 +40,10 @@ view OpenItem() {
   <div class="desk">
     <div class="findings">
       <Verdict/>
-      if (desk.current_plan, desk.offer, desk.advice) is (some(plan), some(offer), some(advice)) {
+      if desk.report is some(report) {
         <div class="pair">
-          <Reply advice={advice} offer={offer}/>
-          <Receipts costs={plan.listing.costs} offer={offer} advice={advice}/>
+          <Reply report={report}/>
+          <Receipts receipts={report.receipts}/>
         </div>
       }
     </div>

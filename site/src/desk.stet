@@ -8,6 +8,7 @@ import ./closet { Closet }
 import ./clothes { Condition, Kind }
 import ./listing { Price }
 import ./plan { Plan }
+import ./report { Report }
 import ./sales
 
 pub var today = local_today()
@@ -27,9 +28,9 @@ pub live similar = sales.similar_sales(@kind, @condition)
 pub live current_plan = @listing.map(it => Plan.of(it, @similar))
 pub live offer = @item.offered()
 
-pub live advice = match (@current_plan, @offer) {
-  (some(planned), some(offered)) => some(planned.advise(offered))
-  else => none
+pub live report = match @current_plan {
+  some(planned) => Report.of(@item, @today, planned)
+  none => none
 }
 
 // These stand between the answers and the slower sums, so that a new offer doesn't redo those.

@@ -13,6 +13,9 @@ pub table Tone | label: Str {
 pub Tone is Json
 
 pub fn reply(advice: Advice, offer: Amount, tone: Tone) -> Text {
+  // A counter ends on her price, and the other replies on the buyer's.
+  claim ends_on(result, spoken(if advice is :counter(price) { price } else { offer }))
+
   match advice {
     :accept => acceptance(spoken(offer), tone)
     :counter(price) => counteroffer(spoken(offer), spoken(price), tone)
@@ -20,7 +23,17 @@ pub fn reply(advice: Advice, offer: Amount, tone: Tone) -> Text {
   }
 }
 
+// The message has that price, and no digit after it.
+pub spec fn ends_on(message: [u8], price: [u8]) -> Bool {
+  end = message.find_last_where(c => c.is_digit()) else return false
+  message[..end + 1].ends_with(price)
+}
+
+spec fn is_figure(text: [u8]) -> Bool { text.last() is some(c) and c.is_digit() }
+
 fn acceptance(offer: Str, tone: Tone) -> Text {
+  claim if is_figure(offer) { ends_on(result, offer) }
+
   match tone {
     :friendly => "Hi! Yes, {offer} works for me. Thank you so much, and I hope you love it!"
     :brief => "{offer} works. It's yours!"
@@ -29,6 +42,8 @@ fn acceptance(offer: Str, tone: Tone) -> Text {
 }
 
 fn counteroffer(offer: Str, price: Str, tone: Tone) -> Text {
+  claim if is_figure(price) { ends_on(result, price) }
+
   match tone {
     :friendly => "Hi, and thanks for the offer! I can't quite do {offer}, but I'd be happy to let it go for {price}. Would that work for you?"
     :brief => "Thanks! Could you do {price}?"
@@ -37,6 +52,8 @@ fn counteroffer(offer: Str, price: Str, tone: Tone) -> Text {
 }
 
 fn refusal(offer: Str, tone: Tone) -> Text {
+  claim if is_figure(offer) { ends_on(result, offer) }
+
   match tone {
     :friendly => "Hi, and thanks for your interest! I'm afraid {offer} is lower than I can go right now, but you're very welcome to make another offer."
     :brief => "Thanks, but I'll pass at {offer}."

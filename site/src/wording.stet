@@ -5,11 +5,19 @@ import ./plan { Day, Plan }
 import ./sales { Sale }
 
 pub fn headline(advice: Advice) -> Text {
+  claim says(result, advice)
+
   match advice {
     :accept => "Take it"
     :counter(price) => "Counter at {spoken(price)}"
     :decline => "Decline"
   }
+}
+
+pub spec fn says(text: [u8], advice: Advice) -> Bool {
+  (text == "Take it") == (advice is :accept)
+    and (text == "Decline") == (advice is :decline)
+    and if advice is :counter(price) { text == "Counter at " + spoken(price) }
 }
 
 pub fn reason(plan: Plan, offer: Amount) -> Text {

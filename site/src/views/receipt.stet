@@ -1,30 +1,18 @@
 // Where each cent of a price goes.
-import ../advice { Advice }
-import ../costs { Costs }
-import ../money { Amount, Usd, exact }
+import ../money { exact }
+import ../receipt { Receipt }
 
-pub view Receipts(costs: Costs, offer: Amount, advice: Advice) {
+pub view Receipts(receipts: List<Receipt>) {
   <div class="receipts">
-    <Receipt title="Their offer" costs={costs} price={offer}/>
-    if advice is :counter(price) {
-      <Receipt title="Your counter" costs={costs} price={price}/>
+    for receipt in receipts key receipt.title {
+      <section class="receipt">
+        <h3>{receipt.title}</h3>
+        <dl>
+          for line in receipt.lines key line.name {
+            <div><dt>{line.name}</dt><dd>{exact(line.amount)}</dd></div>
+          }
+        </dl>
+      </section>
     }
   </div>
-}
-
-view Receipt(title: Str, costs: Costs, price: Amount) {
-  <section class="receipt">
-    <h3>{title}</h3>
-    <dl>
-      <Line name="Price" amount={price}/>
-      <Line name="Site's fee" amount={-costs.commission(price)}/>
-      <Line name="Flat fee" amount={-costs.flat_fee}/>
-      <Line name="Postage" amount={-costs.postage}/>
-      <Line name="You keep" amount={costs.proceeds(price)}/>
-    </dl>
-  </section>
-}
-
-view Line(name: Str, amount: Usd) {
-  <div><dt>{name}</dt><dd>{exact(amount)}</dd></div>
 }

@@ -5,6 +5,9 @@ with test_tabs
 
 test "there's a receipt for the offer, and one for the counter" {
   tab = open_page()
+  expect tab.texts(css(".receipt h3")) == ["Their offer", "Your counter"]
+  expect tab.texts(css(".receipt:first-child dt"))
+    == ["Price", "Site's fee", "Flat fee", "Postage", "You keep"]
   expect tab.texts(css(".receipt:first-child dd"))
     == ["$30.00", "−$3.00", "−$0.30", "−$7.45", "$19.25"]
   expect tab.texts(css(".receipt:last-child dd"))

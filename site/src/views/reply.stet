@@ -1,16 +1,16 @@
 import icons { Icon }
 import storage
 import widgets/toasts
-import ../advice { Advice }
 import ../desk
 import ../listing { Price }
 import ../money { spoken }
 import ../replies { Tone }
+import ../report { Report }
 
 live tone = storage.slot("tone", Tone.friendly)
 
-pub view Reply(advice: Advice, offer: Price) {
-  live message = replies.reply(advice, offer, @tone.value)
+pub view Reply(report: Report) {
+  live message = report.reply(@tone.value)
 
   <section class="panel">
     <header class="row">
@@ -28,7 +28,7 @@ pub view Reply(advice: Advice, offer: Price) {
       <button class="primary" on.click={copy_reply(@message)}>
         <Icon name={icons.clipboard_copy}/>"Copy reply"
       </button>
-      <button on.click={file_offer(offer)}>"They walked away"</button>
+      <button on.click={file_offer(report.offer)}>"They walked away"</button>
     </div>
   </section>
 }

@@ -11,7 +11,7 @@ import ./ruler { Ruler }
 
 pub view Verdict() {
   <section id="advice" class="panel" aria-label="The advice">
-    <div class="tag {chart.color_class(desk.advice)}">
+    <div class="tag {chart.color_class(desk.report?.advice)}">
       <div class="offer">
         <MoneyField
           question={:offer}
@@ -32,25 +32,25 @@ pub view AdviceLink() {
   if desk.current_plan is none { return }
 
   <button
-    class="advice-link {chart.color_class(desk.advice)}"
+    class="advice-link {chart.color_class(desk.report?.advice)}"
     on.click={Window.scroll_to("advice")}
   >
-    {desk.advice.map(wording.headline) else "Enter an offer"}
+    {desk.report?.headline else "Enter an offer"}
     <Icon name={icons.arrow_up}/>
   </button>
 }
 
 view Answer() {
-  match (desk.current_plan, desk.offer) {
-    (some(plan), some(offer)) => {
-      <h2>{wording.headline(plan.advise(offer))}</h2>
-      <p>{wording.reason(plan, offer)}</p>
+  match (desk.current_plan, desk.report) {
+    (_, some(report)) => {
+      <h2>{report.headline}</h2>
+      <p>{report.reason}</p>
     }
     (some(_), none) => {
       <h2>"Got an offer?"</h2>
       <p>"Enter it to see what to do. Your lowest price for each week is ready below."</p>
     }
-    (none, _) => {
+    (none, none) => {
       labels = desk.item.missing(desk.today).map(question => "“{question.label}”")
       <h2>"Nearly there"</h2>
       <p>"Fill in or correct {locale.list(labels)} to get advice."</p>

@@ -1,0 +1,12 @@
+// The claims say which price a reply ends on. These say that its words mean yes, maybe or no.
+test reply {
+  :accept, 30, :friendly            => "Hi! Yes, $30 works for me. Thank you so much, and I hope you love it!"
+  :accept, 30, :brief               => "$30 works. It's yours!"
+  :accept, 30, :firm                => "I accept your offer of $30. It's yours as soon as you've paid."
+  :counter(1200), 999.50, :friendly => "Hi, and thanks for the offer! I can't quite do $999.50, but I'd be happy to let it go for $1,200. Would that work for you?"
+  :counter(1200), 999.50, :brief    => "Thanks! Could you do $1,200?"
+  :counter(1200), 999.50, :firm     => "Thanks for your offer. I can't accept $999.50, but it's yours for $1,200."
+  :decline, 0.05, :friendly         => "Hi, and thanks for your interest! I'm afraid $0.05 is lower than I can go right now, but you're very welcome to make another offer."
+  :decline, 0.05, :brief            => "Thanks, but I'll pass at $0.05."
+  :decline, 0.05, :firm             => "Thanks for your offer, but $0.05 is too low."
+}

@@ -1,0 +1,143 @@
+// What she reads about the offer in hand. The views draw it as it is, so the claims here carry the
+// brief's rules from her typed answers to the headline, the receipts and the reply.
+import time { Date }
+import ./advice { Advice }
+import ./answers { Answers, means }
+import ./listing { Price }
+import ./money { FeeRate, spoken }
+import ./plan { Plan, a_higher_offer_never_fares_worse }
+import ./receipt { Receipt }
+import ./replies { Tone }
+import ./typed
+import ./wording
+
+pub type Report {
+  pub readonly offer: Price,
+  pub readonly advice: Advice,
+  pub readonly headline: Text,
+  pub readonly reason: Text,
+  pub readonly receipts: List<Receipt>,
+}
+
+// A plan is slow to make and doesn't depend on the offer, so the caller keeps one. No proof can see
+// that it's the one for these answers, so the `require` checks that on every call.
+pub fn Report.of(answers: Answers, today: Date, plan: Plan) -> Report? {
+  require answers.listing(today) == some(plan.listing)
+  claim (result is none) == (answers.offered() is none)
+  claim if result is some(report) {
+    answers.offered() == some(report.offer) and report.advice == plan.advise(report.offer)
+  }
+
+  // The headline says what the advice is, and the receipts are for the offer and any counter.
+  claim if result is some(report) { wording.says(report.headline, report.advice) }
+  claim if result is some(report) {
+    report.receipts.size == (if report.advice is :counter(_) { 2 } else { 1 })
+      and report.receipts[0].title == "Their offer"
+      and report.receipts[0].itemizes(plan.listing.costs, report.offer)
+      and if report.advice is :counter(price) {
+        report.receipts[1].title == "Your counter"
+          and report.receipts[1].itemizes(plan.listing.costs, price)
+      }
+  }
+
+  offer = try answers.offered()
+  advice = plan.advise(offer)
+  var receipts: List<Receipt> = [Receipt.of("Their offer", plan.listing.costs, offer)]
+  if advice is :counter(price) {
+    receipts.push(Receipt.of("Your counter", plan.listing.costs, price))
+  }
+
+  Report {
+    offer,
+    advice,
+    headline: wording.headline(advice),
+    reason: wording.reason(plan, offer),
+    receipts,
+  }
+}
+
+pub fn Report.reply(self, tone: Tone) -> Text { replies.reply(@advice, @offer, tone) }
+
+// Proceeds are exact to the cent, after the fees and postage that she typed.
+pub proof fn receipts_have_her_costs(answers: Answers, today: Date, plan: Plan, report: Report) {
+  require answers.listing(today) == some(plan.listing)
+  require Report.of(answers, today, plan) == some(report)
+  claim typed.amount(answers.offer) is some(offer) and report.receipts[0].lines[0].amount == offer
+  claim every receipt in report.receipts { has_her_costs(receipt, answers) }
+}
+
+spec fn has_her_costs(receipt: Receipt, answers: Answers) -> Bool {
+  [price, fee, flat_fee, postage, kept] = receipt.lines.map(line => line.amount) else return false
+  typed_rate = if answers.fee_rate.is_blank() {
+    some(FeeRate(0))
+  } else {
+    typed.rate(answers.fee_rate)
+  }
+
+  rate = typed_rate else return false
+
+  -5000 < -fee.units * 10_000 - price.units * rate.units <= 5000
+    and means(answers.flat_fee, -flat_fee)
+    and means(answers.postage, -postage)
+    and kept == price + fee + flat_fee + postage
+}
+
+// A counter is above the offer that she typed, and no higher than the price that she typed. It's
+// the same price in the headline, on the receipt and in the reply.
+pub proof fn a_counter_is_between_her_prices(
+  answers: Answers,
+  today: Date,
+  plan: Plan,
+  report: Report,
+  tone: Tone,
+) {
+  require answers.listing(today) == some(plan.listing)
+  require Report.of(answers, today, plan) == some(report)
+  claim report.headline == "Take it" or report.headline == "Decline" or report.advice is :counter(_)
+  claim if report.advice is :counter(price) {
+    typed.amount(answers.offer) is some(offer)
+      and typed.amount(answers.price) is some(listed)
+      and offer < price <= listed
+      and report.headline == "Counter at " + spoken(price)
+      and report.receipts[1].lines[0].amount == price
+      and replies.ends_on(report.reply(tone), spoken(price))
+  }
+}
+
+// With her other answers unchanged, typing a higher offer never makes the headline worse.
+pub proof fn a_higher_offer_never_reads_worse(
+  answers: Answers,
+  today: Date,
+  plan: Plan,
+  higher: Text,
+  first: Report,
+) {
+  require answers.listing(today) == some(plan.listing)
+  require Report.of(answers, today, plan) == some(first)
+  require typed.amount(higher) is some(offer) and offer >= first.offer
+
+  spec raised = Answers { ..answers, offer: higher }
+  claim raised.listing(today) == some(plan.listing) and raised.offered() is not none
+  claim if Report.of(raised, today, plan) returns some(second) {
+    (if first.headline == "Take it" { second.headline == "Take it" })
+      and (if second.headline == "Decline" { first.headline == "Decline" })
+  }
+
+  if raised.offered() is some(offer) { a_higher_offer_never_fares_worse(plan, first.offer, offer) }
+}
+
+// She's never told to take or ask for a price whose receipt shows a loss, or less than the fallback
+// that she typed.
+pub proof fn she_never_keeps_less_than_her_fallback(
+  answers: Answers,
+  today: Date,
+  plan: Plan,
+  report: Report,
+) {
+  require answers.listing(today) == some(plan.listing)
+  require Report.of(answers, today, plan) == some(report)
+  claim if report.headline != "Decline" {
+    means(answers.fallback, plan.listing.fallback)
+      and report.receipts[report.receipts.size - 1].lines[4].amount >= plan.listing.fallback >= 0
+  }
+}
