@@ -1,0 +1,130 @@
+// No claim says which item the desk reports on, or what the views draw. So this types made-up
+// answers into the middle item of a closet, and holds what the page then shows to the brief's
+// rules.
+import random
+import test_tabs { BrowserTab, css }
+import ./costs { Costs }
+import ./helpers { date }
+import ./listing { DaysLeft, Listing }
+import ./money { Usd }
+import ./pages { open_page }
+
+with test_tabs
+
+// The amounts are in cents, and the rate is in hundredths of a percent.
+data Typed {
+  kind: Kind,
+  condition: Condition,
+  price: Int,
+  rate: Int,
+  flat_fee: Int,
+  postage: Int,
+  fallback: Int,
+  days_left: DaysLeft,
+}
+
+test "what she reads follows from what she typed" {
+  set_time_limit(120s)
+  number = each(0..8)
+  var rng = random.new(number)
+  headlines = try_offers(Typed {
+    kind: Kind.all[number],
+    condition: Condition.all[number % 4],
+    price: rng.between(3000, if number % 2 == 0 { 9000 } else { 300_000 }),
+    rate: rng.between(0, 2500),
+    flat_fee: rng.between(1, 99),
+    postage: rng.between(100, 900),
+    fallback: rng.between(0, 900),
+    days_left: rng.between(30, 366),
+  })
+
+  expect headlines.first() == "Decline" and headlines.last() == "Take it"
+  expect headlines.any(headline => headline.starts_with("Counter at"))
+}
+
+// It returns the headline for each offer, from the lowest up.
+fn try_offers(typed: Typed) -> List<Text> {
+  tab = open_page()
+  tab.click("Brief")
+  tab.click("Add item")
+  tab.type("Name", "Middle")
+  tab.click("Add item")
+  tab.click(css(".title", text: "Middle"))
+  enter_all(tab, typed)
+
+  plan = Plan.of(listing_of(typed), sales.similar_sales(typed.kind, typed.condition))
+  waiting = plan.today().waiting.units
+  var headlines = List<Text>()
+  for percent in [10, 40, 55, 70, 85, 100, 120] {
+    offered = max(1, typed.price * percent / 100)
+    tab.type("Their offer", in_dollars(offered))
+    headline = tab.texts(css(".answer h2"))[0]
+    expect figures(tab, ".receipt:first-child dd") == receipt(typed, offered)
+    expect figures(tab, ".figure")[..2] == [kept(typed, offered), waiting]
+    expect (headline == "Take it") == (kept(typed, offered) >= waiting)
+    if headline == "Decline" { expect headlines.all(lower => lower == "Decline") }
+
+    if headline.strip_prefix("Counter at ") is some(asked) {
+      expect offered < cents(asked) <= typed.price
+      expect kept(typed, cents(asked)) >= waiting >= typed.fallback
+      expect figures(tab, ".receipt:last-child dd") == receipt(typed, cents(asked))
+      expect tab.texts(css(".message")) == ["Thanks! Could you do {asked}?"]
+    } else {
+      expect tab.count(css(".receipt")) == 1
+      expect tab.has_text(css(".message"), "It's yours!") == (headline == "Take it")
+    }
+
+    headlines.push(headline)
+  }
+
+  headlines
+}
+
+fn enter_all(tab: BrowserTab, typed: Typed) {
+  tab.type("Kind", typed.kind.label)
+  tab.click(typed.condition.label)
+  tab.type("Listed price", in_dollars(typed.price))
+  tab.type("Site's fee", in_dollars(typed.rate))
+  tab.type("Flat fee", in_dollars(typed.flat_fee))
+  tab.type("Postage", in_dollars(typed.postage))
+  tab.type("If it doesn't sell, I'd get", in_dollars(typed.fallback))
+  tab.type("Gone by", "{listing_of(typed).deadline()}")
+}
+
+fn listing_of(typed: Typed) -> Listing {
+  Listing {
+    kind: typed.kind,
+    condition: typed.condition,
+    price: Usd.units(typed.price),
+    days_listed: 0,
+    earlier_offers: [],
+    costs: Costs {
+      fee_rate: money.Percent.units(typed.rate),
+      flat_fee: Usd.units(typed.flat_fee),
+      postage: Usd.units(typed.postage),
+    },
+    today: date("2027-01-08"),
+    days_left: typed.days_left,
+    fallback: Usd.units(typed.fallback),
+  }
+}
+
+fn receipt(typed: Typed, price: Int) -> List<Int> {
+  share = price * typed.rate
+  fee = share / 10_000 + if share % 10_000 >= 5000 { 1 } else { 0 }
+  [price, -fee, -typed.flat_fee, -typed.postage, price - fee - typed.flat_fee - typed.postage]
+}
+
+fn kept(typed: Typed, price: Int) -> Int { receipt(typed, price)[4] }
+
+fn in_dollars(hundredths: Int) -> Text { "{hundredths / 100}.{(hundredths % 100).zero_pad(2)}" }
+
+// It leaves out what isn't money, such as a chance.
+fn figures(tab: BrowserTab, selector: Str) -> List<Int> {
+  tab.texts(css(selector)).filter(text => text.has('$')).map(text => cents(text))
+}
+
+fn cents(shown: Str) -> Int {
+  number = shown.replace("−", "-").replace("$", "").replace(",", "")
+  (Usd.read(number) else panic("that isn't an amount")).units
+}
