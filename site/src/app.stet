@@ -1,6 +1,7 @@
 import widgets/tabs
 import widgets/toasts
 import widgets/tooltips
+import ./copying { BrowserCopier, Copier }
 import ./desk
 import ./views/evidence { Evidence }
 import ./views/questions { Questions }
@@ -9,6 +10,8 @@ import ./views/receipt { Receipts }
 import ./views/reply { Reply }
 import ./views/verdict { AdviceLink, Verdict }
 import ./views/weeks { Weeks }
+
+with Copier = BrowserCopier {}
 
 view Page() {
   <main>

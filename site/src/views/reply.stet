@@ -1,6 +1,7 @@
 import icons { Icon }
 import storage
 import widgets/toasts
+import ../copying { Copier }
 import ../desk
 import ../listing { Price }
 import ../money { spoken }
@@ -41,7 +42,11 @@ fn file_offer(offer: Price) {
 action copy_reply(message: Text) {
   restart if running
 
-  if await Clipboard.write(message) {
+  // She's told that it was copied only if it was, and that it wasn't only if it wasn't.
+  claim before Copier.write(text) { text == message }
+  claim before toasts.show(_, kind, _) { (kind is :success) == (Copier.write returned :copied) }
+
+  if (await Copier.write(message)) is :copied {
     toasts.show("Copied. Paste it to your buyer.", kind: :success)
   } else {
     toasts.show(

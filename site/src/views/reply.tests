@@ -37,3 +37,25 @@ test "when a buyer walks away, the plan learns from their offer and waits for th
   expect tab.texts(css(".figure")) == ["$22.14", "$33.21"]
   expect tab.count(css(".message")) == 0
 }
+
+type RefusingCopier {}
+
+RefusingCopier is Copier {
+  fn write(self, _text: Str) -> Copier.write { :refused }
+}
+
+const copied = "Copied. Paste it to your buyer."
+const not_copied = "This browser wouldn't copy it. Select the reply, and copy it yourself."
+
+test "she's told when the reply has been copied" {
+  tab = open_page()
+  tab.click("Copy reply")
+  expect tab.is_visible(copied) and not tab.is_visible(not_copied)
+}
+
+test "she's told if the browser refuses to copy" with Copier = RefusingCopier {} {
+  tab = open_page()
+  tab.click("Copy reply")
+  expect tab.is_visible(not_copied) and not tab.is_visible(copied)
+  expect tab.has_text(css(".message"), "let it go for $37.")
+}
