@@ -132,3 +132,21 @@ test "she's told if her saved closet can't be read" {
   tab.reload()
   expect tab.has_text(css(".alert"), "couldn't be read") and titles(tab) == ["Example coat"]
 }
+
+test "a saved closet whose ids could clash isn't trusted" {
+  tab = open_page()
+  add(tab, "Red dress")
+  (before, after) = each((`"id":1`, `"id":0`), (`"next_id":2`, `"next_id":1`))
+  change_unheard(tab, before, after)
+  tab.reload()
+  expect tab.has_text(css(".alert"), "couldn't be read") and titles(tab) == ["Example coat"]
+}
+
+test "the advice follows what she types, even if it can't be saved" {
+  tab = open_page()
+  tab.set_storage_full(true)
+  tab.type("Listed price", "35")
+  tab.type("Their offer", "34")
+  expect tab.value("Listed price") == "35" and tab.is_visible("Take it")
+  expect tab.has_text(css("body"), "Your changes couldn't be saved on this device.")
+}
