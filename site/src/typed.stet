@@ -21,7 +21,8 @@ pub fn rate(text: Str) -> FeeRate? {
   FeeRate.of(Percent.units(try hundredths(trimmed.strip_suffix("%") else trimmed)))
 }
 
-// The text is just that many hundredths, with no digit dropped or rounded.
+// The text is just that many hundredths, with no digit dropped or rounded. A comma only parts
+// the thousands, so "29,50" is never taken for 2950.
 pub spec fn spells(text: [u8], hundredths: Int) -> Bool {
   (whole, after_point) = text.trim().cut('.')
   (digits, decimals) = (whole.filter(c => c != ','), after_point else [])
@@ -29,6 +30,7 @@ pub spec fn spells(text: [u8], hundredths: Int) -> Bool {
   last = if decimals.size > 1 { digit_of(decimals[1]) } else { 0 }
 
   decimals.size <= 2
+    and (whole == digits or whole == decimal_with_commas(value_of_digits(digits, 10)))
     and (every c in digits + decimals { digit_of(c) < 10 })
     and hundredths == value_of_digits(digits, 10) * 100 + tenths * 10 + last
 }
