@@ -18,28 +18,51 @@ It's written in Stet, whose pages are experimental. It has only been tried in Ch
 1. There are 60 sales for each kind and condition, with every offer that they drew (sales.stet). A listing gets less notice out of season, and as it ages (clothes.stet).
 2. Those offers are scaled to your listed price. Your days listed and earlier offers adjust how often they come and how high they are (forecast.stet).
 3. At the deadline, the item is worth your *fallback*, which is what you'd get if it didn't sell. Each day before that adds the chance of an offer that beats waiting (waiting.stet).
-4. A day's lowest price is the least that leaves you as much as waiting does (plan.stet). An offer that reaches it is accepted. A lower one is countered if one buyer in ten would come up to it, and is otherwise declined. The counter is the price within that reach which has the best expected gain, in whole dollars where it can be (advice.stet).
+4. A day's lowest price is the least that leaves you as much as waiting does (plan.stet). An offer that reaches it is accepted. A lower one is countered if one buyer in ten would come up to it, and is otherwise declined. Of the whole-dollar prices within that reach, and your listed price if it is too, the counter is the one with the best expected gain. If none of those is enough, it's your lowest price (advice.stet).
+5. The headline, the receipts and the reply are put together from your answers and that plan (report.stet).
 
 ## The rules that it keeps
 
-These are proved, for any prices, costs and deadline that the page takes:
+### Proved
 
-- **Proceeds are exact to the cent.** The proceeds, the fees and the postage add up to the price. The percentage fee is the nearest cent to the true share, and half a cent goes to the site.
-- **A counteroffer is above the buyer's offer, and no higher than the listed price.**
+These hold for any answers that the page takes. The first four run from the text in the fields to the headline, receipts and reply that the views are given to draw.
+
+- **Proceeds are exact to the cent.** A receipt has the flat fee and the postage that you typed, each by its own name, and its lines add up. The percentage fee is the nearest cent to the true share, and half a cent goes to the site.
+- **A counteroffer is above the buyer's offer, and no higher than the listed price.** It's the price in the headline, the price on the second receipt, and the last figure in the reply, in every tone.
 - **A higher offer never turns accepting into declining,** or into countering, with everything else unchanged. Nor does it turn countering into declining.
 - You're never told to accept or ask for a price that loses money, or leaves less than your fallback. The full price is accepted unless it would.
+
+About the plan:
+
 - Today's lowest price, if there is one, is exactly where the advice turns to accepting, and no counter is below it.
-- The lowest price never rises from one day of a plan to the next.
-- Waiting is worth at least your fallback, and no more than the better of that and a sale at full price.
+- The counter is chosen as step 4 says, going by how far the buyers in the plan came up. An offer is declined only if no price within reach is as good as waiting.
+- The lowest price never rises from one day of a plan to the next, and never leaves less than your fallback. The weeks are every seventh day from today, and the last day. The day on which an offer "becomes enough" is the first whose lowest price it reaches.
+- Waiting is worth at least your fallback, and no more than the better of that and a sale at full price. On the last day it's worth just your fallback.
 
-These are only tested:
+About what you type and keep:
 
-- The forecast, the chances that are shown, and the choice among the counters that the rules allow. They're compared with small cases worked by hand.
+- There's a listing exactly when every answer but the offer can be read, and it holds each answer in its own place. From the day that you give them, the days listed go up by one a day.
+- An amount or a fee that's read is just the number that you typed, with nothing rounded, and "29,50" is never taken for 2950. Any amount from $0 to $100,000 is written so that it reads back the same.
+- Changing one answer leaves the others alone. Filing an offer adds just that offer after the earlier ones, clears its field, and changes nothing else in the listing.
+- Adding, changing or removing an item leaves the others as they were, and in their order. A removed item is gone, and no id is used twice.
+- Copying gets the notice of success only if the browser said that it copied, and never the other notice then.
+
+The proofs are about calls that return. Choosing the advice from a plan is also proved never to panic.
+
+### Checked by the build, or as the page runs
+
+- The build refuses code that makes a request, or has a link or a picture that could carry your answers away (package.stet). That doesn't cover the style sheets or index.html.
+- The page keeps a plan while you try offers. That it's the plan for the open item's answers isn't proved, but is checked each time that the advice is put together.
+- A saved closet is checked as it's loaded, and is set aside if it's empty or its ids could clash.
+
+### Only tested
+
+- The made-up sales, the forecast, how far buyers come up, and the chances that are shown. They're compared with small cases worked by hand.
 - What waiting is worth, within those bounds. It's compared with a plain model, and with 20,000 simulated sellers.
 - That the largest and smallest answers get a plan, and don't cause a panic.
-- Reading what you type, writing amounts and replies, saving, and all that's drawn. Page tests read back the example's figures, tables and charts, against a separate calculation.
-
-The message for a browser that refuses to copy is neither proved nor tested.
+- That the other ways of typing a number, such as "30." or "12.9%", are accepted.
+- The words around the prices, in the replies, the reasons and the notices. The notice for a browser that refuses to copy is tested with a stand-in for the clipboard.
+- All that's drawn, and what joins the controls to the rules: which item a change goes to, which sales a plan is made from, saving, Undo, and two tabs at once. Page tests read back the example's figures, tables and charts against a separate calculation, and hold the page to the three rules for a made-up listing of each kind.
 
 ## What the brief left open
 
@@ -50,6 +73,7 @@ The message for a browser that refuses to copy is neither proved nor tested.
 - The offer in hand doesn't change the forecast until it's filed, and an offer that's good enough is never risked on a counter.
 - Days listed go up by themselves. A blank cost counts as nothing. A missing price, an answer that can't be read or a deadline that has passed stops the advice until it's mended.
 - A new item starts with the open one's fees, postage and deadline. Removing the only item leaves a blank one.
+- Tabs share the closet. A change is made to the newest saved answers, so a tab that's out of date doesn't undo another's. The browser has no lock, though, so of two saves within a few milliseconds one may be lost.
 
 ## Stet's parts
 
