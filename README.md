@@ -45,7 +45,7 @@ About what you type and keep:
 - An amount or a fee that's read is just the number that you typed, with nothing rounded, and "29,50" is never taken for 2950. Any amount from $0 to $100,000 is written so that it reads back the same.
 - Changing one answer leaves the others alone. Filing an offer adds just that offer after the earlier ones, clears its field, and changes nothing else in the listing.
 - Adding, changing or removing an item leaves the others as they were, and in their order. A removed item is gone, and no id is used twice.
-- Copying gets the notice of success only if the browser said that it copied, and never the other notice then.
+- The notice after **Copy reply** is one of success if the browser said that it copied, and never otherwise. That a notice appears is only tested.
 
 The proofs are about calls that return. Choosing the advice from a plan is also proved never to panic.
 

@@ -83,6 +83,16 @@ pub fn Plan.advise(self, offer: Amount) -> Advice {
     result is :accept
   }
 
+  // The claims about the best counter hold for this plan's own costs and buyers.
+  spec own = Position {
+    listed: @listing.price,
+    costs: @listing.costs,
+    waiting: @days[0].waiting,
+    haggling: @haggling,
+  }
+
+  claim result == own.advise(offer)
+
   @position().advise(offer)
 }
 
