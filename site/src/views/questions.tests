@@ -47,3 +47,11 @@ test "today is her own day, and not the one in Greenwich" {
   tab.click("Today")
   expect tab.value("Gone by") == "2027-01-09"
 }
+
+test "a field that holds only a no-break space counts as blank" {
+  tab = open_page()
+  tab.type("Earlier offers", "\u{a0}")
+  expect tab.has_text(css(".answer h2"), "Counter at")
+  tab.click("They walked away")
+  expect tab.value("Earlier offers") == "30"
+}
