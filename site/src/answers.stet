@@ -162,9 +162,17 @@ pub fn Answers.is_valid(self, question: Question, today: Date) -> Bool {
   }
 }
 
+// Whether its field shows a complaint. One that looks empty never does.
+pub fn Answers.is_wrong(self, question: Question, today: Date) -> Bool {
+  not @text(question, today).is_blank() and not @is_valid(question, today)
+}
+
 // The answers that she has to give or mend before there can be a plan, which needs no offer.
 pub fn Answers.missing(self, today: Date) -> List<Question> {
   claim result.is_empty() == (@listing(today) is not none)
+
+  // She can see what stops the advice: a field that complains, or an empty price or deadline.
+  claim every question in result { @is_wrong(question, today) or question is :price | :deadline }
 
   Question.all.filter(question => question != :offer and not @is_valid(question, today))
 }

@@ -4,7 +4,7 @@ import ../desk
 // The field for a typed answer. Its hint gives way to a complaint while the answer can't be used.
 pub view Field(question: Question, before: Str = "", after: Str = "", hint: Str = "", ...input) {
   live text = desk.item.text(question, desk.today)
-  live is_wrong = not @text.is_blank() and not desk.item.is_valid(question, desk.today)
+  live is_wrong = desk.item.is_wrong(question, desk.today)
 
   <div class="field">
     <label for={question.name}>{question.label}</label>
