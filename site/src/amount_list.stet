@@ -28,6 +28,7 @@ pub fn amounts(text: Str) -> List<Amount>? {
 // Adds an amount to the end of a list, and leaves the rest as it was typed.
 pub fn with_added(list: Str, added: Amount) -> Text {
   claim if amounts(list) is some(earlier) { amounts(result) == some(earlier + [added]) }
+  claim not result.is_blank()
 
   (kept, number) = (list.trim(), money.plain(added))
   separator = if kept.is_empty() { "" } else if kept.ends_with(",") { " " } else { ", " }

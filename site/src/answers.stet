@@ -203,8 +203,9 @@ pub fn Answers.listing(self, today: Date) -> Listing? {
 // `read_` functions below, so that it checks them too.
 pub spec fn Answers.describe(self, listing: Listing, today: Date) -> Bool {
   deadline = Date.parse(@text(:deadline, today)) else return false
-  earlier = amount_list.amounts(@text(:earlier_offers, today)) else return false
   (days, rate) = (@text(:days_listed, today), @text(:fee_rate, today))
+  offers = @text(:earlier_offers, today)
+  earlier = amount_list.amounts(if offers.is_blank() { "" } else { offers }) else return false
 
   listing.kind == @kind
     and listing.condition == @condition
@@ -236,7 +237,11 @@ pub fn Answers.offered(self) -> Price? {
 // An offer that came to nothing still says something about the ones to come.
 fn Answers.with_offer_filed(self) -> Answers {
   offer = @offered() else return self
-  Answers { ..self, offer: "", earlier_offers: amount_list.with_added(@earlier_offers, offer) }
+  Answers {
+    ..self,
+    offer: "",
+    earlier_offers: amount_list.with_added(empty_if_blank(@earlier_offers), offer),
+  }
 }
 
 // Filing adds just that offer, after the earlier ones. Nothing else changes, and it's filed only
@@ -289,7 +294,13 @@ fn read_days(text: Str) -> DaysListed? {
 
 // Someone who types 0 here means that there were none.
 fn read_offers(text: Str) -> List<Amount>? {
-  (try amount_list.amounts(text)).filter(offer => offer > 0)
+  (try amount_list.amounts(empty_if_blank(text))).filter(offer => offer > 0)
+}
+
+// A list is only parted by plain spaces, but a field can be blank with others, such as no-break
+// ones.
+fn empty_if_blank(text: Str) -> Str {
+  if text.is_blank() { "" } else { text }
 }
 
 fn read_deadline(text: Str, today: Date) -> DaysLeft? {
