@@ -150,3 +150,13 @@ test "the advice follows what she types, even if it can't be saved" {
   expect tab.value("Listed price") == "35" and tab.is_visible("Take it")
   expect tab.has_text(css("body"), "Your changes couldn't be saved on this device.")
 }
+
+test "Undo of the only item takes away the blank one, unless she has begun on it" {
+  tab = open_page()
+  tab.click("Remove")
+  has_begun = each(false, true)
+  if has_begun { tab.type("Name", "Red dress") }
+  tab.click("Undo")
+  expect titles(tab).join(", ")
+    == if has_begun { "Example coat, Red dress" } else { "Example coat" }
+}
