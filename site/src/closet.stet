@@ -70,9 +70,12 @@ pub fn Closet.update(edit self, id: Int, change: Change, today: Date) -> Bool {
   true
 }
 
-// It returns the item, for Undo to put back. A blank item takes the place of the only one.
-pub fn Closet.remove(edit self, id: Int, today: Date) -> Item? {
-  claim result == old @items.first_where(item => item.id == id)
+// What Undo needs to reverse a removal.
+pub data Removal { item: Item, place: Size }
+
+// A blank item takes the place of the only one.
+pub fn Closet.remove(edit self, id: Int, today: Date) -> Removal? {
+  claim result?.item == old @items.first_where(item => item.id == id)
   claim every item in old @items { item.id == id or @items.has(item) }
   claim every item in @items { item.id != id }
   claim @next_id >= old @next_id
@@ -87,5 +90,22 @@ pub fn Closet.remove(edit self, id: Int, today: Date) -> Item? {
 
   place = try @place_of(id)
   if @items.size == 1 { _ = @hang(Answers { counted_on: today }, 1) }
-  @items.remove(place)
+  Removal { item: @items.remove(place), place }
+}
+
+// It returns the item's new id.
+pub fn Closet.put_back(edit self, removal: Removal) -> Int {
+  @hang(removal.item.answers, removal.place)
+}
+
+// Undo leaves the same answers in the same order as before the removal, and no others.
+pub proof fn undo_reverses_a_removal(before: Closet, id: Int, today: Date) {
+  claim undone(before, id, today).items.map(item => item.answers)
+    == before.items.map(item => item.answers)
+}
+
+spec fn undone(before: Closet, id: Int, today: Date) -> Closet {
+  var closet = before
+  if closet.remove(id, today) is some(removal) { _ = closet.put_back(removal) }
+  closet
 }

@@ -66,17 +66,17 @@ fn save(change: Change) -> Bool {
 
 pub fn choose(id: Int) { @chosen_id.set(id) }
 
-pub fn add_item() { hang(@item.for_next_item(@today), @items.size) }
-
-fn hang(added: Answers, place: Size) { choose(@saved.change(it => it.hang(added, place))) }
+pub fn add_item() {
+  added = @item.for_next_item(@today)
+  choose(@saved.change(it => it.hang(added, it.items.size)))
+}
 
 pub action remove_item() {
   overlap if running
 
   (id, day) = (@open.id, @today)
-  place = @saved.value.place_of(id) else return
-  removed = @saved.change(it => it.remove(id, day)) else return
-  if await toasts.show_with_button("Removed “{removed.answers.title()}”.", "Undo") {
-    hang(removed.answers, place)
+  removal = @saved.change(it => it.remove(id, day)) else return
+  if await toasts.show_with_button("Removed “{removal.item.answers.title()}”.", "Undo") {
+    choose(@saved.change(it => it.put_back(removal)))
   }
 }
