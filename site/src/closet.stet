@@ -70,8 +70,8 @@ pub fn Closet.update(edit self, id: Int, change: Change, today: Date) -> Bool {
   true
 }
 
-// What Undo needs to reverse a removal.
-pub data Removal { item: Item, place: Size }
+// What Undo needs to reverse a removal. `stand_in` is the blank item, if one was hung.
+pub data Removal { item: Item, place: Size, stand_in: Item? }
 
 // A blank item takes the place of the only one.
 pub fn Closet.remove(edit self, id: Int, today: Date) -> Removal? {
@@ -79,6 +79,7 @@ pub fn Closet.remove(edit self, id: Int, today: Date) -> Removal? {
   claim every item in old @items { item.id == id or @items.has(item) }
   claim every item in @items { item.id != id }
   claim @next_id >= old @next_id
+  claim if result?.stand_in is some(blank) { blank.answers == Answers { counted_on: today } }
 
   // The others keep their answers and their order.
   spec others = old @items.filter(item => item.id != id)
@@ -89,23 +90,39 @@ pub fn Closet.remove(edit self, id: Int, today: Date) -> Removal? {
   }
 
   place = try @place_of(id)
-  if @items.size == 1 { _ = @hang(Answers { counted_on: today }, 1) }
-  Removal { item: @items.remove(place), place }
+  var stand_in: Item? = none
+  if @items.size == 1 {
+    _ = @hang(Answers { counted_on: today }, 1)
+    stand_in = @items[1]
+  }
+
+  Removal { item: @items.remove(place), place, stand_in }
 }
 
 // It returns the item's new id.
 pub fn Closet.put_back(edit self, removal: Removal) -> Int {
-  @hang(removal.item.answers, removal.place)
+  claim @items.has(Item { id: result, answers: removal.item.answers })
+  claim old @next_id <= result < @next_id
+
+  // Whatever she has done meanwhile stays, so the stand-in goes only if it's still blank.
+  claim every item in old @items { @items.has(item) or removal.stand_in == some(item) }
+
+  id = @hang(removal.item.answers, removal.place)
+  if @items.find_where(item => item.id != id and removal.stand_in == some(item)) is some(place) {
+    _ = @items.remove(place)
+  }
+
+  id
 }
 
 // Undo leaves the same answers in the same order as before the removal, and no others.
 pub proof fn undo_reverses_a_removal(before: Closet, id: Int, today: Date) {
-  claim undone(before, id, today).items.map(item => item.answers)
-    == before.items.map(item => item.answers)
+  claim if undone(before, id, today) returns after {
+    after.items.map(item => item.answers) == before.items.map(item => item.answers)
+  }
 }
 
-spec fn undone(before: Closet, id: Int, today: Date) -> Closet {
-  var closet = before
+fn undone(take closet: Closet, id: Int, today: Date) -> Closet {
   if closet.remove(id, today) is some(removal) { _ = closet.put_back(removal) }
   closet
 }
