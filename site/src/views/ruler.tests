@@ -41,3 +41,24 @@ test "the ends of the ruler are offers that could be made" {
   tab.press_in("Try another offer", "home")
   expect tab.value("Their offer") == "1"
 }
+
+test "scrolling past the ruler with a finger leaves the buyer's offer alone" {
+  tab = open_page()
+  tab.resize(390, 800)
+  tab.type("Their offer", "29.50")
+  tab.finger_down("Try another offer", 40.0, 20.0)
+  tab.finger_move("Try another offer", 42.0, -150.0)
+  tab.finger_up()
+  tab.reload()
+  expect tab.value("Their offer") == "29.50"
+}
+
+test "a finger that slides along the ruler tries another offer" {
+  tab = open_page()
+  tab.resize(390, 800)
+  width = tab.bounding_box("Try another offer").width
+  tab.finger_down("Try another offer", width * 0.6, 20.0)
+  tab.finger_move("Try another offer", width * 0.5, 20.0)
+  tab.finger_up()
+  expect tab.value("Their offer") == "25"
+}
