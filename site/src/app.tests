@@ -21,6 +21,23 @@ test "on a phone, the advice stays in sight while she answers, and leads back to
   expect 0.0 <= tab.bounding_box(css(".tag")).y < 100.0
 }
 
+test "scrolling changes no answer, whichever control her finger lands on" {
+  set_time_limit(120s)
+  tab = open_page()
+  tab.resize(390, 800)
+  tab.type("Their offer", "29.50")
+  (saved, page) = (tab.stored(:local, "closet"), tab.bounding_box(css("main")))
+  expect saved is not none
+  for control in tab.bounding_boxes(css(":is(input, select, button):not(details *)")) {
+    x = control.x - page.x + control.width / 4.0
+    y = control.y - page.y + control.height / 2.0
+    tab.finger_down(css("main"), x, y)
+    tab.finger_move(css("main"), x + 5.0, y - 60.0)
+    tab.finger_up()
+    expect tab.stored(:local, "closet") == saved
+  }
+}
+
 test "a new item comes into sight on a full rail" {
   tab = open_page()
   tab.resize(390, 800)
