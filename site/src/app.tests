@@ -24,7 +24,9 @@ test "on a phone, the advice stays in sight while she answers, and leads back to
 test "scrolling changes no answer, whichever control her finger lands on" {
   set_time_limit(120s)
   tab = open_page()
-  tab.resize(390, 800)
+
+  // The window is a phone's width, and tall enough for a finger to reach every control.
+  tab.resize(390, 2600)
   tab.type("Their offer", "29.50")
   (saved, page) = (tab.stored(:local, "closet"), tab.bounding_box(css("main")))
   expect saved is not none
@@ -35,6 +37,7 @@ test "scrolling changes no answer, whichever control her finger lands on" {
     tab.finger_move(css("main"), x + 5.0, y - 60.0)
     tab.finger_up()
     expect tab.stored(:local, "closet") == saved
+    tab.scroll_by(css("main"), 0.0, -1000.0)
   }
 }
 

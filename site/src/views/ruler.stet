@@ -6,6 +6,9 @@ import ../money { Amount, Usd, exact }
 import ../plan { Plan }
 
 pub view Ruler(plan: Plan, offer: Amount?) {
+  // A slider moves as soon as it's touched, so the offer is put back if the finger was scrolling.
+  var typed_before_touch = ""
+
   listed = plan.listing.price
   accept_from = plan.today().lowest else return
   counter_from = plan.lowest_to_counter() else return
@@ -27,6 +30,8 @@ pub view Ruler(plan: Plan, offer: Amount?) {
         max={listed.to_int(:ceiling)}
         value={shown.to_int(:ceiling)}
         on.input={desk.enter(:offer, money.plain(min(Usd(max(value, 1)), listed)))}
+        on.pointerdown={@typed_before_touch = desk.item.offer}
+        on.pointercancel={desk.enter(:offer, @typed_before_touch)}
       />
       <div class="pin" style.left="{chart.share(shown, listed)}%"></div>
     </div>
