@@ -1,6 +1,7 @@
 import widgets/tabs
 import widgets/toasts
 import widgets/tooltips
+import ./calendar { Calendar, DeviceCalendar }
 import ./copying { BrowserCopier, Copier }
 import ./desk
 import ./views/evidence { Evidence }
@@ -11,6 +12,7 @@ import ./views/reply { Reply }
 import ./views/verdict { AdviceLink, Verdict }
 import ./views/weeks { Weeks }
 
+with Calendar = DeviceCalendar {}
 with Copier = BrowserCopier {}
 
 view Page() {

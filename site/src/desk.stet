@@ -1,9 +1,8 @@
 // The page's state: her closet, the item that's open and today's date, and all that follows.
-import locale
 import storage
-import time { Date }
 import widgets/toasts
 import ./answers { Answers, Change, Question }
+import ./calendar { Calendar }
 import ./closet { Closet }
 import ./clothes { Condition, Kind }
 import ./listing { Price }
@@ -11,9 +10,9 @@ import ./plan { Plan }
 import ./report { Report }
 import ./sales
 
-pub var today = local_today()
+pub var today = Calendar.today()
 
-var example = Closet(Answers.example(local_today()))
+var example = Closet(Answers.example(Calendar.today()))
 live saved = storage.slot("closet", @example)
 
 // Each tab has its own, so that one can't switch items while she's typing in another.
@@ -42,11 +41,9 @@ live listing = @item.listing(@today)
 task follow_the_date {
   loop {
     await sleep(1m)
-    @today = local_today()
+    @today = Calendar.today()
   }
 }
-
-fn local_today() -> Date { locale.local_date(Clock.now()) else time.date(Clock.now()) }
 
 pub fn enter(question: Question, text: Str) { _ = save(:enter(question, text)) }
 

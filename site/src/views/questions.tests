@@ -1,4 +1,6 @@
-import test_tabs { css, wait }
+import test_tabs { css, open_tab, wait }
+import ../calendar { Calendar }
+import ../helpers { date }
 import ../pages { open_page }
 
 with test_tabs
@@ -54,4 +56,27 @@ test "a field that holds only a no-break space counts as blank" {
   expect tab.has_text(css(".answer h2"), "Counter at")
   tab.click("They walked away")
   expect tab.value("Earlier offers") == "30"
+}
+
+// No timer runs while a laptop sleeps, so all that the page can see is that the date has leapt.
+data LeapingCalendar { at: Moment, to: Date }
+
+LeapingCalendar is Calendar {
+  fn today(self) -> Date {
+    if Clock.now() < @at { date("2027-01-08") } else { @to }
+  }
+}
+
+fn leap(after: Duration, to: Str) -> LeapingCalendar {
+  LeapingCalendar { at: Clock.now() + after, to: date(to) }
+}
+
+test "after a week asleep, her answers count from the new day"
+    with Calendar = leap(5s, "2027-01-15") {
+  tab = open_tab("/")
+  wait(7s)
+  tab.click("2 weeks")
+  tab.type("Days listed", "3")
+  wait(1m)
+  expect "{tab.value("Gone by")}, {tab.value("Days listed")}" == "2027-01-29, 3"
 }
