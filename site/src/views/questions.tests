@@ -80,3 +80,12 @@ test "after a week asleep, her answers count from the new day"
   wait(1m)
   expect "{tab.value("Gone by")}, {tab.value("Days listed")}" == "2027-01-29, 3"
 }
+
+test "the page is never two seconds behind a calendar that leaps, either way"
+    with Calendar = leap(each(1s, 31s, 61s, 599s), each("2027-01-07", "2027-01-09", "2027-02-01")) {
+  tab = open_tab("/")
+  expect tab.attribute("Gone by", "min") == "2027-01-08"
+  while Calendar.today() == date("2027-01-08") { wait(1s) }
+  wait(1500ms)
+  expect tab.attribute("Gone by", "min") == "{Calendar.today()}"
+}
