@@ -37,11 +37,13 @@ live kind = @item.kind
 live condition = @item.condition
 live listing = @item.listing(@today)
 
-// A page that's left open overnight has one day less to wait.
+// A page that's left open overnight has one day less to wait. Timers stop while a device sleeps, so
+// it looks often enough to be right by the time that she has woken it.
 task follow_the_date {
   loop {
-    await sleep(1m)
-    @today = Calendar.today()
+    await sleep(1s)
+    day = Calendar.today()
+    if day != @today { @today = day }
   }
 }
 

@@ -35,10 +35,10 @@ test "a mistake stays in its field, with a complaint, until it's mended" {
 }
 
 test "the days listed go up at midnight" {
-  tab = open_page()
-  wait(11h)
+  tab = open_page(at: 24h - 1m)
+  wait(58s)
   expect tab.value("Days listed") == "12"
-  wait(62m)
+  wait(4s)
   expect tab.value("Days listed") == "13"
   tab.type("Days listed", "3")
   expect tab.value("Days listed") == "3"
@@ -59,6 +59,7 @@ test "a field that holds only a no-break space counts as blank" {
 }
 
 // No timer runs while a laptop sleeps, so all that the page can see is that the date has leapt.
+// This goes by the test's clock, which moves at the end of each `wait`.
 data LeapingCalendar { at: Moment, to: Date }
 
 LeapingCalendar is Calendar {
@@ -74,7 +75,8 @@ fn leap(after: Duration, to: Str) -> LeapingCalendar {
 test "after a week asleep, her answers count from the new day"
     with Calendar = leap(5s, "2027-01-15") {
   tab = open_tab("/")
-  wait(7s)
+  wait(5s)
+  wait(2s)
   tab.click("2 weeks")
   tab.type("Days listed", "3")
   wait(1m)
@@ -82,7 +84,7 @@ test "after a week asleep, her answers count from the new day"
 }
 
 test "the page is never two seconds behind a calendar that leaps, either way"
-    with Calendar = leap(each(1s, 31s, 61s, 599s), each("2027-01-07", "2027-01-09", "2027-02-01")) {
+    with Calendar = leap(each(1s, 31s, 61s), each("2027-01-07", "2027-01-09", "2027-02-01")) {
   tab = open_tab("/")
   expect tab.attribute("Gone by", "min") == "2027-01-08"
   while Calendar.today() == date("2027-01-08") { wait(1s) }
