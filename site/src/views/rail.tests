@@ -160,3 +160,10 @@ test "Undo of the only item takes away the blank one, unless she has begun on it
   expect titles(tab).join(", ")
     == if has_begun { "Example coat, Red dress" } else { "Example coat" }
 }
+
+// A test can't kill the browser, so this looks in the one area that Stet puts back after that.
+test "what she types is kept where it outlasts a killed browser" {
+  tab = open_page()
+  tab.type("Name", "Camel coat")
+  expect (tab.stored(:unsent, "closet") else "").contains("Camel coat")
+}
