@@ -28,7 +28,7 @@ view Page() {
     </header>
     if desk.is_unreadable {
       <p class="alert warning" role="alert">
-        "Your saved closet couldn't be read, so this is the example."
+        "Your saved closet couldn't be read, so this is the example or an older copy."
       </p>
     }
     <tabs.Panel id="closet"><OpenItem key={desk.open.id}/></tabs.Panel>

@@ -28,7 +28,7 @@ test "scrolling changes no answer, whichever control her finger lands on" {
   // The window is a phone's width, and tall enough for a finger to reach every control.
   tab.resize(390, 2600)
   tab.type("Their offer", "29.50")
-  (saved, page) = (tab.stored(:local, "closet"), tab.bounding_box(css("main")))
+  (saved, page) = (tab.stored(:unsent, "closet"), tab.bounding_box(css("main")))
   expect saved is not none
   for control in tab.bounding_boxes(css(":is(input, select, button):not(details *)")) {
     x = control.x - page.x + control.width / 4.0
@@ -36,7 +36,7 @@ test "scrolling changes no answer, whichever control her finger lands on" {
     tab.finger_down(css("main"), x, y)
     tab.finger_move(css("main"), x + 5.0, y - 60.0)
     tab.finger_up()
-    expect tab.stored(:local, "closet") == saved
+    expect tab.stored(:unsent, "closet") == saved
     tab.scroll_by(css("main"), 0.0, -1000.0)
   }
 }

@@ -13,13 +13,17 @@ import ./sales
 pub var today = Calendar.today()
 
 var example = Closet(Answers.example(Calendar.today()))
-live saved = storage.slot("closet", @example)
+
+// Only `:unsent` outlasts a browser that's killed. The page's first version saved to `:local`, so a
+// closet that's there is the one to start from.
+live older = storage.slot("closet", @example)
+live saved = storage.slot("closet", @older.value, area: :unsent)
 
 // Each tab has its own, so that one can't switch items while she's typing in another.
 live chosen_id = storage.slot("chosen", 0, area: :session)
 
 pub live items = @saved.value.items
-pub live is_unreadable = @saved.is_unreadable
+pub live is_unreadable = @saved.is_unreadable or (@saved.found is none and @older.is_unreadable)
 pub live open = @saved.value.item_to_show(@chosen_id.value)
 pub live item = @open.answers
 

@@ -79,9 +79,9 @@ test "two tabs share the closet, and each stays on its own item" {
 
 // Has another tab change the saved closet, as this one would miss while it's frozen.
 fn change_unheard(tab: BrowserTab, before: Str, after: Str) {
-  saved = tab.stored(:local, "closet") else panic("nothing has been saved")
+  saved = tab.stored(:unsent, "closet") else panic("nothing has been saved")
   expect saved.contains(before)
-  tab.store(:local, "closet", saved.replace(before, after), is_heard: false)
+  tab.store(:unsent, "closet", saved.replace(before, after), is_heard: false)
 }
 
 test "a tab that missed another's change doesn't undo it" {
@@ -128,9 +128,11 @@ test "Undo puts back the item as it was last saved" {
 
 test "she's told if her saved closet can't be read" {
   tab = open_page()
-  tab.store(:local, "closet", each("nonsense", `{"items":[],"next_id":0}`))
+  tab.store(each(:unsent, :local), "closet", each("nonsense", `{"items":[],"next_id":0}`))
   tab.reload()
   expect tab.has_text(css(".alert"), "couldn't be read") and titles(tab) == ["Example coat"]
+  tab.type("Name", "Camel coat")
+  expect tab.count(css(".alert")) == 0
 }
 
 test "a saved closet whose ids could clash isn't trusted" {
@@ -166,4 +168,20 @@ test "what she types is kept where it outlasts a killed browser" {
   tab = open_page()
   tab.type("Name", "Camel coat")
   expect (tab.stored(:unsent, "closet") else "").contains("Camel coat")
+}
+
+test "a closet that the first version saved is carried on" {
+  tab = open_page()
+  item = `{"id":4,"answers":{"name":"Red dress","price":"40","counted_on":"2027-01-01"}}`
+  tab.store(:local, "closet", `{"items":[` + item + `],"next_id":5}`)
+  tab.reload()
+  expect titles(tab) == ["Red dress"] and tab.value("Days listed") == "7"
+  add(tab, "Boots")
+  tab.reload()
+  expect titles(tab) == ["Red dress", "Boots"]
+  tab.click(css(".title", text: "Red dress"))
+  expect tab.value("Listed price") == "40"
+  tab.click("Remove")
+  tab.reload()
+  expect titles(tab) == ["Boots"]
 }
