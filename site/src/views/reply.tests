@@ -59,3 +59,11 @@ test "she's told if the browser refuses to copy" with Copier = RefusingCopier {}
   expect tab.is_visible(not_copied) and not tab.is_visible(copied)
   expect tab.has_text(css(".message"), "let it go for $37.")
 }
+
+test "if the browser refuses, the keyboard can reach the reply" with Copier = RefusingCopier {} {
+  tab = open_page()
+  tab.press_in("Copy reply", "enter")
+  tab.press("shift+tab")
+  expect tab.is_focused(css(".message"))
+  expect tab.value(css(".message")).ends_with("let it go for $37. Would that work for you?")
+}
