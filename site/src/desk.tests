@@ -68,10 +68,10 @@ fn try_offers(typed: Typed) -> List<Text> {
       expect offered < cents(asked) <= typed.price
       expect kept(typed, cents(asked)) >= waiting >= typed.fallback
       expect figures(tab, ".receipt:last-child dd") == receipt(typed, cents(asked))
-      expect tab.texts(css(".message")) == ["Thanks! Could you do {asked}?"]
+      expect tab.value("Message") == "Thanks! Could you do {asked}?"
     } else {
       expect tab.count(css(".receipt")) == 1
-      expect tab.has_text(css(".message"), "It's yours!") == (headline == "Take it")
+      expect tab.value("Message").contains("It's yours!") == (headline == "Take it")
     }
 
     headlines.push(headline)

@@ -24,7 +24,8 @@ pub view Reply(report: Report) {
         }
       </div>
     </header>
-    <p class="message">{@message}</p>
+    // It's a field so that the keyboard can select it too.
+    <textarea class="message" aria-label="Message" readonly rows="4" value={@message}></textarea>
     <div class="row">
       <button class="primary" on.click={copy_reply(@message)}>
         <Icon name={icons.clipboard_copy}/>"Copy reply"

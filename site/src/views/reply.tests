@@ -13,20 +13,18 @@ test "the reply follows the advice, and is what gets copied" {
   ] {
     tab.type("Their offer", offer)
     tab.click("Copy reply")
-    expect tab.texts(css(".message")) == [message]
+    expect tab.value("Message") == message
     expect tab.copied() == message
   }
 }
 
 test "every tone asks for the counter and not the offer, and the tone is remembered" {
   tab = open_page()
-  expect tab.has_text(
-    css(".message"),
-    "I can't quite do $30, but I'd be happy to let it go for $37.",
-  )
+  expect tab.value("Message")
+    .contains("I can't quite do $30, but I'd be happy to let it go for $37.")
   tab.click("Firm")
   tab.reload()
-  expect tab.has_text(css(".message"), "I can't accept $30, but it's yours for $37.")
+  expect tab.value("Message").contains("I can't accept $30, but it's yours for $37.")
 }
 
 test "when a buyer walks away, the plan learns from their offer and waits for the next" {
@@ -57,13 +55,13 @@ test "she's told if the browser refuses to copy" with Copier = RefusingCopier {}
   tab = open_page()
   tab.click("Copy reply")
   expect tab.is_visible(not_copied) and not tab.is_visible(copied)
-  expect tab.has_text(css(".message"), "let it go for $37.")
+  expect tab.value("Message").contains("let it go for $37.")
 }
 
 test "if the browser refuses, the keyboard can reach the reply" with Copier = RefusingCopier {} {
   tab = open_page()
   tab.press_in("Copy reply", "enter")
   tab.press("shift+tab")
-  expect tab.is_focused(css(".message"))
-  expect tab.value(css(".message")).ends_with("let it go for $37. Would that work for you?")
+  expect tab.is_focused("Message")
+  expect tab.value("Message").ends_with("let it go for $37. Would that work for you?")
 }
