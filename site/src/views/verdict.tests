@@ -64,3 +64,13 @@ test "without an offer there's still a lowest price" {
   expect answer(tab)[0] == "Got an offer?"
   expect tab.texts(css(".figure")) == ["$21.27", "$32.24"]
 }
+
+test "a better offer isn't promised, however busy the listing" {
+  tab = open_page()
+  tab.type("Kind", "Jeans")
+  tab.type("Gone by", "2028-01-01")
+  tab.type("Days listed", "2")
+  tab.paste("Earlier offers", " 30".repeat(9))
+  tab.type("Their offer", "10")
+  expect tab.texts(css(".figure")).last() == "over 99%"
+}
