@@ -93,3 +93,7 @@ pub fn percent(chance: F64) -> Text {
 }
 
 expect [0.0, 0.004, 0.456, 0.998].map(percent) == ["0%", "under 1%", "46%", "over 99%"]
+
+test "no chance is shown as a certainty" {
+  expect percent(F64(each(980..=1000)) / 1000.0) != "100%"
+}
