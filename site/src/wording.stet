@@ -85,10 +85,10 @@ fn compared(ratio: F64, less: Str, same: Str, more: Str) -> Text {
 
 pub fn lowest_price(day: Day) -> Text { day.lowest.map(price => exact(price)) else "None" }
 
-// A chance that's neither nil nor certain isn't rounded to look as if it were.
+// A small chance isn't rounded to nothing. And no buyer is certain, even if a float has reached 1.
 pub fn percent(chance: F64) -> Text {
   if 0.0 < chance < 0.01 { return "under 1%" }
-  if 0.99 < chance < 1.0 { return "over 99%" }
+  if chance > 0.99 { return "over 99%" }
   "{(chance * 100.0).to_fixed(0)}%"
 }
 
