@@ -78,3 +78,11 @@ test "an offer above the listed price stretches the chart, and its dots with it"
   height = tab.attribute(css(".price-chart circle:first-of-type"), "cy") else ""
   expect is_near(height.replace("%", "").to_float() else 0.0, 100.0 - 32.24)
 }
+
+test "a day next year isn't written as if it were today" {
+  tab = open_page()
+  tab.type("Gone by", "2028-01-08")
+  tab.type("Their offer", "8.61")
+  expect tab.has_text(css(".weeks .summary"), "$8.61 becomes enough on Jan 8, 2028.")
+  expect tab.texts(css(".note")).last() == "a higher offer by Jan 8, 2028"
+}
