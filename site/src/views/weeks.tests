@@ -1,5 +1,6 @@
 import test_tabs { BrowserTab, css }
-import ../helpers { is_near }
+import ../clothes
+import ../helpers { date, is_near }
 import ../pages { open_page }
 
 with test_tabs
@@ -85,4 +86,17 @@ test "a day next year isn't written as if it were today" {
   tab.type("Their offer", "8.61")
   expect tab.has_text(css(".weeks .summary"), "$8.61 becomes enough on Jan 8, 2028.")
   expect tab.texts(css(".note")).last() == "a higher offer by Jan 8, 2028"
+}
+
+test "the first and last days that she can choose each get a name of their own" {
+  tab = open_page()
+  tab.type("Their offer", "8.61")
+  var names = Set<Text>()
+  for ahead in [1, 2, 363, 364, 365, 366] {
+    tab.type("Gone by", "{clothes.after(date("2027-01-08"), ahead)}")
+    name = tab.texts(css(".note"))[3].replace("a higher offer by ", "")
+    expect not names.has(name)
+    expect tab.has_text(css(".weeks .summary"), "becomes enough on {name}.")
+    names.add(name)
+  }
 }
