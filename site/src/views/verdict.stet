@@ -6,6 +6,7 @@ import ../desk
 import ../money { Amount, exact, spoken }
 import ../plan { Plan }
 import ../wording
+import ./dates { day_in_words }
 import ./field { MoneyField }
 import ./ruler { Ruler }
 
@@ -59,7 +60,7 @@ view Answer() {
 }
 
 view Figures(plan: Plan, offer: Amount?) {
-  deadline = locale.date(plan.listing.deadline(), :month_and_day)
+  deadline = day_in_words(plan.listing.deadline(), plan.listing.today)
 
   <dl>
     if offer is some(offered) {

@@ -6,6 +6,7 @@ import extra/data_table
 import ../money { Amount, exact, spoken }
 import ../plan { Day, Plan }
 import ../wording
+import ./dates { day_in_words }
 import ./price_chart { PriceChart }
 
 data WeekRow { when: Text, lowest: Text, waiting: Text, sold: Text, date: Date }
@@ -64,5 +65,5 @@ fn when_it_would_do(plan: Plan, offer: Amount) -> Text {
   day = plan.first_day_for(offer)
     else return "{spoken(offer)} wouldn't be enough even on the last day."
   if day.days_ahead == 0 { return "{spoken(offer)} is already enough." }
-  "{spoken(offer)} becomes enough on {locale.date(day.date, :month_and_day)}."
+  "{spoken(offer)} becomes enough on {day_in_words(day.date, plan.listing.today)}."
 }
