@@ -12,6 +12,10 @@ pub data Haggling {
 }
 
 pub fn Haggling.of(similar: [Sale]) -> Haggling {
+  // At least one buyer in ten came up as far as the reach, and fewer went beyond it.
+  claim result.stretches.count(stretch => stretch >= result.reach) * 10 >= result.stretches.size
+  claim result.stretches.count(stretch => stretch > result.reach) * 10 < result.stretches.size
+
   // Someone who offered the full price had nothing to haggle over.
   bids = similar.flat_map(sale => sale.bids.filter(bid => bid.opening < sale.listed))
   stretches = bids.map(bid => Stretch(bid.top * 100 / bid.opening)).sorted()

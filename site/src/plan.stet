@@ -38,6 +38,7 @@ pub type Plan {
 
 pub fn Plan.of(listing: Listing, similar: [Sale]) -> Plan {
   claim result.listing == listing
+  claim result.haggling == Haggling.of(similar)
   claim every i, day in result.days { listing.today.plus_days(i) == some(day.date) }
 
   expected = Forecast.of(listing, similar)
