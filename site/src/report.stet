@@ -56,7 +56,12 @@ pub fn Report.of(answers: Answers, today: Date, plan: Plan) -> Report? {
   }
 }
 
-pub fn Report.reply(self, tone: Tone) -> Text { replies.reply(@advice, @offer, tone) }
+pub fn Report.reply(self, tone: Tone) -> Text {
+  // A yes or a no is to the price that the buyer offered.
+  claim @advice is :counter(_) or replies.ends_on(result, spoken(@offer))
+
+  replies.reply(@advice, @offer, tone)
+}
 
 // Proceeds are exact to the cent, after the fees and postage that she typed.
 pub proof fn receipts_have_her_costs(answers: Answers, today: Date, plan: Plan, report: Report) {
