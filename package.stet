@@ -5,5 +5,7 @@ limits site
   may connect to self
   // Nothing that she types leaves the browser, by a request, a link or a picture's address.
   nobody may use Http, Nav, Dom.load, Dom.link
+  // Nor by a cookie, a message to another window, a peer, the share sheet or a script.
+  nobody may use Cookies, Messages, Peers, Share, ServiceWorker, AnyScript
 
 ui site/
