@@ -11,6 +11,16 @@ It's written in Stet, whose pages are experimental. It has only been tried in Ch
     stet test           # runs the tests, some of them in Chromium
     stet release        # writes the site to site/dist
 
+## Questions for the owner
+
+The brief doesn't settle these, and each can cost the seller something.
+
+1. **Should the ruler write over the buyer's offer?** It does, and that's saved. If she forgets to type the real one back, the reply and **They walked away** use an offer that nobody made. It could hold a trial offer of its own, and go back when she lets go.
+2. **Should the weekly prices assume that no offer comes?** They use today's forecast, and each quiet day lowers the next. So on January 8 the example's table gives $29.21 for January 22, but on that day the page says $27.50. If she holds to an old table, she'll refuse offers that the page would take. Working each week out as if it had been quiet would be too low whenever offers do come.
+3. **Should the page ask what the item is worth?** It takes the listed price to be fair. List the example coat at $500, and it declines $45.
+4. **Should she counter an offer that's already good enough?** She's told to take it, so on the last day the example coat goes for $8.61, which leaves her nothing. A counter might get more, and might lose the sale.
+5. **Do two tabs need to save at the same instant?** The browser has no lock, so one change is then lost. In Chromium that happened with no gap between the saves, and never with 20 ms. Saving each item by itself would narrow it to changes to one item.
+
 ## How it decides
 
 **The sales are made up,** so the odds show the method and aren't market data. The files named here are in site/src/, where desk.stet has the state and views/ has what's drawn.
@@ -28,52 +38,57 @@ It's written in Stet, whose pages are experimental. It has only been tried in Ch
 These hold for any answers that the page takes. The first four run from the text in the fields to the headline, receipts and reply that the views are given to draw.
 
 - **Proceeds are exact to the cent.** A receipt has the flat fee and the postage that you typed, each by its own name, and its lines add up. The percentage fee is the nearest cent to the true share, and half a cent goes to the site.
-- **A counteroffer is above the buyer's offer, and no higher than the listed price.** It's the price in the headline, the price on the second receipt, and the last figure in the reply, in every tone.
+- **A counteroffer is above the buyer's offer, and no higher than the listed price.** It's the price in the headline, the price on the second receipt, and the last figure in the reply, in every tone. The other replies end on the buyer's offer.
 - **A higher offer never turns accepting into declining,** or into countering, with everything else unchanged. Nor does it turn countering into declining.
 - You're never told to accept or ask for a price that loses money, or leaves less than your fallback. The full price is accepted unless it would.
 
 About the plan:
 
 - Today's lowest price, if there is one, is exactly where the advice turns to accepting, and no counter is below it.
-- The counter is chosen as step 4 says, going by how far the buyers in the plan came up. An offer is declined only if no price within reach is as good as waiting.
+- The counter is chosen as step 4 says, going by how far the buyers in the plan came up. At least one in ten of them came up as far as the reach, and fewer went beyond it. An offer is declined only if no price within reach is as good as waiting.
 - The lowest price never rises from one day of a plan to the next, and never leaves less than your fallback. The weeks are every seventh day from today, and the last day. The day on which an offer "becomes enough" is the first whose lowest price it reaches.
 - Waiting is worth at least your fallback, and no more than the better of that and a sale at full price. On the last day it's worth just your fallback.
 
 About what you type and keep:
 
 - There's a listing exactly when every answer but the offer can be read, and it holds each answer in its own place. From the day that you give them, the days listed go up by one a day.
+- Whatever stops the advice is a field that's marked as wrong, or an empty price or deadline.
 - An amount or a fee that's read is just the number that you typed, with nothing rounded, and "29,50" is never taken for 2950. Any amount from $0 to $100,000 is written so that it reads back the same.
 - Changing one answer leaves the others alone. Filing an offer adds just that offer after the earlier ones, clears its field, and changes nothing else in the listing.
 - Adding, changing or removing an item leaves the others as they were, and in their order. A removed item is gone, and no id is used twice.
+- Undo, straight after a removal, leaves the same answers in the same order as before. A later Undo loses nothing that you've done meanwhile.
 - The notice after **Copy reply** is one of success if the browser said that it copied, and never otherwise. That a notice appears is only tested.
 
 The proofs are about calls that return. Choosing the advice from a plan is also proved never to panic.
 
 ### Checked by the build, or as the page runs
 
-- The build refuses code that makes a request, or has a link or a picture that could carry your answers away (package.stet). That doesn't cover the style sheets or index.html.
+- The build refuses code that makes a request, sets a cookie, sends another window a message, or has a link or a picture that could carry your answers away (package.stet). That doesn't cover the style sheets or index.html, which the browser only lets load from the page's own site.
 - The page keeps a plan while you try offers. That it's the plan for the open item's answers isn't proved, but is checked each time that the advice is put together.
 - A saved closet is checked as it's loaded, and is set aside if it's empty or its ids could clash.
 
 ### Only tested
 
-- The made-up sales, the forecast, how far buyers come up, and the chances that are shown. They're compared with small cases worked by hand.
+- The made-up sales, the forecast, how far each buyer came up, and the chances that are shown. They're compared with small cases worked by hand.
 - What waiting is worth, within those bounds. It's compared with a plain model, and with 20,000 simulated sellers.
 - That the largest and smallest answers get a plan, and don't cause a panic.
-- That the other ways of typing a number, such as "30." or "12.9%", are accepted.
-- The words around the prices, in the replies, the reasons and the notices. The notice for a browser that refuses to copy is tested with a stand-in for the clipboard.
-- All that's drawn, and what joins the controls to the rules: which item a change goes to, which sales a plan is made from, saving, Undo, and two tabs at once. Page tests read back the example's figures, tables and charts against a separate calculation, and hold the page to the three rules for a made-up listing of each kind.
+- That a percentage fee or a date is accepted at all, and so are the other ways of typing an amount, such as "30.".
+- The reason under the headline, with its figures, and the notices. Also the words of a reply, so that it says yes when the headline does. The notice for a browser that refuses to copy is tested with a stand-in for the clipboard.
+- All that's drawn, and what joins the controls to the rules: which item a change goes to, which sales a plan is made from, saving, the Undo button, following the date, scrolling past the ruler, and two tabs at once. Page tests read back the example's figures, tables and charts against a separate calculation, and hold the page to the three rules for a made-up listing of each kind.
+- That the closet is saved where it outlasts a killed browser. Killing one was only tried by hand.
 
 ## What the brief left open
 
 - Money is in US dollars, up to $100,000. The deadline is at most 366 days away. Seasons are northern: winter clothes sell best from September to February, and summer ones from March to August.
 - The percentage fee is on the item's price alone. If a site also charges it on tax or on the buyer's postage, that has to go in the flat fee.
-- Your listed price is taken to be fair. For an overpriced item the advice is too hopeful, until quiet days and low offers pull it down.
+- Your listed price is taken to be fair. For an overpriced item the advice is too hopeful, until quiet days and very low offers pull it down. Any earlier offer is also a sign of interest, so filing one that's a little too low can raise your lowest price.
 - Waiting is an average, and puts no price on risk or on having the money sooner. It counts future offers as they're first made, with nothing added for haggling.
 - The offer in hand doesn't change the forecast until it's filed, and an offer that's good enough is never risked on a counter.
 - Days listed go up by themselves. A blank cost counts as nothing. A missing price, an answer that can't be read or a deadline that has passed stops the advice until it's mended.
-- A new item starts with the open one's fees, postage and deadline. Removing the only item leaves a blank one.
-- Tabs share the closet. A change is made to the newest saved answers, so a tab that's out of date doesn't undo another's. The browser has no lock, though, so of two saves within a few milliseconds one may be lost.
+- A new item starts with the open one's fees, postage and deadline. Removing the only item leaves a blank one, which Undo takes away if you haven't begun on it.
+- Tabs share the closet. A change is made to the newest saved answers, so a tab that's out of date doesn't undo another's.
+- A closet that the page's first version saved is carried on. Its old copy stays in the browser as it was, and is what that version would show after a rollback.
+- No chance is shown as 100%.
 
 ## Stet's parts
 
