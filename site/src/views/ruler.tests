@@ -1,4 +1,4 @@
-import test_tabs { css }
+import test_tabs { BrowserTab, css }
 import ../pages { open_page }
 
 with test_tabs
@@ -61,4 +61,21 @@ test "a finger that slides along the ruler tries another offer" {
   tab.finger_move("Try another offer", width * 0.5, 20.0)
   tab.finger_up()
   expect tab.value("Their offer") == "25"
+}
+
+// It drags the pin along a ruler that ends at $50, and lets go.
+fn drag_to(tab: BrowserTab, dollars: F64) {
+  width = tab.bounding_box(css(".tape")).width
+  tab.point_at(css(".tape"), width * 0.6, 10.0)
+  tab.pointer_down()
+  tab.point_at(css(".tape"), width * dollars / 50.0, 10.0)
+  tab.pointer_up()
+}
+
+test "the offer that's filed is the buyer's, and not one that she tried" {
+  tab = open_page()
+  drag_to(tab, 40.0)
+  tab.click("They walked away")
+  expect tab.value("Earlier offers") == "28, 30"
+  expect tab.texts(css(".figure"))[1] == "$33.21"
 }
