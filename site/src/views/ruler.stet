@@ -6,6 +6,9 @@ import ../money { Amount, Usd, exact }
 import ../plan { Plan }
 
 pub view Ruler(plan: Plan, offer: Amount?) {
+  // Her answers and her reply's tone are only changed by saving them, so the ruler changes neither.
+  claim never uses Storage
+
   // A slider moves as soon as it's touched, so the offer is put back if the finger was scrolling.
   var typed_before_touch = ""
 
