@@ -2,7 +2,7 @@
 
 Someone offers $30 for the coat that you listed at $50. This page weighs that against the chance of a better offer before you need the coat gone. It says whether to take it, counter or decline, writes the reply, and gives your lowest price for each week until the deadline.
 
-It opens on that coat. Type over the answers, or press **Add item**, and the advice follows as you type. Drag the ruler to try other offers. If a buyer leaves, **They walked away** files their offer with the earlier ones. Your closet is saved in the browser, and nothing is sent anywhere.
+It opens on that coat. Type over the answers, or press **Add item**, and the advice follows as you type. Drag the ruler for a trial of another offer, which leaves the real one as it is. If a buyer leaves, **They walked away** files their offer with the earlier ones. Your closet is saved in the browser, and nothing is sent anywhere.
 
 It's written in Stet, whose pages are experimental. It has only been tried in Chromium.
 
@@ -15,11 +15,10 @@ It's written in Stet, whose pages are experimental. It has only been tried in Ch
 
 The brief doesn't settle these, and each can cost the seller something.
 
-1. **Should the ruler write over the buyer's offer?** It does, and that's saved. If she forgets to type the real one back, the reply and **They walked away** use an offer that nobody made. It could hold a trial offer of its own, and go back when she lets go.
-2. **Should the weekly prices assume that no offer comes?** They use today's forecast, and each quiet day lowers the next. So on January 8 the example's table gives $29.21 for January 22, but on that day the page says $27.50. If she holds to an old table, she'll refuse offers that the page would take. Working each week out as if it had been quiet would be too low whenever offers do come.
-3. **Should the page ask what the item is worth?** It takes the listed price to be fair. List the example coat at $500, and it declines $45.
-4. **Should she counter an offer that's already good enough?** She's told to take it, so on the last day the example coat goes for $8.61, which leaves her nothing. A counter might get more, and might lose the sale.
-5. **Do two tabs need to save at the same instant?** The browser has no lock, so one change is then lost. In Chromium that happened with no gap between the saves, and never with 20 ms. Saving each item by itself would narrow it to changes to one item.
+1. **Should the weekly prices assume that no offer comes?** They use today's forecast, and each quiet day lowers the next. So on January 8 the example's table gives $29.21 for January 22, but on that day the page says $27.50. If she holds to an old table, she'll refuse offers that the page would take. Working each week out as if it had been quiet would be too low whenever offers do come.
+2. **Should the page ask what the item is worth?** It takes the listed price to be fair. List the example coat at $500, and it declines $45.
+3. **Should she counter an offer that's already good enough?** She's told to take it, so on the last day the example coat goes for $8.61, which leaves her nothing. A counter might get more, and might lose the sale.
+4. **Do two tabs need to save at the same instant?** The browser has no lock, so one change is then lost. In Chromium that happened with no gap between the saves, and never with 20 ms. Saving each item by itself would narrow it to changes to one item.
 
 ## How it decides
 
@@ -41,6 +40,8 @@ These hold for any answers that the page takes. The first four run from the text
 - **A counteroffer is above the buyer's offer, and no higher than the listed price.** It's the price in the headline, the price on the second receipt, and the last figure in the reply, in every tone. The other replies end on the buyer's offer.
 - **A higher offer never turns accepting into declining,** or into countering, with everything else unchanged. Nor does it turn countering into declining.
 - You're never told to accept or ask for a price that loses money, or leaves less than your fallback. The full price is accepted unless it would.
+
+A trial on the ruler has the very headline and proceeds that typing its price as the offer would give.
 
 About the plan:
 
@@ -64,6 +65,7 @@ The proofs are about calls that return. Choosing the advice from a plan is also 
 ### Checked by the build, or as the page runs
 
 - The build refuses code that makes a request, sets a cookie, sends another window a message, or has a link or a picture that could carry your answers away (package.stet). That doesn't cover the style sheets or index.html, which the browser only lets load from the page's own site.
+- The build refuses a ruler that uses storage, which is the only way to change an answer or the reply's tone (views/ruler.stet).
 - The page keeps a plan while you try offers. That it's the plan for the open item's answers isn't proved, but is checked each time that the advice is put together.
 - A saved closet is checked as it's loaded, and is set aside if it's empty or its ids could clash.
 
@@ -84,6 +86,7 @@ The proofs are about calls that return. Choosing the advice from a plan is also 
 - Your listed price is taken to be fair. For an overpriced item the advice is too hopeful, until quiet days and very low offers pull it down. Any earlier offer is also a sign of interest, so filing one that's a little too low can raise your lowest price.
 - Waiting is an average, and puts no price on risk or on having the money sooner. It counts future offers as they're first made, with nothing added for haggling.
 - The offer in hand doesn't change the forecast until it's filed, and an offer that's good enough is never risked on a counter.
+- The ruler holds a trial of its own, by whole dollars from $1 to the listed price, and needs no offer. A line under it gives the price, what you'd keep and the headline, and the real offer stays marked. Everything else is about the offer that you typed. A trial is never saved, and ends when you press **End trial**, change an answer, file the offer, open another item or reload.
 - Days listed go up by themselves. A blank cost counts as nothing. A missing price, an answer that can't be read or a deadline that has passed stops the advice until it's mended.
 - A new item starts with the open one's fees, postage and deadline. Removing the only item leaves a blank one, which Undo takes away if you haven't begun on it.
 - Tabs share the closet. A change is made to the newest saved answers, so a tab that's out of date doesn't undo another's.

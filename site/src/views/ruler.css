@@ -2,7 +2,7 @@
   position: relative;
   display: flex;
   height: 1.75rem;
-  margin-block: 0.4rem 0.6rem;
+  margin-block: 0.8rem 0.6rem;
 }
 
 .zone {
@@ -36,7 +36,24 @@ input {
 
 input:focus-visible + .pin { outline: 2px solid var(--ring) }
 
-p {
+.real-offer {
+  position: absolute;
+  inset-block: -0.4rem 0;
+  width: 2px;
+  translate: -50%;
+  background: var(--foreground);
+  pointer-events: none;
+}
+
+.real-offer small {
+  position: absolute;
+  bottom: 100%;
+  font-size: 0.75rem;
+  line-height: 1.2;
+  white-space: nowrap;
+}
+
+.labels {
   display: flex;
   justify-content: space-between;
   gap: 1rem;
@@ -44,6 +61,22 @@ p {
   font-weight: 600;
 }
 
-span { color: var(--ink) }
+span, strong { color: var(--ink) }
 span.counter { text-align: center }
 span.accept { text-align: right }
+
+.trial.running {
+  display: flex;
+  align-items: center;
+  justify-content: space-between;
+  gap: 0.75rem;
+  margin-top: 0.6rem;
+  padding: 0.4rem 0.4rem 0.4rem 0.75rem;
+  border: 1px dashed var(--muted-foreground);
+  border-radius: var(--radius);
+}
+
+.trial button { flex: none }
+
+/* A line could otherwise break after a minus sign, and a loss would read as a gain. */
+b { white-space: nowrap }

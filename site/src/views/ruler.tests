@@ -3,6 +3,35 @@ import ../pages { open_page }
 
 with test_tabs
 
+const ruler = "Try another offer"
+
+fn trial(tab: BrowserTab) -> Text { tab.texts(css(".ruler [role=status] p")).join("") }
+
+fn line(price: Str, kept: Str, headline: Str) -> Text {
+  "Trial: at {price} you'd keep {kept}, and be told “{headline}”."
+}
+
+// These three are for a ruler that ends at $50.
+fn is_at(tab: BrowserTab, selector: Str, dollars: F64) -> Bool {
+  (tape, mark) = (tab.bounding_box(css(".tape")), tab.bounding_box(css(selector)))
+  (mark.x + mark.width / 2.0 - tape.x - tape.width * dollars / 50.0).abs() < 1.0
+}
+
+fn drag_to(tab: BrowserTab, dollars: F64) {
+  width = tab.bounding_box(css(".tape")).width
+  tab.point_at(css(".tape"), width * 0.6, 10.0)
+  tab.pointer_down()
+  tab.point_at(css(".tape"), width * dollars / 50.0, 10.0)
+  tab.pointer_up()
+}
+
+fn slide_to(tab: BrowserTab, dollars: F64) {
+  width = tab.bounding_box(css(".tape")).width
+  tab.finger_down(css(".tape"), width * 0.6, 10.0)
+  tab.finger_move(css(".tape"), width * dollars / 50.0, 10.0)
+  tab.finger_up()
+}
+
 test "the ruler's labels and colors change where the advice does" {
   tab = open_page()
   expect tab.texts(css(".ruler span"))
@@ -12,8 +41,7 @@ test "the ruler's labels and colors change where the advice does" {
     expect (tab.bounding_box(css(zone)).x - tape.x - tape.width * dollars / 50.0).abs() < 1.0
   }
 
-  pin = tab.bounding_box(css(".pin"))
-  expect (pin.x + pin.width / 2.0 - tape.x - tape.width * 30.0 / 50.0).abs() < 1.0
+  expect is_at(tab, ".pin", 30.0)
 
   tab.type("Their offer", "23.88")
   expect tab.texts(css(".answer h2")) == ["Decline"]
@@ -21,55 +49,22 @@ test "the ruler's labels and colors change where the advice does" {
   expect tab.texts(css(".answer h2")) == ["Counter at $32.24"]
 }
 
-test "dragging the pin, or pressing an arrow, tries another offer" {
+test "dragging the pin tries another offer, until the page is reloaded" {
   tab = open_page()
-  width = tab.bounding_box(css(".tape")).width
-  tab.point_at(css(".tape"), width * 0.6, 10.0)
-  tab.pointer_down()
-  tab.point_at(css(".tape"), width * 0.8, 10.0)
-  tab.pointer_up()
-  expect tab.value("Their offer") == "40" and tab.is_visible("Take it")
-  tab.press_in("Try another offer", "left")
-  expect tab.value("Their offer") == "39"
-}
+  reply = tab.value("Message")
+  drag_to(tab, 40.0)
+  expect trial(tab) == line("$40", "$28.25", "Take it")
+  expect is_at(tab, ".pin", 40.0) and is_at(tab, ".real-offer", 30.0)
+  expect tab.texts(css(".real-offer")) == ["Their offer, $30"]
+  expect tab.value("Their offer") == "30"
+  expect tab.texts(css(".answer h2")) == ["Counter at $37"]
+  expect tab.texts(css(".figure"))[0] == "$19.25"
+  expect tab.value("Message") == reply and reply.contains("let it go for $37.")
 
-test "the ends of the ruler are offers that could be made" {
-  tab = open_page()
-  tab.type("Listed price", "49.50")
-  tab.press_in("Try another offer", "end")
-  expect tab.value("Their offer") == "49.50"
-  tab.press_in("Try another offer", "home")
-  expect tab.value("Their offer") == "1"
-}
-
-test "scrolling past the ruler with a finger leaves the buyer's offer alone" {
-  tab = open_page()
-  tab.resize(390, 800)
-  tab.type("Their offer", "29.50")
-  tab.finger_down("Try another offer", 40.0, 20.0)
-  tab.finger_move("Try another offer", 42.0, -150.0)
-  tab.finger_up()
+  tab.press_in(ruler, "left")
+  expect trial(tab) == line("$39", "$27.35", "Take it")
   tab.reload()
-  expect tab.value("Their offer") == "29.50"
-}
-
-test "a finger that slides along the ruler tries another offer" {
-  tab = open_page()
-  tab.resize(390, 800)
-  width = tab.bounding_box("Try another offer").width
-  tab.finger_down("Try another offer", width * 0.6, 20.0)
-  tab.finger_move("Try another offer", width * 0.5, 20.0)
-  tab.finger_up()
-  expect tab.value("Their offer") == "25"
-}
-
-// It drags the pin along a ruler that ends at $50, and lets go.
-fn drag_to(tab: BrowserTab, dollars: F64) {
-  width = tab.bounding_box(css(".tape")).width
-  tab.point_at(css(".tape"), width * 0.6, 10.0)
-  tab.pointer_down()
-  tab.point_at(css(".tape"), width * dollars / 50.0, 10.0)
-  tab.pointer_up()
+  expect trial(tab) == "" and tab.value("Their offer") == "30"
 }
 
 test "the offer that's filed is the buyer's, and not one that she tried" {
@@ -78,4 +73,74 @@ test "the offer that's filed is the buyer's, and not one that she tried" {
   tab.click("They walked away")
   expect tab.value("Earlier offers") == "28, 30"
   expect tab.texts(css(".figure"))[1] == "$33.21"
+  expect trial(tab) == ""
+}
+
+test "a finger that slides along the ruler tries another offer, until she ends the trial" {
+  tab = open_page()
+  tab.resize(390, 800)
+  tab.type("Their offer", "29.50")
+  slide_to(tab, 26.0)
+  expect trial(tab) == line("$26", "$15.65", "Counter at $35")
+  expect tab.value("Their offer") == "29.50"
+
+  tab.click("End trial")
+  expect trial(tab) == "" and not tab.is_visible("End trial")
+  expect is_at(tab, ".pin", 29.5) and tab.is_focused(ruler)
+  expect tab.value("Their offer") == "29.50"
+}
+
+test "the keys try other offers, until she changes an answer" {
+  tab = open_page()
+  for expected in [
+    line("$31", "$20.15", "Counter at $38"),
+    line("$32", "$21.05", "Counter at $40"),
+    line("$33", "$21.95", "Take it"),
+  ] {
+    tab.press_in(ruler, "right")
+    expect trial(tab) == expected
+  }
+
+  tab.press_in(ruler, "home")
+  expect trial(tab) == line("$1", "−$6.85", "Decline")
+  tab.type("Listed price", "45")
+  expect trial(tab) == "" and tab.value("Their offer") == "30"
+}
+
+test "a trial needs no offer, and ends when she opens another item" {
+  tab = open_page()
+  tab.type("Their offer", "")
+  drag_to(tab, 20.0)
+  expect trial(tab) == line("$20", "$10.25", "Decline")
+  expect tab.texts(css(".answer h2")) == ["Got an offer?"]
+  expect not tab.is_visible("Copy reply") and not tab.is_visible("They walked away")
+  expect tab.count(css(".real-offer")) == 0
+
+  tab.click("Add item")
+  tab.click(css(".title", text: "Example coat"))
+  expect trial(tab) == "" and is_at(tab, ".pin", 0.0)
+}
+
+test "the ends of the ruler are offers that could be made" {
+  tab = open_page()
+  tab.type("Listed price", "49.50")
+  tab.press_in(ruler, "end")
+  expect trial(tab) == line("$49.50", "$36.80", "Take it")
+  tab.press_in(ruler, "home")
+  expect trial(tab) == line("$1", "−$6.85", "Decline")
+}
+
+test "scrolling past the ruler with a finger leaves the buyer's offer and the pin alone" {
+  tab = open_page()
+  tab.resize(390, 800)
+  tab.type("Their offer", "29.50")
+  is_trying = each(false, true)
+  if is_trying { slide_to(tab, 40.0) }
+  tab.finger_down(ruler, 40.0, 20.0)
+  tab.finger_move(ruler, 42.0, -150.0)
+  tab.finger_up()
+  expect trial(tab) == if is_trying { line("$40", "$28.25", "Take it") } else { "" }
+  expect is_at(tab, ".pin", if is_trying { 40.0 } else { 29.5 })
+  tab.reload()
+  expect tab.value("Their offer") == "29.50"
 }

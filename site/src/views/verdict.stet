@@ -22,7 +22,7 @@ pub view Verdict() {
       <div class="answer" role="status"><Answer/></div>
     </div>
     if desk.current_plan is some(plan) {
-      <Ruler plan={plan} offer={desk.offer}/>
+      <Ruler answers={desk.item} plan={plan}/>
       <Figures plan={plan} offer={desk.offer}/>
     }
   </section>
