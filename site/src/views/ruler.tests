@@ -1,4 +1,4 @@
-import test_tabs { BrowserTab, css }
+import test_tabs { BrowserTab, TabStorageArea, becomes_true, css, open_tab, wait }
 import ../pages { open_page }
 
 with test_tabs
@@ -143,4 +143,86 @@ test "scrolling past the ruler with a finger leaves the buyer's offer and the pi
   expect is_at(tab, ".pin", if is_trying { 40.0 } else { 29.5 })
   tab.reload()
   expect tab.value("Their offer") == "29.50"
+}
+
+test "a screen reader has the trial's place to listen to before there's a trial" {
+  tab = open_page()
+  expect tab.count(css(".ruler:has([role=status])")) == 1 and trial(tab) == ""
+}
+
+// All that's drawn outside the ruler, and all that's saved.
+fn the_rest(tab: BrowserTab) -> List<Text> {
+  var seen = tab.texts(css(".rail, .tag, .figure, .note, .pair, .asking, .weeks, .working"))
+  seen.append([tab.value("Their offer"), tab.value("Message")])
+  for area in TabStorageArea.all {
+    for name in tab.stored_keys(area) {
+      seen.push("{area.name} {name} {tab.stored(area, name) else ""}")
+    }
+  }
+
+  seen
+}
+
+test "a trial changes nothing else, and says what typing that offer would" {
+  tab = open_page()
+  tab.type("Their offer", "29.50")
+  for dollars in [1, 8, 9, 23, 24, 32, 33, 50] {
+    before = the_rest(tab)
+    tab.type(ruler, "{dollars}")
+    tried = trial(tab)
+    expect the_rest(tab) == before
+
+    tab.type("Their offer", "{dollars}")
+    expect tried
+      == line("${dollars}", tab.texts(css(".figure"))[0], tab.texts(css(".answer h2"))[0])
+    expect trial(tab) == ""
+  }
+}
+
+test "changing any answer ends a trial, and changing it back doesn't bring it back" {
+  tab = open_page()
+  for (label, text) in [
+    ("Name", "Camel coat"),
+    ("Kind", "Jeans"),
+    ("Their offer", "30.00"),
+    ("Listed price", "45"),
+    ("Days listed", "3"),
+    ("Earlier offers", "25"),
+    ("Site's fee", "5"),
+    ("Flat fee", "1"),
+    ("Postage", "oops"),
+    ("Gone by", "2027-02-01"),
+    ("If it doesn't sell, I'd get", "99"),
+  ] {
+    before = tab.value(label)
+    tab.type(ruler, "40")
+    expect trial(tab) == line("$40", "$28.25", "Take it")
+    tab.type(label, text)
+    expect trial(tab) == ""
+    tab.type(label, before)
+    expect trial(tab) == ""
+  }
+
+  tab.type(ruler, "40")
+  tab.click("Worn")
+  expect trial(tab) == ""
+}
+
+test "another tab doesn't see a trial, and ends it by changing an answer" {
+  tab = open_page()
+  tab.type(ruler, "40")
+  other = open_tab("/")
+  expect trial(other) == "" and other.value("Their offer") == "30"
+  expect trial(tab) == line("$40", "$28.25", "Take it")
+  other.type("Their offer", "31")
+  expect becomes_true(1s, () => trial(tab) == "")
+}
+
+test "a trial outlasts a change of tone, and follows the new day's plan at midnight" {
+  tab = open_page(at: 24h - 1m)
+  tab.type(ruler, "32")
+  tab.click("Brief")
+  expect trial(tab) == line("$32", "$21.05", "Counter at $40")
+  wait(62s)
+  expect trial(tab) == line("$32", "$21.05", "Take it")
 }
