@@ -91,3 +91,22 @@ test "the page is never two seconds behind a calendar that leaps, either way"
   wait(1500ms)
   expect tab.attribute("Gone by", "min") == "{Calendar.today()}"
 }
+
+test "a number that's pasted with no-break spaces around it is read" {
+  tab = open_page()
+  for label in ["Their offer", "Listed price", "Days listed", "Site's fee"] {
+    tab.type(label, "\u{a0}{tab.value(label)}\u{a0}")
+  }
+
+  expect tab.texts(css(".wrong")) == []
+  expect tab.texts(css(".answer h2")) == ["Counter at $37"]
+  expect tab.texts(css(".figure"))[1] == "$21.27"
+  tab.type("Earlier offers", "28,\u{a0}25")
+  expect tab.texts(css(".figure"))[2] == "$32.32"
+}
+
+test "a no-break space between two digits gets a complaint" {
+  tab = open_page()
+  tab.type(each("Earlier offers", "Their offer"), "1\u{a0}200")
+  expect tab.count(css(".wrong")) == 1 and tab.count(css(".receipt")) == 0
+}
