@@ -66,3 +66,54 @@ test "days listed that pass the limit stop the advice, and don't wrap or panic" 
 test "a clock that's set back doesn't take days off" {
   expect typed_coat().listing(date("2027-01-07"))?.days_listed == some(12)
 }
+
+// What can come along with a number that's copied from a message or a web page.
+table Space | text: Str {
+  ordinary  | " "
+  tab       | "\t"
+  no_break  | "\u{a0}"
+  narrow    | "\u{202f}"
+  figure    | "\u{2007}"
+  thin      | "\u{2009}"
+}
+
+fn gap(spaces: [Space]) -> Text { spaces.map(space => space.text).join("") }
+
+fn with_answer(question: Question, text: Str) -> Answers {
+  typed_coat().changed(:enter(question, text), date("2027-01-08"))
+}
+
+test "spaces of any kind around a number leave it that number" (before: [Space], after: [Space]) {
+  // It's read the next day, so the days listed have to count on from it too.
+  tomorrow = date("2027-01-09")
+  for question in Question.all.filter(question => question != :deadline) {
+    padded = with_answer(question, "{gap(before)}25{gap(after)}")
+    plain = with_answer(question, "25")
+    expect padded.is_valid(question, tomorrow)
+    expect padded.listing(tomorrow) == plain.listing(tomorrow)
+    expect padded.offered() == plain.offered()
+  }
+}
+
+test "no space joins two digits into one number, and only a plain one parts them" {
+  (question, space) = (each(Question.all), each(Space.all))
+  today = date("2027-01-08")
+  answers = with_answer(question, "1{space.text}00")
+  if question == :earlier_offers and space is :ordinary | :tab {
+    expect answers.listing(today)?.earlier_offers == some([1])
+  } else {
+    expect answers.is_wrong(question, today)
+  }
+}
+
+test "earlier offers are read, and added to, whatever spaces follow their commas" (
+  start: [Space],
+  offers: [(Price, Space, List<Space>)],
+) {
+  today = date("2027-01-08")
+  entries = offers.map(((offer, space, more)) => "{money.plain(offer)},{space.text}{gap(more)}")
+  answers = Answers { ..typed_coat(), offer: "30", earlier_offers: gap(start) + entries.join("") }
+  expected: List<Amount> = offers.map(entry => Amount(entry.0))
+  expect answers.listing(today)?.earlier_offers == some(expected)
+  expect answers.with_offer_filed().listing(today)?.earlier_offers == some(expected + [30])
+}
