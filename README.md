@@ -54,7 +54,7 @@ About what you type and keep:
 
 - There's a listing exactly when every answer but the offer can be read, and it holds each answer in its own place. From the day that you give them, the days listed go up by one a day.
 - Whatever stops the advice is a field that's marked as wrong, or an empty price or deadline.
-- An amount or a fee that's read is just the number that you typed, with nothing rounded, and "29,50" is never taken for 2950. Any amount from $0 to $100,000 is written so that it reads back the same.
+- An amount or a fee that's read is just the number that you typed or pasted, less any spaces around it and with nothing rounded, and "29,50" is never taken for 2950. Any amount from $0 to $100,000 is written so that it reads back the same.
 - Changing one answer leaves the others alone. Filing an offer adds just that offer after the earlier ones, clears its field, and changes nothing else in the listing.
 - Adding, changing or removing an item leaves the others as they were, and in their order. A removed item is gone, and no id is used twice.
 - Undo, straight after a removal, leaves the same answers in the same order as before. A later Undo loses nothing that you've done meanwhile.
@@ -74,7 +74,7 @@ The proofs are about calls that return. Choosing the advice from a plan is also 
 - The made-up sales, the forecast, how far each buyer came up, and the chances that are shown. They're compared with small cases worked by hand.
 - What waiting is worth, within those bounds. It's compared with a plain model, and with 20,000 simulated sellers.
 - That the largest and smallest answers get a plan, and don't cause a panic.
-- That a percentage fee or a date is accepted at all, and so are the other ways of typing an amount, such as "30.".
+- That a percentage fee or a date is accepted at all, and so are the other ways of typing an amount, such as "30.". So is that a no-break space beside a number does no harm, which is tried in every field with six kinds of space.
 - The reason under the headline, with its figures, and the notices. Also the words of a reply, so that it says yes when the headline does. The notice for a browser that refuses to copy is tested with a stand-in for the clipboard.
 - All that's drawn, and what joins the controls to the rules: which item a change goes to, which sales a plan is made from, saving, the Undo button, following the date, scrolling past the ruler, and two tabs at once. Page tests read back the example's figures, tables and charts against a separate calculation, and hold the page to the three rules for a made-up listing of each kind.
 - That the closet is saved where it outlasts a killed browser. Killing one was only tried by hand.
@@ -88,6 +88,7 @@ The proofs are about calls that return. Choosing the advice from a plan is also 
 - The offer in hand doesn't change the forecast until it's filed, and an offer that's good enough is never risked on a counter.
 - The ruler holds a trial of its own, by whole dollars from $1 to the listed price, and needs no offer. A line under it gives the price, what you'd keep and the headline, and the real offer stays marked. Everything else is about the offer that you typed. A trial is never saved, and ends when you press **End trial**, change an answer, file the offer, open another item or reload.
 - Days listed go up by themselves. A blank cost counts as nothing. A missing price, an answer that can't be read or a deadline that has passed stops the advice until it's mended.
+- Spaces of any kind around a number are ignored, including the no-break ones that come with a paste. In Earlier offers, any of them will do after a comma. One between two digits is refused, except that an ordinary space parts two earlier offers.
 - A new item starts with the open one's fees, postage and deadline. Removing the only item leaves a blank one, which Undo takes away if you haven't begun on it.
 - Tabs share the closet. A change is made to the newest saved answers, so a tab that's out of date doesn't undo another's.
 - A closet that the page's first version saved is carried on. Its old copy stays in the browser as it was, and is what that version would show after a rollback.

@@ -1,25 +1,45 @@
 // A list of amounts in one field, as she types her earlier offers.
+import unicode
 import ./money { Amount }
 import ./typed
 
-// Reads "25, 28" or "25 28". It refuses "90,100", which could be one amount or two.
+// Reads "25, 28" or "25 28". It refuses "90,100", which could be one amount or two. A no-break
+// space can mark thousands too, so it only parts two amounts when it follows a comma.
 pub fn amounts(text: Str) -> List<Amount>? {
-  claim (result is none) == any number in numbers_in(text) { listed_amount(number) is none }
-  claim if result is some(found) { are_read_as(numbers_in(text), found) }
+  spec inside = without_ends(text)
+  claim (result is none)
+    == (has_a_tight_comma(inside)
+      or any number in numbers_in(inside) { listed_amount(number) is none })
+  claim if result is some(found) { are_read_as(numbers_in(inside), found) }
+
+  parts = without_ends(text).split(',').list()
+  if not parts[1..].all(starts_with_a_space) { return none }
 
   var found = List<Amount>()
-  spec words = text.word_list()
-  for at, word in text.words().list() {
-    invariant are_read_as(words[..at].flat_map(number_in), found)
+  for at, part in parts {
+    invariant are_read_as(inside.parts(',')[..at].flat_map(words_in), found)
 
-    number = word.strip_suffix(",") else word
-    prove number_in(words[at]) == if number.is_empty() { [] } else { [number.bytes] }
-    prove words[..at + 1].flat_map(number_in)
-      == words[..at].flat_map(number_in) + number_in(words[at])
-    prove number.is_empty() or numbers_in(text).has(number.bytes)
+    prove inside.parts(',')[..at + 1].flat_map(words_in)
+      == inside.parts(',')[..at].flat_map(words_in) + words_in(part)
+    prove every word in words_in(part) { numbers_in(inside).has(word) }
 
-    if number.has(',') { return none }
-    if not number.is_empty() { found.push(try typed.amount(number)) }
+    found.append(try spaced_amounts(part))
+  }
+
+  found
+}
+
+// Reads what's between two commas.
+fn spaced_amounts(part: Str) -> List<Amount>? {
+  claim (result is none) == any word in words_in(part) { listed_amount(word) is none }
+  claim if result is some(found) { are_read_as(words_in(part), found) }
+
+  var found = List<Amount>()
+  spec words = part.word_list()
+  for at, word in part.words().list() {
+    invariant are_read_as(words[..at].filter(is_number), found)
+
+    if not word.is_blank() { found.push(try typed.amount(word)) }
   }
 
   found
@@ -30,23 +50,40 @@ pub fn with_added(list: Str, added: Amount) -> Text {
   claim if amounts(list) is some(earlier) { amounts(result) == some(earlier + [added]) }
   claim not result.is_blank()
 
-  (kept, number) = (list.trim(), money.plain(added))
-  separator = if kept.is_empty() { "" } else if kept.ends_with(",") { " " } else { ", " }
+  (kept, number) = (without_ends(list), money.plain(added))
+  separator = if kept.is_empty() { "" } else { ", " }
+  longer = "{kept}{separator}{number}"
 
   proof typed.plain_amounts_read_back(number, added)
   prove listed_amount(number) == some(added)
-  proof trimming_keeps_the_words(list)
-  proof a_number_joins_the_list(kept, separator, number)
+  proof a_number_joins_the_list(kept, number)
+  proof there_are_no_new_ends(list, kept, longer)
+  prove numbers_in(without_ends(longer)) == numbers_in(kept) + [number.bytes]
+  prove has_a_tight_comma(without_ends(longer)) == has_a_tight_comma(kept)
 
-  "{kept}{separator}{number}"
+  longer
 }
 
-// The words of a list, without the commas after them.
-spec fn numbers_in(text: [u8]) -> List<List<u8>> { text.word_list().flat_map(number_in) }
+// It drops the spaces at either end, and a last comma.
+fn without_ends(list: Str) -> Str {
+  trimmed = unicode.trim(list)
+  trimmed.strip_suffix(",") else trimmed
+}
 
-spec fn number_in(word: [u8]) -> List<List<u8>> {
-  number = if word.ends_with(",") { word[..word.size - 1] } else { word }
-  if number.size == 0 { [] } else { [number] }
+fn starts_with_a_space(text: Str) -> Bool { text.char_list().first() is some(c) and c.is_space() }
+
+// Whether some comma has no space after it.
+spec fn has_a_tight_comma(text: [u8]) -> Bool {
+  any part in text.parts(',')[1..] { not (is_text(part) and starts_with_a_space(part)) }
+}
+
+// The words between the commas, apart from any that are blank.
+spec fn numbers_in(text: [u8]) -> List<List<u8>> { text.parts(',').flat_map(words_in) }
+
+spec fn words_in(part: [u8]) -> List<List<u8>> { part.word_list().filter(is_number) }
+
+spec fn is_number(word: [u8]) -> Bool {
+  any c in utf8_chars(word) { not is_blank_char(c) }
 }
 
 spec fn are_read_as(numbers: [List<u8>], found: [Amount]) -> Bool {
@@ -55,66 +92,36 @@ spec fn are_read_as(numbers: [List<u8>], found: [Amount]) -> Bool {
 }
 
 spec fn listed_amount(number: [u8]) -> Amount? {
-  if number.size <= Size.max_items() and is_utf8(number) and not number.has(',') {
-    typed.amount(number)
-  } else {
-    none
-  }
+  if is_text(number) { typed.amount(number) } else { none }
 }
 
-proof fn a_number_joins_the_list(list: [u8], separator: [u8], number: [u8]) {
-  require list.size == 0 or not list[list.size - 1].is_space()
-  require separator == if list.size == 0 { "" } else if list.ends_with(",") { " " } else { ", " }
-  require number.size > 0, every c in number { not c.is_space() and c != ',' }
-  claim numbers_in(list + separator + number) == numbers_in(list) + [number]
+spec fn is_text(bytes: [u8]) -> Bool { bytes.size <= Size.max_items() and is_utf8(bytes) }
 
-  prove numbers_in(number) == [number]
+proof fn a_number_joins_the_list(list: [u8], number: [u8]) {
+  require number.size > 0, every c in number { c.is_digit() or c == '.' }
 
-  if list.size > 0 and not list.ends_with(",") {
-    a_last_comma_is_no_number(list)
-    a_space_parts_words(list + ",", ' ', number)
-  }
+  spec longer = if list.size == 0 { number } else { list + ", " + number }
+  claim numbers_in(longer) == numbers_in(list) + [number]
+  claim if number.size < 100 { has_a_tight_comma(longer) == has_a_tight_comma(list) }
+
+  prove words_in(number) == [number] and words_in(" " + number) == [number]
+  prove list + ", " + number == list + [','] + (" " + number)
+  parts_join(list, ',', " " + number)
+  prove not (" " + number).has(',')
+  prove (list + ", " + number).parts(',') == list.parts(',') + [" " + number]
 }
 
-proof fn a_last_comma_is_no_number(text: [u8]) {
-  require text.size > 0, not text[text.size - 1].is_space(), not text.ends_with(",")
-  claim numbers_in(text + ",") == numbers_in(text)
+// A text that starts as a trimmed list does, and ends on a digit, has nothing to drop.
+proof fn there_are_no_new_ends(list: Str, kept: Str, longer: Str) {
+  require kept == without_ends(list), kept.bytes.is_prefix_of(longer)
+  require longer.size > 0, longer[longer.size - 1].is_digit(), kept.size > 0 or longer[0].is_digit()
+  claim without_ends(longer) == longer
 
-  if text.find_last_where(c => c.is_space()) is some(at) {
-    word = text[at + 1..]
-    a_space_parts_words(text[..at], text[at], word + ",")
-    one_word(word)
-    prove text == text[..at] + [text[at]] + word
+  if kept.size > 0 {
+    prove utf8_whole(kept, 0)
+    prove utf8_point(unicode.trim(list), 0) == utf8_point(kept, 0)
+    prove utf8_point(longer, 0) == utf8_point(kept, 0)
   }
-}
 
-proof fn a_space_parts_words(before: [u8], space: u8, after: [u8]) {
-  require space.is_space()
-  claim (before + [space] + after).word_list() == before.word_list() + after.word_list()
-  decreases before.size
-
-  if before.size > 0 {
-    next = if before[0].is_space() { 1 } else { before.word_end(1) }
-    a_space_parts_words(before[next..], space, after)
-  }
-}
-
-proof fn one_word(word: [u8]) {
-  require word.size > 0, every c in word { not c.is_space() }
-  claim word.word_list() == [word]
-}
-
-proof fn trimming_keeps_the_words(text: [u8]) {
-  claim text.trim().word_list() == text.word_list()
-  decreases text.size
-
-  if text.size > 0 {
-    last = text.size - 1
-    if text[0].is_space() {
-      trimming_keeps_the_words(text[1..])
-    } else if text[last].is_space() {
-      trimming_keeps_the_words(text[..last])
-      a_space_parts_words(text[..last], text[last], [])
-    }
-  }
+  prove unicode.trim(longer) == longer
 }

@@ -2,6 +2,7 @@
 // typed it, so a form that's half filled in is still there when she comes back.
 import json { Json }
 import time { Date }
+import unicode
 import ./amount_list
 import ./clothes { Condition, Kind }
 import ./costs { Costs }
@@ -211,7 +212,7 @@ pub spec fn Answers.describe(self, listing: Listing, today: Date) -> Bool {
     and listing.condition == @condition
     and typed.amount(@text(:price, today)) == some(listing.price)
     and listing.days_listed
-      == (if days.is_blank() { some(0) } else { days.trim().parse_digits(10) })
+      == (if days.is_blank() { some(0) } else { unicode.trim(days).parse_digits(10) })
     and listing.earlier_offers == earlier.filter(offer => offer != 0)
     and listing.costs.fee_rate == (if rate.is_blank() { some(0) } else { typed.rate(rate) })
     and means(@text(:flat_fee, today), listing.costs.flat_fee)
@@ -289,7 +290,7 @@ fn read_rate(text: Str) -> FeeRate? {
 }
 
 fn read_days(text: Str) -> DaysListed? {
-  if text.is_blank() { some(0) } else { DaysListed.of(try text.trim().parse_digits(10)) }
+  if text.is_blank() { some(0) } else { DaysListed.of(try unicode.trim(text).parse_digits(10)) }
 }
 
 // Someone who types 0 here means that there were none.
@@ -297,8 +298,7 @@ fn read_offers(text: Str) -> List<Amount>? {
   (try amount_list.amounts(empty_if_blank(text))).filter(offer => offer > 0)
 }
 
-// A list is only parted by plain spaces, but a field can be blank with others, such as no-break
-// ones.
+// A field can be blank with characters that aren't spaces, such as zero-width ones.
 fn empty_if_blank(text: Str) -> Str {
   if text.is_blank() { "" } else { text }
 }

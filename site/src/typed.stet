@@ -1,23 +1,25 @@
 // Reads numbers as people type them. What could mean two things is refused, and nothing is rounded.
+// Spaces of any kind at either end are ignored, since a pasted number can have a no-break one.
+import unicode
 import ./money { Amount, FeeRate, Percent, Usd, any_cents, point_and_cents }
 
 // Reads "30", "29.5" or "$1,200.00".
 pub fn amount(text: Str) -> Amount? {
   claim if result is some(it) {
-    spells(text.trim().strip_prefix("$") else text.trim(), it.units)
+    spells(unicode.trim(text).strip_prefix("$") else unicode.trim(text), it.units)
   }
 
-  trimmed = text.trim()
+  trimmed = unicode.trim(text)
   Amount.of(Usd.units(try hundredths(trimmed.strip_prefix("$") else trimmed)))
 }
 
 // Reads "12.9" or "12.9%".
 pub fn rate(text: Str) -> FeeRate? {
   claim if result is some(it) {
-    spells(text.trim().strip_suffix("%") else text.trim(), it.units)
+    spells(unicode.trim(text).strip_suffix("%") else unicode.trim(text), it.units)
   }
 
-  trimmed = text.trim()
+  trimmed = unicode.trim(text)
   FeeRate.of(Percent.units(try hundredths(trimmed.strip_suffix("%") else trimmed)))
 }
 
@@ -100,7 +102,7 @@ proof fn amount_reads_as(text: Str, whole: [u8], cents: [u8], written: Amount) {
   require is_written(whole, cents, written)
   claim amount(text) returns _ and amount(text) == some(written)
 
-  prove text.trim() == text
+  prove unicode.trim(text) == text
 
   number = text.strip_prefix("$") else text
   number_reads_as(number, whole, cents, written)
