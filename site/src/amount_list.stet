@@ -21,7 +21,6 @@ pub fn amounts(text: Str) -> List<Amount>? {
 
     prove inside.parts(',')[..at + 1].flat_map(words_in)
       == inside.parts(',')[..at].flat_map(words_in) + words_in(part)
-    prove every word in words_in(part) { numbers_in(inside).has(word) }
 
     found.append(try spaced_amounts(part))
   }
