@@ -21,13 +21,19 @@ pub view Weeks(plan: Plan, offer: Amount?) {
   ]
   live weeks = data_table.table(rows(plan), row => "{row.date}", @columns)
 
+  has_later_prices = plan.listing.days_left > 0 and plan.today().lowest is not none
+
   <section class="panel weeks">
     <h2>"Your lowest price, week by week"</h2>
     <p class="summary">
       "{outlook(plan)} {offer.map(offered => when_it_would_do(plan, offered)) else ""}"
     </p>
-    if plan.listing.days_left > 0 and plan.today().lowest is not none {
+    if has_later_prices {
       <PriceChart plan={plan} offer={offer}/>
+      <p class="alert warning">
+        "These prices are today's estimates. They'll be lower if no offer comes, so check this page "
+        "again when one does."
+      </p>
     }
     <data_table.Table table={@weeks} label="Lowest price by week" cards={false}/>
     if @weeks.page_count > 1 { <data_table.Footer table={@weeks}/> }

@@ -1,4 +1,4 @@
-import test_tabs { BrowserTab, css }
+import test_tabs { BrowserTab, css, open_tab, wait }
 import ../clothes
 import ../helpers { date, is_near }
 import ../pages { open_page }
@@ -23,6 +23,29 @@ test "the table has every week, and the last day" {
     "Feb 28, last day | $8.61 | $0.00 | 92%",
   ]
   expect tab.has_text(css(".weeks .summary"), "is 92%. $30 becomes enough on Jan 19.")
+}
+
+const warning = "These prices are today's estimates. They'll be lower if no offer comes, so check this page again when one does."
+
+test "the table has a warning by it, if there are later days with prices" {
+  tab = open_page()
+  expect tab.texts(css(".weeks .warning")) == [warning]
+  tab.click("Today")
+  expect not tab.is_visible(warning)
+  tab.type("Gone by", "2027-01-09")
+  tab.type("Their offer", "")
+  expect tab.is_visible(warning)
+  tab.type("If it doesn't sell, I'd get", "40")
+  expect table_rows(tab).size == 2 and table_rows(tab).all(row => row.contains("None"))
+  expect not tab.is_visible(warning)
+}
+
+test "after four quiet weeks, the lowest price is below the table's $24.40, as it warned" {
+  tab = open_page()
+  tab.type("Name", "Camel coat")
+  tab.close()
+  wait(24h * 28)
+  expect table_rows(open_tab("/"))[0].starts_with("Today | $21.27 |")
 }
 
 test "it says when an offer is already enough, or never will be" {
