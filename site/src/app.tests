@@ -76,6 +76,10 @@ test "the largest and smallest answers are all drawn" {
   tab.type("Gone by", "2028-01-08")
   expect tab.texts(css(".answer h2")) == ["Take it"]
   expect [".ruler", ".receipt", ".price-chart", ".bars"].all(part => tab.count(css(part)) == 1)
+
+  tab.type("Their offer", "")
+  tab.press_in("Try another offer", "end")
+  expect tab.has_text(css(".trial"), "at ${price} you'd keep ${price}")
 }
 
 test "random use never breaks the page" {
