@@ -11,15 +11,6 @@ It's written in Stet, whose pages are experimental. It has only been tried in Ch
     stet test           # runs the tests, some of them in Chromium
     stet release        # writes the site to site/dist
 
-## Questions for the owner
-
-The brief doesn't settle these, and each can cost the seller something.
-
-1. **Should the weekly prices assume that no offer comes?** They use today's forecast, and each quiet day lowers the next. So on January 8 the example's table gives $29.21 for January 22, but on that day the page says $27.50. If she holds to an old table, she'll refuse offers that the page would take. Working each week out as if it had been quiet would be too low whenever offers do come.
-2. **Should the page ask what the item is worth?** It takes the listed price to be fair. List the example coat at $500, and it declines $45.
-3. **Should she counter an offer that's already good enough?** She's told to take it, so on the last day the example coat goes for $8.61, which leaves her nothing. A counter might get more, and might lose the sale.
-4. **Do two tabs need to save at the same instant?** The browser has no lock, so one change is then lost. In Chromium that happened with no gap between the saves, and never with 20 ms. Saving each item by itself would narrow it to changes to one item.
-
 ## How it decides
 
 **The sales are made up,** so the odds show the method and aren't market data. The files named here are in site/src/, where desk.stet has the state and views/ has what's drawn.
@@ -66,7 +57,7 @@ The proofs are about calls that return. Choosing the advice from a plan is also 
 
 - The build refuses code that makes a request, sets a cookie, sends another window a message, or has a link or a picture that could carry your answers away (package.stet). That doesn't cover the style sheets or index.html, which the browser only lets load from the page's own site.
 - The build refuses a ruler that uses storage, which is the only way to change an answer or the reply's tone (views/ruler.stet).
-- The page keeps a plan while you try offers. That it's the plan for the open item's answers isn't proved, but is checked each time that the advice is put together.
+- The page keeps a plan while you type or try offers. That it's the plan for the open item's answers isn't proved, but is checked each time that the advice is put together. A trial is given that same plan.
 - A saved closet is checked as it's loaded, and is set aside if it's empty or its ids could clash.
 
 ### Only tested
@@ -76,21 +67,24 @@ The proofs are about calls that return. Choosing the advice from a plan is also 
 - That the largest and smallest answers get a plan, and don't cause a panic.
 - That a percentage fee or a date is accepted at all, and so are the other ways of typing an amount, such as "30.". So is that a no-break space beside a number does no harm, which is tried in every field with six kinds of space.
 - The reason under the headline, with its figures, and the notices. Also the words of a reply, so that it says yes when the headline does. The notice for a browser that refuses to copy is tested with a stand-in for the clipboard.
-- All that's drawn, and what joins the controls to the rules: which item a change goes to, which sales a plan is made from, saving, the Undo button, following the date, scrolling past the ruler, and two tabs at once. Page tests read back the example's figures, tables and charts against a separate calculation, and hold the page to the three rules for a made-up listing of each kind.
+- All that's drawn, and what joins the controls to the rules: which item a change goes to, which sales a plan is made from, saving, the Undo button, following the date, which price the ruler tries and when a trial ends, scrolling past the ruler, and two tabs at once. Page tests read back the example's figures, tables and charts against a separate calculation, and hold the page to the three rules for a made-up listing of each kind.
+- That a trial's line is in a region that screen readers announce. It hasn't been tried with one.
 - That the closet is saved where it outlasts a killed browser. Killing one was only tried by hand.
 
 ## What the brief left open
 
 - Money is in US dollars, up to $100,000. The deadline is at most 366 days away. Seasons are northern: winter clothes sell best from September to February, and summer ones from March to August.
 - The percentage fee is on the item's price alone. If a site also charges it on tax or on the buyer's postage, that has to go in the flat fee.
-- Your listed price is taken to be fair. For an overpriced item the advice is too hopeful, until quiet days and very low offers pull it down. Any earlier offer is also a sign of interest, so filing one that's a little too low can raise your lowest price.
+- Your listed price is taken to be fair, and the page doesn't ask what the item is worth. For an overpriced item the advice is too hopeful, until quiet days and very low offers pull it down. Any earlier offer is also a sign of interest, so filing one that's a little too low can raise your lowest price.
 - Waiting is an average, and puts no price on risk or on having the money sooner. It counts future offers as they're first made, with nothing added for haggling.
-- The offer in hand doesn't change the forecast until it's filed, and an offer that's good enough is never risked on a counter.
+- The offer in hand doesn't change the forecast until it's filed, and an offer that's good enough is never risked on a counter. It's taken even if it leaves just your fallback.
+- A counter is in whole dollars where it can be, which means just what step 4 says.
+- The weekly prices use today's forecast, and each quiet day lowers the next. So on January 8 the example's table gives $24.40 for February 5, which is $21.27 on that day if no offer has come. Where there are later days with prices, a warning by the table says so, and to check the page again when an offer comes.
 - The ruler holds a trial of its own, by whole dollars from $1 to the listed price, and needs no offer. A line under it gives the price, what you'd keep and the headline, and the real offer stays marked. Everything else is about the offer that you typed. A trial is never saved, and ends when you press **End trial**, change an answer, file the offer, open another item or reload.
 - Days listed go up by themselves. A blank cost counts as nothing. A missing price, an answer that can't be read or a deadline that has passed stops the advice until it's mended.
 - Spaces of any kind around a number are ignored, including the no-break ones that come with a paste. In Earlier offers, any of them will do after a comma. One between two digits is refused, except that an ordinary space parts two earlier offers.
 - A new item starts with the open one's fees, postage and deadline. Removing the only item leaves a blank one, which Undo takes away if you haven't begun on it.
-- Tabs share the closet. A change is made to the newest saved answers, so a tab that's out of date doesn't undo another's.
+- Tabs share the closet. A change is made to the newest saved answers, so a tab that's out of date doesn't undo another's. But the browser has no lock, so if two tabs save at the same instant, one change can be lost. In Chromium that happened with no gap between the saves, and never with 20 ms.
 - A closet that the page's first version saved is carried on. Its old copy stays in the browser as it was, and is what that version would show after a rollback.
 - No chance is shown as 100%.
 
