@@ -3,7 +3,7 @@
 import ../answers { Answers }
 import ../chart
 import ../listing { Price }
-import ../money { Amount, Usd, exact, spoken }
+import ../money { Usd, exact, spoken }
 import ../plan { Plan }
 import ../trial { Trial }
 
