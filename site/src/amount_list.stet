@@ -65,6 +65,8 @@ pub fn with_added(list: Str, added: Amount) -> Text {
 
 // It drops the spaces at either end, and a last comma.
 fn without_ends(list: Str) -> Str {
+  claim unicode.trim(list) == result + (if unicode.trim(list).ends_with(",") { "," } else { "" })
+
   trimmed = unicode.trim(list)
   trimmed.strip_suffix(",") else trimmed
 }
@@ -73,7 +75,9 @@ fn starts_with_a_space(text: Str) -> Bool { text.char_list().first() is some(c) 
 
 // Whether some comma has no space after it.
 spec fn has_a_tight_comma(text: [u8]) -> Bool {
-  any part in text.parts(',')[1..] { not (is_text(part) and starts_with_a_space(part)) }
+  any part in text.parts(',')[1..] {
+    not (utf8_chars(part).first() is some(c) and Char(c).is_space())
+  }
 }
 
 // The words between the commas, apart from any that are blank.
@@ -91,17 +95,15 @@ spec fn are_read_as(numbers: [List<u8>], found: [Amount]) -> Bool {
 }
 
 spec fn listed_amount(number: [u8]) -> Amount? {
-  if is_text(number) { typed.amount(number) } else { none }
+  if number.size <= Size.max_items() and is_utf8(number) { typed.amount(number) } else { none }
 }
-
-spec fn is_text(bytes: [u8]) -> Bool { bytes.size <= Size.max_items() and is_utf8(bytes) }
 
 proof fn a_number_joins_the_list(list: [u8], number: [u8]) {
   require number.size > 0, every c in number { c.is_digit() or c == '.' }
 
   spec longer = if list.size == 0 { number } else { list + ", " + number }
   claim numbers_in(longer) == numbers_in(list) + [number]
-  claim if number.size < 100 { has_a_tight_comma(longer) == has_a_tight_comma(list) }
+  claim has_a_tight_comma(longer) == has_a_tight_comma(list)
 
   prove words_in(number) == [number] and words_in(" " + number) == [number]
   prove list + ", " + number == list + [','] + (" " + number)
