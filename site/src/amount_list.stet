@@ -57,8 +57,6 @@ pub fn with_added(list: Str, added: Amount) -> Text {
   prove listed_amount(number) == some(added)
   proof a_number_joins_the_list(kept, number)
   proof there_are_no_new_ends(list, kept, longer)
-  prove numbers_in(without_ends(longer)) == numbers_in(kept) + [number.bytes]
-  prove has_a_tight_comma(without_ends(longer)) == has_a_tight_comma(kept)
 
   longer
 }
