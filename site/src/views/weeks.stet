@@ -30,7 +30,7 @@ pub view Weeks(plan: Plan, offer: Amount?) {
     </p>
     if has_later_prices {
       <PriceChart plan={plan} offer={offer}/>
-      <p class="alert warning">
+      <p class="caution">
         "These prices are today's estimates. They'll be lower if no offer comes, so check this page "
         "again when one does."
       </p>

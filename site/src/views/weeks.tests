@@ -29,7 +29,7 @@ const warning = "These prices are today's estimates. They'll be lower if no offe
 
 test "the table has a warning by it, if there are later days with prices" {
   tab = open_page()
-  expect tab.texts(css(".weeks .warning")) == [warning]
+  expect tab.texts(css(".weeks .caution")) == [warning]
   tab.click("Today")
   expect not tab.is_visible(warning)
   tab.type("Gone by", "2027-01-09")
