@@ -65,7 +65,7 @@ The proofs are about calls that return. Choosing the advice from a plan is also 
 - The made-up sales, the forecast, how far each buyer came up, and the chances that are shown. They're compared with small cases worked by hand.
 - What waiting is worth, within those bounds. It's compared with a plain model, and with 20,000 simulated sellers.
 - That the largest and smallest answers get a plan, and don't cause a panic.
-- That a percentage fee or a date is accepted at all, and so are the other ways of typing an amount, such as "30.". So is that a no-break space beside a number does no harm, which is tried in every field with six kinds of space.
+- That a percentage fee or a date is accepted at all, and so are the other ways of typing an amount, such as "30.". Spaces around a number are tried in every field, with six kinds of space.
 - The reason under the headline, with its figures, and the notices. Also the words of a reply, so that it says yes when the headline does. The notice for a browser that refuses to copy is tested with a stand-in for the clipboard.
 - All that's drawn, and what joins the controls to the rules: which item a change goes to, which sales a plan is made from, saving, the Undo button, following the date, which price the ruler tries and when a trial ends, scrolling past the ruler, and two tabs at once. Page tests read back the example's figures, tables and charts against a separate calculation, and hold the page to the three rules for a made-up listing of each kind.
 - That a trial's line is in a region that screen readers announce. It hasn't been tried with one.
@@ -82,7 +82,7 @@ The proofs are about calls that return. Choosing the advice from a plan is also 
 - The weekly prices use today's forecast, and each quiet day lowers the next. So on January 8 the example's table gives $24.40 for February 5, which is $21.27 on that day if no offer has come. Where there are later days with prices, a warning by the table says so, and to check the page again when an offer comes.
 - The ruler holds a trial of its own, by whole dollars from $1 to the listed price, and needs no offer. A line under it gives the price, what you'd keep and the headline, and the real offer stays marked. Everything else is about the offer that you typed. A trial is never saved, and ends when you press **End trial**, change an answer, file the offer, open another item or reload.
 - Days listed go up by themselves. A blank cost counts as nothing. A missing price, an answer that can't be read or a deadline that has passed stops the advice until it's mended.
-- Spaces of any kind around a number are ignored, including the no-break ones that come with a paste. In Earlier offers, any of them will do after a comma. One between two digits is refused, except that an ordinary space parts two earlier offers.
+- Spaces around a number are ignored, including no-break and thin ones, though not zero-width ones. In Earlier offers, any of them will do after a comma. One between two digits is refused, except that an ordinary space parts two earlier offers.
 - A new item starts with the open one's fees, postage and deadline. Removing the only item leaves a blank one, which Undo takes away if you haven't begun on it.
 - Tabs share the closet. A change is made to the newest saved answers, so a tab that's out of date doesn't undo another's. But the browser has no lock, so if two tabs save at the same instant, one change can be lost. In Chromium that happened with no gap between the saves, and never with 20 ms.
 - A closet that the page's first version saved is carried on. Its old copy stays in the browser as it was, and is what that version would show after a rollback.
