@@ -2,7 +2,7 @@
 
 Someone offers $30 for the coat that you listed at $50. This page weighs that against the chance of a better offer before you need the coat gone. It says whether to take it, counter or decline, writes the reply, and gives your lowest price for each week until the deadline.
 
-It opens on that coat. Type over the answers, or press **Add item**, and the advice follows as you type. Drag the ruler for a trial of another offer, which leaves the real one as it is. If a buyer leaves, **They walked away** files their offer with the earlier ones. Your closet is saved in the browser, and nothing is sent anywhere.
+It opens on that coat. Type over the answers, or press **Add item**, and the advice follows as you type. Drag the ruler for a trial of another offer, which leaves the real one as it is. **Record counter** keeps track of a haggle, and **Sold for** ends it with a sale. If a buyer leaves, **They walked away** files their first offer with the earlier ones. Your closet is saved in the browser, and nothing is sent anywhere.
 
 It's written in Stet, whose pages are experimental. It has only been tried in Chromium.
 
@@ -20,6 +20,22 @@ It's written in Stet, whose pages are experimental. It has only been tried in Ch
 3. At the deadline, the item is worth your *fallback*, which is what you'd get if it didn't sell. Each day before that adds the chance of an offer that beats waiting (waiting.stet).
 4. A day's lowest price is the least that leaves you as much as waiting does (plan.stet). An offer that reaches it is accepted. A lower one is countered if one buyer in ten would come up to it, and is otherwise declined. Of the whole-dollar prices within that reach, and your listed price if it is too, the counter is the one with the best expected gain. If none of those is enough, it's your lowest price (advice.stet).
 5. The headline, the receipts and the reply are put together from your answers and that plan (report.stet).
+
+## A haggle
+
+Each item remembers its haggle, with one buyer at a time. **Record counter** saves their offer and the price in **I countered at** as a *round*, and **Take back** undoes the last one. Your *asking price* is the lower of your last counter and the listed price. A counter is refused unless it's above the offer, and no higher than your asking price.
+
+A first offer is advised as above. A later one gets the first of these that fits:
+
+1. Take it if it reaches today's lowest price, or if it reaches your asking price and leaves at least your fallback.
+2. Decline if your asking price would leave less than your fallback.
+3. Counter. Come down from your asking price by as much as the offer is above the buyer's best in the rounds. That's raised to today's lowest price, rounded up to a whole dollar, and never above your asking price. If you don't come down, the reply says that you're staying at your price.
+
+The ruler follows this advice. Rounds don't change the forecast, what waiting is worth, the lowest prices or the chart of the next offer.
+
+**They walked away** ends the haggle, and files only the buyer's first offer. **Sold for** sells at the offer in hand, or at your asking price if that field is empty and there's a round. A sold item stays on the rail with its day, rounds and receipt. It gives no advice, and its answers can't be changed until you press **Back on sale**. The closet shows how many of its items sold, and the total that you kept.
+
+Whatever stops the advice also stops recording and selling, but loses no round.
 
 ## The rules that it keeps
 
