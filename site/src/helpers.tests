@@ -1,6 +1,7 @@
 import time { Date }
 import ./costs { Costs }
-import ./listing { Listing }
+import ./listing { Listing, Price }
+import ./rounds { Rounds }
 
 pub fn date(text: Str) -> Date { Date.parse(text) else panic("that isn't a date") }
 
@@ -19,4 +20,11 @@ pub fn coat() -> Listing {
     days_left: 49,
     fallback: 0,
   }
+}
+
+// Each pair is an offer and her counter to it.
+pub fn rounds_of(pairs: [(Price, Price)]) -> Rounds {
+  var made = Rounds()
+  for (offer, counter) in pairs { expect made.record(offer, counter, 100_000) }
+  made
 }

@@ -1,0 +1,77 @@
+// The advice on a buyer's offer, given the rounds that she has had with them.
+import ./advice { Advice }
+import ./money { Amount, Usd }
+import ./plan { Plan }
+import ./rounds { Rounds }
+
+pub fn advise(plan: Plan, rounds: Rounds, offer: Amount) -> Advice {
+  claim never panics
+  claim terminates
+  claim if rounds.all.is_empty() { result == plan.advise(offer) }
+  claim if rounds.best_offer() is some(best) {
+    follows_the_rules(plan, rounds.asking_price(plan.listing.price), best, offer, result)
+  }
+
+  // She never asks for less than she's offered, or for more than she has asked before.
+  claim if result is :counter(price) {
+    offer < price <= plan.listing.price
+      and if rounds.all.last() is some(last) { price <= last.counter }
+  }
+
+  // Not even her word makes her sell for less than her fallback.
+  claim if result is :accept { plan.listing.costs.proceeds(offer) >= plan.listing.fallback }
+  claim if result is :counter(price) { plan.listing.costs.proceeds(price) >= plan.listing.fallback }
+
+  best = rounds.best_offer() else return plan.advise(offer)
+  asking = rounds.asking_price(plan.listing.price)
+  if offer >= asking and leaves_her_fallback(plan, offer) { return :accept }
+
+  // With no lowest price, not even the listed one leaves her fallback.
+  lowest = plan.today().lowest else return :decline
+  if offer >= lowest { return :accept }
+  if not leaves_her_fallback(plan, asking) { return :decline }
+
+  matched = asking - max(offer - best, 0)
+  :counter(min(Usd(max(matched, lowest).to_int(:ceiling)), asking))
+}
+
+fn leaves_her_fallback(plan: Plan, price: Amount) -> Bool {
+  plan.listing.costs.proceeds(price) >= plan.listing.fallback
+}
+
+// The three rules for a later offer, of which the first that fits applies.
+pub spec fn follows_the_rules(
+  plan: Plan,
+  asking: Amount,
+  best: Amount,
+  offer: Amount,
+  advice: Advice,
+) -> Bool {
+  (costs, fallback, lowest) = (plan.listing.costs, plan.listing.fallback, plan.days[0].lowest)
+  if lowest is some(least) and offer >= least { return advice is :accept }
+  if offer >= asking and costs.proceeds(offer) >= fallback { return advice is :accept }
+  if costs.proceeds(asking) < fallback { return advice is :decline }
+
+  least = lowest else return false
+  come_down = if offer > best { asking.units - (offer.units - best.units) } else { asking.units }
+  rounded_up = (max(come_down, least.units) + 99) / 100 * 100
+  advice is :counter(price) and price.units == min(rounded_up, asking.units)
+}
+
+pub proof fn a_higher_offer_never_fares_worse(
+  plan: Plan,
+  rounds: Rounds,
+  low: Amount,
+  high: Amount,
+) {
+  require low <= high
+  claim if advise(plan, rounds, low) is :accept { advise(plan, rounds, high) is :accept }
+  claim if advise(plan, rounds, high) is :decline { advise(plan, rounds, low) is :decline }
+
+  // Once they're haggling, a buyer who offers more is never asked for more.
+  claim if not rounds.all.is_empty()
+      and advise(plan, rounds, low) is :counter(first)
+      and advise(plan, rounds, high) is :counter(second) {
+    second <= first
+  }
+}
