@@ -8,6 +8,7 @@ import ./clothes { Condition, Kind }
 import ./costs { Costs }
 import ./listing { DaysLeft, DaysListed, Listing, Price }
 import ./money { Amount, FeeRate, Usd }
+import ./rounds { Round, Rounds }
 import ./typed
 
 pub data Answers {
@@ -25,6 +26,7 @@ pub data Answers {
   postage: Text = "",
   deadline: Text = "",
   fallback: Text = "",
+  rounds: Rounds = Rounds(),
 }
 
 pub Answers is Json
@@ -122,6 +124,15 @@ pub type Change =
   | set_kind(Kind)
   | set_condition(Condition)
   | file_offer(Price)
+  | make(Move, seen: Standing)
+
+pub type Move = record_counter(Amount) | take_back
+
+// Where the haggle stands. A move is only made if that's still as she saw it, since another tab may
+// have gone on to the next round, or the next buyer.
+pub data Standing { offer: Price?, rounds: Rounds }
+
+pub fn Answers.standing(self) -> Standing { Standing { offer: @offered(), rounds: @rounds } }
 
 pub fn Answers.changed(self, change: Change, today: Date) -> Answers {
   // It changes what it names, and no other answer.
@@ -132,11 +143,14 @@ pub fn Answers.changed(self, change: Change, today: Date) -> Answers {
     match (change, question) {
       (:enter(asked, text), _) if asked == question => result.text(question, today) == text
       (:file_offer(_), :offer | :earlier_offers) => true
+      (:make(_, _), :offer) => true
       else => result.text(question, today) == @text(question, today)
     }
   }
 
+  claim change is :make(_, _) or result.rounds == @rounds
   claim if change is :file_offer(offer) and @offered() != some(offer) { result == self }
+  claim if change is :make(_, seen) and seen != @standing() { result == self }
 
   var answers = copy self
   match change {
@@ -146,9 +160,27 @@ pub fn Answers.changed(self, change: Change, today: Date) -> Answers {
     :set_condition(condition) => answers.condition = condition
     // Another tab may have filed it already, and entered the next buyer's.
     :file_offer(offer) => if @offered() == some(offer) { answers = @with_offer_filed() }
+    :make(move, seen) => if seen == @standing() { answers.make(move, today) }
   }
 
   answers
+}
+
+fn Answers.make(edit self, move: Move, today: Date) {
+  match move {
+    :record_counter(counter) => {
+      (some(offer), some(listing)) = (@offered(), @listing(today)) else return
+      if @rounds.record(offer, counter, listing.price) { @offer = "" }
+    }
+    :take_back => if @rounds.take_back() is some(last) { @offer = money.plain(last.offer) }
+  }
+}
+
+// Her asking price, if she has countered and there's no answer to it yet.
+pub fn Answers.awaiting(self) -> Price? {
+  last = try @rounds.all.last()
+  if @offered() is not none { return none }
+  @rounds.asking_price(read_price(@price) else last.counter)
 }
 
 pub fn Answers.is_valid(self, question: Question, today: Date) -> Bool {
@@ -257,6 +289,32 @@ pub proof fn filing_adds_just_that_offer(answers: Answers, offer: Price, listing
     and listing == Listing { ..after, earlier_offers: listing.earlier_offers }
 }
 
+// A counter is recorded just when there's advice, and it's above the offer and no higher than the
+// listed price or her last counter. That adds one round, clears the offer and changes nothing else.
+pub proof fn recording_adds_just_that_round(answers: Answers, counter: Amount, today: Date) {
+  spec after = answers.changed(:make(:record_counter(counter), answers.standing()), today)
+  claim if answers.listing(today) is some(listing)
+      and answers.offered() is some(offer)
+      and offer < counter <= listing.price
+      and (if answers.rounds.all.last() is some(last) { counter <= last.counter }) {
+    after.rounds.all == answers.rounds.all + [Round { offer, counter }]
+      and after == Answers { ..answers, offer: "", rounds: after.rounds }
+  } else {
+    after == answers
+  }
+}
+
+// Taking back removes just the last round, and its offer is the one in hand again.
+pub proof fn taking_back_removes_the_last_round(answers: Answers, last: Round, today: Date) {
+  require answers.rounds.all.last() == some(last)
+
+  spec after = answers.changed(:make(:take_back, answers.standing()), today)
+  claim after.rounds.all + [last] == answers.rounds.all and after.offered() == some(last.offer)
+  claim answers == Answers { ..after, offer: answers.offer, rounds: answers.rounds }
+
+  typed.plain_amounts_read_back(money.plain(last.offer), last.offer)
+}
+
 // Each day that passes is one more day listed.
 pub proof fn the_days_listed_keep_count(answers: Answers, first: Listing, later: Listing) {
   require answers.counted_on <= first.today <= later.today
@@ -275,8 +333,13 @@ proof fn days_read_back(days: Int) {
   claim read_days("{days}") == DaysListed.of(days)
 }
 
-pub proof fn the_offer_is_no_part_of_the_listing(answers: Answers, offer: Text, today: Date) {
-  claim Answers { ..answers, offer }.listing(today) == answers.listing(today)
+pub proof fn the_haggle_is_no_part_of_the_listing(
+  answers: Answers,
+  offer: Text,
+  rounds: Rounds,
+  today: Date,
+) {
+  claim Answers { ..answers, offer, rounds }.listing(today) == answers.listing(today)
 }
 
 fn read_price(text: Str) -> Price? { Price.of(try typed.amount(text)) }

@@ -5,6 +5,7 @@ import ./calendar { Calendar, DeviceCalendar }
 import ./copying { BrowserCopier, Copier }
 import ./desk
 import ./views/evidence { Evidence }
+import ./views/haggle { Haggle }
 import ./views/questions { Questions }
 import ./views/rail { Rail }
 import ./views/receipt { Receipts }
@@ -45,12 +46,13 @@ view OpenItem() {
   <div class="desk">
     <div class="findings">
       <Verdict/>
-      if desk.report is some(report) {
+      if desk.report is some(report) and desk.current_plan is some(plan) {
         <div class="pair">
-          <Reply report={report}/>
+          <Reply report={report} listed={plan.listing.price}/>
           <Receipts receipts={report.receipts}/>
         </div>
       }
+      <Haggle/>
     </div>
     <div class="asking"><Questions/><AdviceLink/></div>
     if desk.current_plan is some(plan) {

@@ -1,7 +1,7 @@
 // The page's state: her closet, the item that's open and today's date, and all that follows.
 import storage
 import widgets/toasts
-import ./answers { Answers, Change, Question }
+import ./answers { Answers, Change, Move, Question }
 import ./calendar { Calendar }
 import ./closet { Closet }
 import ./clothes { Condition, Kind }
@@ -61,6 +61,9 @@ pub fn set_condition(chosen: Condition) { _ = save(:set_condition(chosen)) }
 
 // It returns false if another tab has filed or replaced that offer.
 pub fn file_offer(offered: Price) -> Bool { save(:file_offer(offered)) }
+
+// It returns false if the move is refused, or another tab has taken the haggle further.
+pub fn make(move: Move) -> Bool { save(:make(move, @item.standing())) }
 
 fn save(change: Change) -> Bool {
   (id, day) = (@open.id, @today)

@@ -1,6 +1,6 @@
 // Helpers for the page tests.
 import clock { FakeClock }
-import test_tabs { BrowserTab, open_blank_tab }
+import test_tabs { BrowserTab, css, open_blank_tab }
 import ./helpers { date }
 
 // Opens the page on January 8, 2027, at a time in UTC.
@@ -12,4 +12,21 @@ pub fn open_page(zone: Str? = none, at: Duration = 12h) -> BrowserTab {
     tab.visit("/")
     tab
   }
+}
+
+pub fn headline(tab: BrowserTab) -> Text { tab.texts(css(".answer h2")).join("") }
+
+pub fn headline_for(tab: BrowserTab, offer: Str) -> Text {
+  tab.type("Their offer", offer)
+  headline(tab)
+}
+
+pub fn record(tab: BrowserTab, counter: Str) {
+  tab.type("I countered at", counter)
+  tab.click("Record counter")
+}
+
+// The offer and the counter of each round that's listed, as in "$30 $37, $32 $35".
+pub fn rounds_listed(tab: BrowserTab) -> Text {
+  tab.texts(css(".rounds b")).chunks(2).map(pair => pair.join(" ")).join(", ")
 }

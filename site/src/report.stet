@@ -3,9 +3,10 @@
 import time { Date }
 import ./advice { Advice }
 import ./answers { Answers, means }
+import ./bargaining { a_higher_offer_never_fares_worse }
 import ./listing { Price }
 import ./money { FeeRate, spoken }
-import ./plan { Plan, a_higher_offer_never_fares_worse }
+import ./plan { Plan }
 import ./receipt { Receipt }
 import ./replies { Tone }
 import ./typed
@@ -25,7 +26,8 @@ pub fn Report.of(answers: Answers, today: Date, plan: Plan) -> Report? {
   require answers.listing(today) == some(plan.listing)
   claim (result is none) == (answers.offered() is none)
   claim if result is some(report) {
-    answers.offered() == some(report.offer) and report.advice == plan.advise(report.offer)
+    answers.offered() == some(report.offer)
+      and report.advice == bargaining.advise(plan, answers.rounds, report.offer)
   }
 
   // The headline says what the advice is, and the receipts are for the offer and any counter.
@@ -41,7 +43,7 @@ pub fn Report.of(answers: Answers, today: Date, plan: Plan) -> Report? {
   }
 
   offer = try answers.offered()
-  advice = plan.advise(offer)
+  advice = bargaining.advise(plan, answers.rounds, offer)
   var receipts: List<Receipt> = [Receipt.of("Their offer", plan.listing.costs, offer)]
   if advice is :counter(price) {
     receipts.push(Receipt.of("Your counter", plan.listing.costs, price))
@@ -87,8 +89,8 @@ spec fn has_her_costs(receipt: Receipt, answers: Answers) -> Bool {
     and kept == price + fee + flat_fee + postage
 }
 
-// A counter is above the offer that she typed, and no higher than the price that she typed. It's
-// the same price in the headline, on the receipt and in the reply.
+// A counter is above the offer that she typed, and no higher than the price that she typed or her
+// last counter. It's the same price in the headline, on the receipt and in the reply.
 pub proof fn a_counter_is_between_her_prices(
   answers: Answers,
   today: Date,
@@ -103,6 +105,7 @@ pub proof fn a_counter_is_between_her_prices(
     typed.amount(answers.offer) is some(offer)
       and typed.amount(answers.price) is some(listed)
       and offer < price <= listed
+      and (if answers.rounds.all.last() is some(last) { price <= last.counter })
       and report.headline == "Counter at " + spoken(price)
       and report.receipts[1].lines[0].amount == price
       and replies.ends_on(report.reply(tone), spoken(price))
@@ -128,7 +131,9 @@ pub proof fn a_higher_offer_never_reads_worse(
       and (if second.headline == "Decline" { first.headline == "Decline" })
   }
 
-  if raised.offered() is some(offer) { a_higher_offer_never_fares_worse(plan, first.offer, offer) }
+  if raised.offered() is some(offer) {
+    a_higher_offer_never_fares_worse(plan, answers.rounds, first.offer, offer)
+  }
 }
 
 // She's never told to take or ask for a price whose receipt shows a loss, or less than the fallback

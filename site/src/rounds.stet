@@ -1,13 +1,17 @@
 // The offers and counters that have passed between her and one buyer.
+import json { Json }
 import ./listing { Price }
 import ./money { Amount }
 
 pub data Round { offer: Price, counter: Price } where offer < counter
+pub Round is Json
 
 // They're in the order that they were made, and she never goes back up.
 pub type Rounds { pub readonly all: List<Round> }
   // allow(slow-guard): She records each round by hand, so there are never many.
   claim every later in 1..@all.size { @all[later].counter <= @all[later - 1].counter }
+
+pub Rounds is Json
 
 pub fn Rounds.new() -> Rounds { Rounds { all: [] } }
 

@@ -20,6 +20,8 @@ pub spec fn says(text: [u8], advice: Advice) -> Bool {
     and if advice is :counter(price) { text == "Counter at " + spoken(price) }
 }
 
+pub fn awaiting(price: Amount) -> Text { "Waiting for an answer to {spoken(price)}" }
+
 pub fn reason(plan: Plan, offer: Amount) -> Text {
   margin = plan.listing.costs.proceeds(offer) - plan.today().waiting
   comparison = if margin == 0 {

@@ -38,7 +38,13 @@ view Hanger(id: Int, item: Answers) {
   <Garment kind={item.kind}/>
   <span id="item-{id}" class="title">{item.title()}</span>
   <small>
-    if item.offered() is some(offer) { "{spoken(offer)} offered" } else { "No offer" }
+    if item.offered() is some(offer) {
+      "{spoken(offer)} offered"
+    } else if item.awaiting() is some(price) {
+      "{spoken(price)} awaits an answer"
+    } else {
+      "No offer"
+    }
   </small>
 }
 

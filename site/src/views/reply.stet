@@ -7,10 +7,11 @@ import ../listing { Price }
 import ../money { spoken }
 import ../replies { Tone }
 import ../report { Report }
+import ./counter_form { CounterForm }
 
 live tone = storage.slot("tone", Tone.friendly)
 
-pub view Reply(report: Report) {
+pub view Reply(report: Report, listed: Price) {
   live message = report.reply(@tone.value)
 
   <section class="panel">
@@ -32,6 +33,7 @@ pub view Reply(report: Report) {
       </button>
       <button on.click={file_offer(report.offer)}>"They walked away"</button>
     </div>
+    <CounterForm key={desk.item.standing()} report={report} listed={listed}/>
   </section>
 }
 

@@ -36,7 +36,7 @@ pub view AdviceLink() {
     class="advice-link {chart.color_class(desk.report?.advice)}"
     on.click={Window.scroll_to("advice")}
   >
-    {desk.report?.headline else "Enter an offer"}
+    {desk.report?.headline else desk.item.awaiting().map(wording.awaiting) else "Enter an offer"}
     <Icon name={icons.arrow_up}/>
   </button>
 }
@@ -46,6 +46,10 @@ view Answer() {
     (_, some(report)) => {
       <h2>{report.headline}</h2>
       <p>{report.reason}</p>
+    }
+    (some(_), none) if desk.item.awaiting() is some(price) => {
+      <h2>{wording.awaiting(price)}</h2>
+      <p>"If they make another offer, enter it to see what to do."</p>
     }
     (some(_), none) => {
       <h2>"Got an offer?"</h2>

@@ -1,0 +1,5 @@
+.rounds {
+  display: grid;
+  gap: 0.4rem;
+  margin: 0;
+}
