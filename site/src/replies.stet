@@ -23,6 +23,13 @@ pub fn reply(advice: Advice, offer: Amount, tone: Tone) -> Text {
   }
 }
 
+// This takes a counter's place when she isn't coming down.
+pub fn staying(offer: Amount, price: Amount, tone: Tone) -> Text {
+  claim ends_on(result, spoken(price))
+
+  repetition(spoken(offer), spoken(price), tone)
+}
+
 // The message has that price, and no digit after it.
 pub spec fn ends_on(message: [u8], price: [u8]) -> Bool {
   end = message.find_last_where(c => c.is_digit()) else return false
@@ -48,6 +55,16 @@ fn counteroffer(offer: Str, price: Str, tone: Tone) -> Text {
     :friendly => "Hi, and thanks for the offer! I can't quite do {offer}, but I'd be happy to let it go for {price}. Would that work for you?"
     :brief => "Thanks! Could you do {price}?"
     :firm => "Thanks for your offer. I can't accept {offer}, but it's yours for {price}."
+  }
+}
+
+fn repetition(offer: Str, price: Str, tone: Tone) -> Text {
+  claim if is_figure(price) { ends_on(result, price) }
+
+  match tone {
+    :friendly => "Hi, and thanks for getting back to me! I can't quite do {offer}, so I'm staying at {price}. Would that work for you?"
+    :brief => "Thanks, but I'm staying at {price}."
+    :firm => "Thanks for your offer. I can't accept {offer}, and I'm staying at {price}."
   }
 }
 

@@ -10,3 +10,9 @@ test reply {
   :decline, 0.05, :brief            => "Thanks, but I'll pass at $0.05."
   :decline, 0.05, :firm             => "Thanks for your offer, but $0.05 is too low."
 }
+
+test staying {
+  30, 36.50, :friendly => "Hi, and thanks for getting back to me! I can't quite do $30, so I'm staying at $36.50. Would that work for you?"
+  30, 36.50, :brief    => "Thanks, but I'm staying at $36.50."
+  30, 36.50, :firm     => "Thanks for your offer. I can't accept $30, and I'm staying at $36.50."
+}

@@ -15,6 +15,8 @@ import ./wording
 pub type Report {
   pub readonly offer: Price,
   pub readonly advice: Advice,
+  // Whether it's a counter in which she doesn't come down from her asking price.
+  pub readonly is_staying: Bool,
   pub readonly headline: Text,
   pub readonly reason: Text,
   pub readonly receipts: List<Receipt>,
@@ -44,6 +46,7 @@ pub fn Report.of(answers: Answers, today: Date, plan: Plan) -> Report? {
 
   offer = try answers.offered()
   advice = bargaining.advise(plan, answers.rounds, offer)
+  asking = answers.rounds.asking_price(plan.listing.price)
   var receipts: List<Receipt> = [Receipt.of("Their offer", plan.listing.costs, offer)]
   if advice is :counter(price) {
     receipts.push(Receipt.of("Your counter", plan.listing.costs, price))
@@ -52,8 +55,9 @@ pub fn Report.of(answers: Answers, today: Date, plan: Plan) -> Report? {
   Report {
     offer,
     advice,
+    is_staying: not answers.rounds.all.is_empty() and advice == :counter(asking),
     headline: wording.headline(advice),
-    reason: wording.reason(plan, offer),
+    reason: wording.reason(plan, answers.rounds, offer),
     receipts,
   }
 }
@@ -62,6 +66,7 @@ pub fn Report.reply(self, tone: Tone) -> Text {
   // A yes or a no is to the price that the buyer offered.
   claim @advice is :counter(_) or replies.ends_on(result, spoken(@offer))
 
+  if @is_staying and @advice is :counter(price) { return replies.staying(@offer, price, tone) }
   replies.reply(@advice, @offer, tone)
 }
 

@@ -1,7 +1,9 @@
 // The advice, in words.
 import ./advice { Advice }
+import ./bargaining
 import ./money { Amount, exact, spoken }
 import ./plan { Day, Plan }
+import ./rounds { Rounds }
 import ./sales { Sale }
 
 pub fn headline(advice: Advice) -> Text {
@@ -22,7 +24,7 @@ pub spec fn says(text: [u8], advice: Advice) -> Bool {
 
 pub fn awaiting(price: Amount) -> Text { "Waiting for an answer to {spoken(price)}" }
 
-pub fn reason(plan: Plan, offer: Amount) -> Text {
+pub fn reason(plan: Plan, rounds: Rounds, offer: Amount) -> Text {
   margin = plan.listing.costs.proceeds(offer) - plan.today().waiting
   comparison = if margin == 0 {
     "Their offer leaves you just as much as {alternative(plan)}."
@@ -30,23 +32,32 @@ pub fn reason(plan: Plan, offer: Amount) -> Text {
     "Their offer leaves you {exact(margin.abs())} {if margin > 0 { "more" } else { "less" }} than {alternative(plan)}."
   }
 
-  "{comparison} {next_step(plan, offer)}"
+  step = match rounds.best_offer() {
+    some(best) => later_step(plan, rounds, best, offer)
+    none => next_step(plan, offer)
+  }
+
+  "{comparison} {step}"
 }
 
 // With no time left or no price that would do, waiting only leads to her fallback.
 fn alternative(plan: Plan) -> Str {
   if plan.today().waiting > plan.listing.fallback {
     "you can expect from waiting"
-  } else if plan.listing.fallback > 0 {
-    "you'd get if it didn't sell"
   } else {
-    "giving it away"
+    unsold(plan)
   }
 }
 
+fn unsold(plan: Plan) -> Str {
+  if plan.listing.fallback > 0 { "you'd get if it didn't sell" } else { "giving it away" }
+}
+
+const say_yes = "Say yes while they're keen."
+
 fn next_step(plan: Plan, offer: Amount) -> Text {
   match (plan.advise(offer), plan.today().lowest) {
-    (:accept, _) => "Say yes while they're keen."
+    (:accept, _) => say_yes
     (:counter(price), _) => {
       chance = percent(plan.haggling.chance_of_yes(offer, price))
       "Going by similar sales, {chance} of buyers would come up to {spoken(price)}."
@@ -54,6 +65,29 @@ fn next_step(plan: Plan, offer: Amount) -> Text {
     (:decline, some(lowest)) => "You need {exact(lowest)} today, and few buyers come up that far."
     (:decline, none) => "Not even your full price would make up for that."
   }
+}
+
+// The made-up sales only say how far buyers come up from a first offer, so no chance is quoted.
+fn later_step(plan: Plan, rounds: Rounds, best: Amount, offer: Amount) -> Text {
+  asking = rounds.asking_price(plan.listing.price)
+  match bargaining.advise(plan, rounds, offer) {
+    :accept if plan.advise(offer) is :accept => say_yes
+    :accept => "But it meets your asking price of {spoken(asking)}, and you gave your word."
+    :counter(price) => "{their_move(best, offer)}, and {her_move(asking, price)}."
+    :decline =>
+      "Even your asking price of {spoken(asking)} would leave you less than {unsold(plan)}."
+  }
+}
+
+fn their_move(best: Amount, offer: Amount) -> Text {
+  if offer == best { return "They haven't moved from {spoken(best)}" }
+  direction = if offer > best { "come up" } else { "gone down" }
+  "They've {direction} {spoken((offer - best).abs())} from {spoken(best)}"
+}
+
+fn her_move(asking: Amount, price: Amount) -> Text {
+  if price == asking { return "you stay at {spoken(asking)}" }
+  "you come down {spoken(asking - price)} from {spoken(asking)}"
 }
 
 pub fn about_sales(plan: Plan, similar: [Sale]) -> Text {

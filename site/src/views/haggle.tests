@@ -1,7 +1,9 @@
-import test_tabs { css }
+import test_tabs { BrowserTab, css }
 import ../pages { headline, headline_for, open_page, record, rounds_listed }
 
 with test_tabs
+
+fn reason(tab: BrowserTab) -> Text { tab.texts(css(".answer p")).join("") }
 
 test "a recorded counter outlasts a reload, and the next offer is advised from it" {
   tab = open_page()
@@ -20,6 +22,46 @@ test "a recorded counter outlasts a reload, and the next offer is advised from i
   expect tab.texts(css(".figure"))[1..3] == ["$21.27", "$32.24"]
   expect tab.value("Earlier offers") == "28"
   expect tab.texts(css(".rail small")) == ["$32 offered"]
+}
+
+test "she only comes down if they come up by a dollar, and otherwise says that she's staying" {
+  tab = open_page()
+  tab.click("Record counter")
+  expect headline_for(tab, "31") == "Counter at $36"
+  expect headline_for(tab, "32.23") == "Counter at $35"
+  expect headline_for(tab, "32.24") == "Take it"
+  for tone in ["Friendly", "Brief", "Firm"] {
+    tab.click(tone)
+    for offer in ["30.50", "30", "10"] {
+      expect headline_for(tab, offer) == "Counter at $37"
+      expect tab.value("Message").contains("I'm staying at $37.")
+    }
+
+    tab.type("Their offer", "31")
+    expect not tab.value("Message").contains("staying")
+  }
+}
+
+test "a first counter at the listed price isn't worded as staying" {
+  tab = open_page()
+  tab.type("If it doesn't sell, I'd get", "37.25")
+  expect headline_for(tab, "45") == "Counter at $50"
+  expect tab.value("Message").contains("let it go for $50.")
+}
+
+test "the reason for a later counter says how far each side has moved" {
+  tab = open_page()
+  tab.click("Record counter")
+  for (offer, short_by, moves) in [
+    ("32.23", "$0.01", "They've come up $2.23 from $30, and you come down $2 from $37."),
+    ("30.50", "$1.57", "They've come up $0.50 from $30, and you stay at $37."),
+    ("30", "$2.02", "They haven't moved from $30, and you stay at $37."),
+    ("10", "$20.02", "They've gone down $20 from $30, and you stay at $37."),
+  ] {
+    tab.type("Their offer", offer)
+    expect reason(tab)
+      == "Their offer leaves you {short_by} less than you can expect from waiting. {moves}"
+  }
 }
 
 test "she matches each move from their best offer, and can take rounds back" {
@@ -57,9 +99,15 @@ test "she keeps her word, unless that leaves less than her fallback" {
   record(tab, "31")
   expect headline_for(tab, "30.50") == "Counter at $31"
   expect headline_for(tab, "31") == "Take it"
+  expect reason(tab).ends_with("But it meets your asking price of $31, and you gave your word.")
   expect tab.texts(css(".figure"))[2] == "$32.24"
+  tab.type("Their offer", "32.24")
+  expect reason(tab).ends_with("Say yes while they're keen.")
   tab.type("If it doesn't sell, I'd get", "25")
   for offer in ["30.50", "31", "36.38"] { expect headline_for(tab, offer) == "Decline" }
+  expect reason(tab).ends_with(
+    "Even your asking price of $31 would leave you less than you'd get if it didn't sell."
+  )
   expect headline_for(tab, "36.39") == "Take it"
 }
 
