@@ -58,6 +58,33 @@ pub spec fn follows_the_rules(
   advice is :counter(price) and price.units == min(rounded_up, asking.units)
 }
 
+// Where the advice turns from declining to countering, and from that to accepting.
+pub data Zones { counter_from: Amount, accept_from: Amount }
+
+pub fn zones(plan: Plan, rounds: Rounds) -> Zones? {
+  claim (result is none) == (plan.today().lowest is none)
+  claim if result is some(found) { found.counter_from <= found.accept_from <= plan.listing.price }
+  claim if result is some(found) {
+    every offer: Amount {
+      (advise(plan, rounds, offer) is :decline) == (offer < found.counter_from)
+        and (advise(plan, rounds, offer) is :accept) == (offer >= found.accept_from)
+    }
+  }
+
+  lowest = try plan.today().lowest
+  if rounds.all.is_empty() {
+    return Zones { counter_from: try plan.lowest_to_counter(), accept_from: lowest }
+  }
+
+  asking = rounds.asking_price(plan.listing.price)
+  if leaves_her_fallback(plan, asking) {
+    return Zones { counter_from: 0, accept_from: min(asking, lowest) }
+  }
+
+  break_even = try plan.listing.costs.lowest_price(plan.listing.fallback, plan.listing.price)
+  Zones { counter_from: break_even, accept_from: break_even }
+}
+
 pub proof fn a_higher_offer_never_fares_worse(
   plan: Plan,
   rounds: Rounds,

@@ -2,10 +2,12 @@
 import time { Date }
 import ./advice { Advice }
 import ./answers { Answers }
+import ./bargaining
 import ./listing { Price }
 import ./money { Usd }
 import ./plan { Plan }
 import ./report { Report }
+import ./rounds { Rounds }
 import ./typed
 import ./wording
 
@@ -16,8 +18,8 @@ pub type Trial {
   pub readonly headline: Text,
 }
 
-pub fn Trial.of(plan: Plan, price: Price) -> Trial {
-  advice = plan.advise(price)
+pub fn Trial.of(plan: Plan, rounds: Rounds, price: Price) -> Trial {
+  advice = bargaining.advise(plan, rounds, price)
   proceeds = plan.listing.costs.proceeds(price)
   Trial { price, proceeds, advice, headline: wording.headline(advice) }
 }
@@ -36,7 +38,7 @@ pub proof fn a_trial_is_what_typing_would_give(
   spec retyped = answers.changed(:enter(:offer, text), today)
   claim retyped.listing(today) == some(plan.listing) and retyped.offered() == some(price)
   claim if Report.of(retyped, today, plan) returns some(report)
-      and Trial.of(plan, price) returns trial {
+      and Trial.of(plan, answers.rounds, price) returns trial {
     trial.price == report.offer
       and trial.advice == report.advice
       and trial.headline == report.headline

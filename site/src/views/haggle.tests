@@ -123,6 +123,14 @@ test "the price that awaits an answer is her asking price" {
   expect tab.texts(css(".rail small")) == ["$40 awaits an answer"]
 }
 
+test "rounds change neither the forecast, the lowest prices nor the chart of the next offer" {
+  tab = open_page()
+  before = tab.texts(css(".figure, .weeks, .working"))
+  record(tab, "31")
+  tab.type("Their offer", "30")
+  expect tab.texts(css(".figure, .weeks, .working")) == before
+}
+
 test "each item has its own rounds, and a new one has none" {
   tab = open_page()
   tab.click("Record counter")

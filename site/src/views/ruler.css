@@ -62,7 +62,7 @@ input:focus-visible + .pin { outline: 2px solid var(--ring) }
 }
 
 span, strong { color: var(--ink) }
-span.counter { text-align: center }
+span.counter:not(:first-child) { text-align: center }
 span.accept { text-align: right }
 
 .trial.running {

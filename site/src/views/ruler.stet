@@ -1,6 +1,7 @@
 // A tape measure from nothing to the listed price, colored by the advice for each offer. Dragging
 // along it tries other offers, and leaves the buyer's as it is.
 import ../answers { Answers }
+import ../bargaining { Zones }
 import ../chart
 import ../listing { Price }
 import ../money { Usd, exact, spoken }
@@ -29,13 +30,14 @@ pub view Ruler(answers: Answers, plan: Plan) {
 
   offer = answers.offered()
   listed = plan.listing.price
-  accept_from = plan.today().lowest else return
-  counter_from = plan.lowest_to_counter() else return
+  Zones { counter_from, accept_from } = bargaining.zones(plan, answers.rounds) else return
   shown = min(@tried else offer else 0, listed)
 
   <div class="ruler">
     <div class="tape">
-      <div class="zone decline" style.width="{chart.share(counter_from, listed)}%"></div>
+      if counter_from > 0 {
+        <div class="zone decline" style.width="{chart.share(counter_from, listed)}%"></div>
+      }
       <div
         class="zone counter"
         style.width="{chart.share(accept_from - counter_from, listed)}%"
@@ -65,13 +67,17 @@ pub view Ruler(answers: Answers, plan: Plan) {
       if counter_from > 0 {
         <span class="decline">"Decline under {exact(counter_from)}"</span>
       }
-      if counter_from < accept_from { <span class="counter">"Counter in between"</span> }
+      if counter_from < accept_from {
+        <span class="counter">
+          if counter_from > 0 { "Counter in between" } else { "Counter under {exact(accept_from)}" }
+        </span>
+      }
       <span class="accept">"Take {exact(accept_from)} or more"</span>
     </p>
     <div class="trial" class.running={@tried is not none}>
       // This is here while it's empty too, or a screen reader would miss the first trial.
       <div role="status">
-        if @tried is some(price) { <TrialLine trial={Trial.of(plan, price)}/> }
+        if @tried is some(price) { <TrialLine trial={Trial.of(plan, answers.rounds, price)}/> }
       </div>
       if @tried is not none {
         <button

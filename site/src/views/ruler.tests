@@ -1,5 +1,5 @@
 import test_tabs { BrowserTab, TabStorageArea, becomes_true, css, open_tab, wait }
-import ../pages { open_page }
+import ../pages { open_page, record }
 
 with test_tabs
 
@@ -225,4 +225,31 @@ test "a trial outlasts a change of tone, and follows the new day's plan at midni
   expect trial(tab) == line("$32", "$21.05", "Counter at $40")
   wait(62s)
   expect trial(tab) == line("$32", "$21.05", "Take it")
+}
+
+fn starts_at(tab: BrowserTab, zone: Str, dollars: F64) -> Bool {
+  tape = tab.bounding_box(css(".tape"))
+  (tab.bounding_box(css(zone)).x - tape.x - tape.width * dollars / 50.0).abs() < 1.0
+}
+
+test "after a round there's no part for declining, and a trial gets the haggle's advice" {
+  tab = open_page()
+  tab.type(ruler, "40")
+  tab.click("Record counter")
+  expect trial(tab) == ""
+  expect tab.texts(css(".ruler span")) == ["Counter under $32.24", "Take $32.24 or more"]
+  expect tab.count(css(".zone.decline")) == 0
+  expect starts_at(tab, ".zone.counter", 0.0) and starts_at(tab, ".zone.accept", 32.24)
+  tab.type(ruler, "10")
+  expect trial(tab) == line("$10", "$1.25", "Counter at $37")
+}
+
+test "the ruler accepts from her asking price, or from what leaves her fallback" {
+  tab = open_page()
+  record(tab, "31")
+  expect tab.texts(css(".ruler span")) == ["Counter under $31.00", "Take $31.00 or more"]
+  expect starts_at(tab, ".zone.accept", 31.0)
+  tab.type("If it doesn't sell, I'd get", "25")
+  expect tab.texts(css(".ruler span")) == ["Decline under $36.39", "Take $36.39 or more"]
+  expect starts_at(tab, ".zone.decline", 0.0) and starts_at(tab, ".zone.accept", 36.39)
 }
