@@ -123,10 +123,9 @@ pub type Change =
   | rename(Text)
   | set_kind(Kind)
   | set_condition(Condition)
-  | file_offer(Price)
   | make(Move, seen: Standing)
 
-pub type Move = record_counter(Amount) | take_back
+pub type Move = record_counter(Amount) | take_back | walk_away
 
 // Where the haggle stands. A move is only made if that's still as she saw it, since another tab may
 // have gone on to the next round, or the next buyer.
@@ -142,14 +141,12 @@ pub fn Answers.changed(self, change: Change, today: Date) -> Answers {
   claim every question: Question {
     match (change, question) {
       (:enter(asked, text), _) if asked == question => result.text(question, today) == text
-      (:file_offer(_), :offer | :earlier_offers) => true
-      (:make(_, _), :offer) => true
+      (:make(_, _), :offer) | (:make(:walk_away, _), :earlier_offers) => true
       else => result.text(question, today) == @text(question, today)
     }
   }
 
   claim change is :make(_, _) or result.rounds == @rounds
-  claim if change is :file_offer(offer) and @offered() != some(offer) { result == self }
   claim if change is :make(_, seen) and seen != @standing() { result == self }
 
   var answers = copy self
@@ -158,8 +155,6 @@ pub fn Answers.changed(self, change: Change, today: Date) -> Answers {
     :rename(name) => answers.name = name
     :set_kind(kind) => answers.kind = kind
     :set_condition(condition) => answers.condition = condition
-    // Another tab may have filed it already, and entered the next buyer's.
-    :file_offer(offer) => if @offered() == some(offer) { answers = @with_offer_filed() }
     :make(move, seen) => if seen == @standing() { answers.make(move, today) }
   }
 
@@ -173,6 +168,7 @@ fn Answers.make(edit self, move: Move, today: Date) {
       if @rounds.record(offer, counter, listing.price) { @offer = "" }
     }
     :take_back => if @rounds.take_back() is some(last) { @offer = money.plain(last.offer) }
+    :walk_away => self = @with_offer_filed()
   }
 }
 
@@ -267,23 +263,32 @@ pub fn Answers.offered(self) -> Price? {
   read_price(@offer)
 }
 
-// An offer that came to nothing still says something about the ones to come.
+pub fn Answers.first_offer(self) -> Price? {
+  claim result == if @rounds.all.is_empty() { @offered() } else { some(@rounds.all[0].offer) }
+
+  first = @rounds.all.first() else return @offered()
+  first.offer
+}
+
+// An offer that came to nothing still says something about the ones to come. The forecast goes by
+// first offers, so the buyer's later ones are dropped.
 fn Answers.with_offer_filed(self) -> Answers {
-  offer = @offered() else return self
+  offer = @first_offer() else return self
   Answers {
     ..self,
     offer: "",
+    rounds: Rounds(),
     earlier_offers: amount_list.with_added(empty_if_blank(@earlier_offers), offer),
   }
 }
 
-// Filing adds just that offer, after the earlier ones. Nothing else changes, and it's filed only
-// once.
+// Filing adds just the buyer's first offer, after the earlier ones, and ends the haggle. Nothing
+// else changes, and it's filed only once.
 pub proof fn filing_adds_just_that_offer(answers: Answers, offer: Price, listing: Listing) {
-  require answers.offered() == some(offer), answers.listing(listing.today) == some(listing)
+  require answers.first_offer() == some(offer), answers.listing(listing.today) == some(listing)
 
-  spec filed = answers.changed(:file_offer(offer), listing.today)
-  claim filed.offered() is none
+  spec filed = answers.changed(:make(:walk_away, answers.standing()), listing.today)
+  claim filed.offer == "" and filed.rounds.all.is_empty() and filed.first_offer() is none
   claim filed.listing(listing.today) is some(after)
     and after.earlier_offers == listing.earlier_offers + [offer]
     and listing == Listing { ..after, earlier_offers: listing.earlier_offers }

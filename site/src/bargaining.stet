@@ -63,7 +63,10 @@ pub data Zones { counter_from: Amount, accept_from: Amount }
 
 pub fn zones(plan: Plan, rounds: Rounds) -> Zones? {
   claim (result is none) == (plan.today().lowest is none)
-  claim if result is some(found) { found.counter_from <= found.accept_from <= plan.listing.price }
+  claim if result is some(found) {
+    found.counter_from <= found.accept_from <= plan.listing.price
+  }
+
   claim if result is some(found) {
     every offer: Amount {
       (advise(plan, rounds, offer) is :decline) == (offer < found.counter_from)

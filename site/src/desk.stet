@@ -5,7 +5,6 @@ import ./answers { Answers, Change, Move, Question }
 import ./calendar { Calendar }
 import ./closet { Closet }
 import ./clothes { Condition, Kind }
-import ./listing { Price }
 import ./plan { Plan }
 import ./report { Report }
 import ./sales
@@ -58,9 +57,6 @@ pub fn rename(name: Str) { _ = save(:rename(name)) }
 pub fn set_kind(chosen: Kind) { _ = save(:set_kind(chosen)) }
 
 pub fn set_condition(chosen: Condition) { _ = save(:set_condition(chosen)) }
-
-// It returns false if another tab has filed or replaced that offer.
-pub fn file_offer(offered: Price) -> Bool { save(:file_offer(offered)) }
 
 // It returns false if the move is refused, or another tab has taken the haggle further.
 pub fn make(move: Move) -> Bool { save(:make(move, @item.standing())) }

@@ -1,17 +1,27 @@
 // The haggle with the buyer in hand.
+import widgets/toasts
 import ../desk
+import ../listing { Price }
 import ../money { spoken }
 import ../rounds { Rounds }
 
 pub view Haggle() {
-  if desk.item.rounds.all.is_empty() { return }
+  first_offer = desk.item.first_offer() else return
+  has_rounds = not desk.item.rounds.all.is_empty()
+
+  if not has_rounds and desk.report is none { return }
 
   <section class="panel haggle">
     <header class="row">
       <h2>"This buyer"</h2>
-      <button class="end" on.click={take_back()}>"Take back"</button>
+      if has_rounds {
+        <button class="end" on.click={take_back()}>"Take back"</button>
+      }
     </header>
-    <RoundList rounds={desk.item.rounds}/>
+    if has_rounds { <RoundList rounds={desk.item.rounds}/> }
+    <div class="row">
+      <button on.click={walk_away(first_offer)}>"They walked away"</button>
+    </div>
   </section>
 }
 
@@ -34,4 +44,12 @@ fn take_back() {
 
   // The button goes with the last round.
   if desk.item.rounds.all.is_empty() { Window.focus("offer") }
+}
+
+fn walk_away(first_offer: Price) {
+  if desk.make(:walk_away) {
+    toasts.show("Added {spoken(first_offer)} to your earlier offers.")
+  }
+
+  Window.focus("offer")
 }

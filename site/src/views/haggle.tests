@@ -139,3 +139,25 @@ test "each item has its own rounds, and a new one has none" {
   tab.click(css(".title", text: "Example coat"))
   expect rounds_listed(tab) == "$30 $37"
 }
+
+test "when a buyer walks away, only their first offer is filed, and the next starts afresh" {
+  tab = open_page()
+  tab.click("Record counter")
+  tab.type("Their offer", "32")
+  record(tab, "35")
+  tab.type("Their offer", each("", "33", "oops"))
+  tab.click("They walked away")
+  expect rounds_listed(tab) == "" and tab.value("Their offer") == ""
+  expect tab.value("Earlier offers") == "28, 30"
+  expect tab.is_visible("Added $30 to your earlier offers.")
+  expect tab.texts(css(".figure"))[1] == "$33.21"
+  expect headline_for(tab, "32") == "Counter at $40"
+}
+
+test "while the advice is stopped, a buyer can only walk away from rounds" {
+  tab = open_page()
+  has_round = each(false, true)
+  if has_round { tab.click("Record counter") }
+  tab.type("Gone by", "2027-01-07")
+  expect tab.is_visible("They walked away") == has_round
+}

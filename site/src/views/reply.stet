@@ -4,7 +4,6 @@ import widgets/toasts
 import ../copying { Copier }
 import ../desk
 import ../listing { Price }
-import ../money { spoken }
 import ../replies { Tone }
 import ../report { Report }
 import ./counter_form { CounterForm }
@@ -31,15 +30,9 @@ pub view Reply(report: Report, listed: Price) {
       <button class="primary" on.click={copy_reply(@message)}>
         <Icon name={icons.clipboard_copy}/>"Copy reply"
       </button>
-      <button on.click={file_offer(report.offer)}>"They walked away"</button>
     </div>
     <CounterForm key={desk.item.standing()} report={report} listed={listed}/>
   </section>
-}
-
-fn file_offer(offer: Price) {
-  if desk.file_offer(offer) { toasts.show("Added {spoken(offer)} to your earlier offers.") }
-  Window.focus("offer")
 }
 
 action copy_reply(message: Text) {
