@@ -9,6 +9,7 @@ import ./costs { Costs }
 import ./listing { DaysLeft, DaysListed, Listing, Price }
 import ./money { Amount, FeeRate, Usd }
 import ./rounds { Round, Rounds }
+import ./sold { Sold }
 import ./typed
 
 pub data Answers {
@@ -27,6 +28,7 @@ pub data Answers {
   deadline: Text = "",
   fallback: Text = "",
   rounds: Rounds = Rounds(),
+  sale: Sold? = none,
 }
 
 pub Answers is Json
@@ -124,8 +126,9 @@ pub type Change =
   | set_kind(Kind)
   | set_condition(Condition)
   | make(Move, seen: Standing)
+  | put_back_on_sale(Sold)
 
-pub type Move = record_counter(Amount) | take_back | walk_away
+pub type Move = record_counter(Amount) | take_back | walk_away | sell(Price)
 
 // Where the haggle stands. A move is only made if that's still as she saw it, since another tab may
 // have gone on to the next round, or the next buyer.
@@ -134,6 +137,19 @@ pub data Standing { offer: Price?, rounds: Rounds }
 pub fn Answers.standing(self) -> Standing { Standing { offer: @offered(), rounds: @rounds } }
 
 pub fn Answers.changed(self, change: Change, today: Date) -> Answers {
+  // Nothing changes a sold item, or its receipt. Back on sale only takes away the sale that she
+  // saw.
+  claim if @sale is some(sale) {
+    result == if change == :put_back_on_sale(sale) { Answers { ..self, sale: none } } else { self }
+  }
+
+  claim if @sale is none { result == @changed_while_on_sale(change, today) }
+
+  sale = @sale else return @changed_while_on_sale(change, today)
+  if change == :put_back_on_sale(sale) { Answers { ..self, sale: none } } else { self }
+}
+
+fn Answers.changed_while_on_sale(self, change: Change, today: Date) -> Answers {
   // It changes what it names, and no other answer.
   claim result.name == if change is :rename(name) { name } else { @name }
   claim result.kind == if change is :set_kind(kind) { kind } else { @kind }
@@ -147,6 +163,7 @@ pub fn Answers.changed(self, change: Change, today: Date) -> Answers {
   }
 
   claim change is :make(_, _) or result.rounds == @rounds
+  claim change is :make(:sell(_), _) or result.sale == @sale
   claim if change is :make(_, seen) and seen != @standing() { result == self }
 
   var answers = copy self
@@ -156,6 +173,8 @@ pub fn Answers.changed(self, change: Change, today: Date) -> Answers {
     :set_kind(kind) => answers.kind = kind
     :set_condition(condition) => answers.condition = condition
     :make(move, seen) => if seen == @standing() { answers.make(move, today) }
+    // Another tab has done that already.
+    :put_back_on_sale(_) => {}
   }
 
   answers
@@ -169,7 +188,19 @@ fn Answers.make(edit self, move: Move, today: Date) {
     }
     :take_back => if @rounds.take_back() is some(last) { @offer = money.plain(last.offer) }
     :walk_away => self = @with_offer_filed()
+    :sell(price) => {
+      listing = @listing(today) else return
+      if @selling_price(listing.price) == some(price) {
+        @sale = Sold { day: today, price, costs: listing.costs }
+      }
+    }
   }
+}
+
+// It's the offer in hand, or her asking price if that field is empty and there's a round.
+pub fn Answers.selling_price(self, listed: Price) -> Price? {
+  if @offer.is_blank() and not @rounds.all.is_empty() { return @rounds.asking_price(listed) }
+  @offered()
 }
 
 // Her asking price, if she has countered and there's no answer to it yet.
@@ -285,6 +316,7 @@ fn Answers.with_offer_filed(self) -> Answers {
 // Filing adds just the buyer's first offer, after the earlier ones, and ends the haggle. Nothing
 // else changes, and it's filed only once.
 pub proof fn filing_adds_just_that_offer(answers: Answers, offer: Price, listing: Listing) {
+  require answers.sale is none
   require answers.first_offer() == some(offer), answers.listing(listing.today) == some(listing)
 
   spec filed = answers.changed(:make(:walk_away, answers.standing()), listing.today)
@@ -297,6 +329,8 @@ pub proof fn filing_adds_just_that_offer(answers: Answers, offer: Price, listing
 // A counter is recorded just when there's advice, and it's above the offer and no higher than the
 // listed price or her last counter. That adds one round, clears the offer and changes nothing else.
 pub proof fn recording_adds_just_that_round(answers: Answers, counter: Amount, today: Date) {
+  require answers.sale is none
+
   spec after = answers.changed(:make(:record_counter(counter), answers.standing()), today)
   claim if answers.listing(today) is some(listing)
       and answers.offered() is some(offer)
@@ -311,13 +345,36 @@ pub proof fn recording_adds_just_that_round(answers: Answers, counter: Amount, t
 
 // Taking back removes just the last round, and its offer is the one in hand again.
 pub proof fn taking_back_removes_the_last_round(answers: Answers, last: Round, today: Date) {
-  require answers.rounds.all.last() == some(last)
+  require answers.sale is none, answers.rounds.all.last() == some(last)
 
   spec after = answers.changed(:make(:take_back, answers.standing()), today)
   claim after.rounds.all + [last] == answers.rounds.all and after.offered() == some(last.offer)
   claim answers == Answers { ..after, offer: answers.offer, rounds: answers.rounds }
 
   typed.plain_amounts_read_back(money.plain(last.offer), last.offer)
+}
+
+// A sale is made just when there's advice and the price is the one in hand. It has that day and her
+// costs, and changes nothing else, so Back on sale brings back the item as it was.
+pub proof fn selling_adds_just_the_sale(answers: Answers, price: Price, today: Date, later: Date) {
+  require answers.sale is none
+
+  spec after = answers.changed(:make(:sell(price), answers.standing()), today)
+  claim if answers.listing(today) is some(listing) and answers.is_in_hand(price, listing.price) {
+    after.sale == some(Sold { day: today, price, costs: listing.costs })
+  } else {
+    after == answers
+  }
+
+  claim if after.sale is some(sale) { after.changed(:put_back_on_sale(sale), later) == answers }
+}
+
+pub spec fn Answers.is_in_hand(self, price: Price, listed: Price) -> Bool {
+  if @offer.is_blank() and @rounds.all.last() is some(last) {
+    price == min(last.counter, listed)
+  } else {
+    typed.amount(@offer) == some(price)
+  }
 }
 
 // Each day that passes is one more day listed.

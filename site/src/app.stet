@@ -10,6 +10,7 @@ import ./views/questions { Questions }
 import ./views/rail { Rail }
 import ./views/receipt { Receipts }
 import ./views/reply { Reply }
+import ./views/sale { SaleSummary }
 import ./views/verdict { AdviceLink, Verdict }
 import ./views/weeks { Weeks }
 
@@ -45,14 +46,18 @@ view Page() {
 view OpenItem() {
   <div class="desk">
     <div class="findings">
-      <Verdict/>
-      if desk.report is some(report) and desk.current_plan is some(plan) {
-        <div class="pair">
-          <Reply report={report} listed={plan.listing.price}/>
-          <Receipts receipts={report.receipts}/>
-        </div>
+      if desk.item.sale is some(sale) {
+        <div class="pair"><SaleSummary sale={sale}/><Receipts receipts={[sale.receipt()]}/></div>
+      } else {
+        <Verdict/>
+        if desk.report is some(report) and desk.current_plan is some(plan) {
+          <div class="pair">
+            <Reply report={report} listed={plan.listing.price}/>
+            <Receipts receipts={report.receipts}/>
+          </div>
+        }
+        <Haggle/>
       }
-      <Haggle/>
     </div>
     <div class="asking"><Questions/><AdviceLink/></div>
     if desk.current_plan is some(plan) {

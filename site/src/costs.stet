@@ -1,7 +1,9 @@
 // What a sale leaves the seller, after fees and postage.
+import json { Json }
 import ./money { Amount, FeeRate, Usd }
 
 pub data Costs { fee_rate: FeeRate = 0, flat_fee: Amount = 0, postage: Amount = 0 }
+pub Costs is Json
 
 // The site's percentage of the price.
 pub fn Costs.commission(self, price: Amount) -> Usd {

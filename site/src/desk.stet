@@ -8,6 +8,7 @@ import ./clothes { Condition, Kind }
 import ./plan { Plan }
 import ./report { Report }
 import ./sales
+import ./sold { Sold }
 
 pub var today = Calendar.today()
 
@@ -25,6 +26,10 @@ pub live items = @saved.value.items
 pub live is_unreadable = @saved.is_unreadable or (@saved.found is none and @older.is_unreadable)
 pub live open = @saved.value.item_to_show(@chosen_id.value)
 pub live item = @open.answers
+pub live is_sold = @item.sale is not none
+
+// A sold item's answers are shown as they were on the day that it sold.
+pub live day_shown = @item.sale?.day else @today
 
 pub live similar = sales.similar_sales(@kind, @condition)
 pub live current_plan = @listing.map(it => Plan.of(it, @similar))
@@ -38,7 +43,7 @@ pub live report = match @current_plan {
 // These stand between the answers and the slower sums, so that a new offer doesn't redo those.
 live kind = @item.kind
 live condition = @item.condition
-live listing = @item.listing(@today)
+live listing = if @is_sold { none } else { @item.listing(@today) }
 
 // A page that's left open overnight has one day less to wait. Timers stop while a device sleeps, so
 // it looks often enough to be right by the time that she has woken it.
@@ -60,6 +65,8 @@ pub fn set_condition(chosen: Condition) { _ = save(:set_condition(chosen)) }
 
 // It returns false if the move is refused, or another tab has taken the haggle further.
 pub fn make(move: Move) -> Bool { save(:make(move, @item.standing())) }
+
+pub fn put_back_on_sale(sale: Sold) { _ = save(:put_back_on_sale(sale)) }
 
 fn save(change: Change) -> Bool {
   (id, day) = (@open.id, @today)

@@ -30,3 +30,11 @@ pub fn record(tab: BrowserTab, counter: Str) {
 pub fn rounds_listed(tab: BrowserTab) -> Text {
   tab.texts(css(".rounds b")).chunks(2).map(pair => pair.join(" ")).join(", ")
 }
+
+// She counters $30 at $37, and $32 at $35, and the buyer agrees.
+pub fn sell_the_coat(tab: BrowserTab) {
+  tab.click("Record counter")
+  tab.type("Their offer", "32")
+  tab.click("Record counter")
+  tab.click("Sold for $35")
+}

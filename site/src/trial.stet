@@ -33,7 +33,7 @@ pub proof fn a_trial_is_what_typing_would_give(
   text: Text,
 ) {
   require answers.listing(today) == some(plan.listing)
-  require typed.amount(text) == some(price)
+  require answers.sale is none, typed.amount(text) == some(price)
 
   spec retyped = answers.changed(:enter(:offer, text), today)
   claim retyped.listing(today) == some(plan.listing) and retyped.offered() == some(price)

@@ -3,8 +3,8 @@ import ../desk
 
 // The field for a typed answer. Its hint gives way to a complaint while the answer can't be used.
 pub view Field(question: Question, before: Str = "", after: Str = "", hint: Str = "", ...input) {
-  live text = desk.item.text(question, desk.today)
-  live is_wrong = desk.item.is_wrong(question, desk.today)
+  live text = desk.item.text(question, desk.day_shown)
+  live is_wrong = desk.item.is_wrong(question, desk.day_shown)
 
   <div class="field">
     <label for={question.name}>{question.label}</label>
@@ -13,6 +13,7 @@ pub view Field(question: Question, before: Str = "", after: Str = "", hint: Str 
       <input
         id={question.name}
         autocomplete="off"
+        disabled={desk.is_sold}
         aria-invalid={@is_wrong}
         aria-describedby="about-{question.name}"
         value={@text}

@@ -20,12 +20,17 @@ pub view Haggle() {
     </header>
     if has_rounds { <RoundList rounds={desk.item.rounds}/> }
     <div class="row">
+      if desk.current_plan is some(plan)
+          and desk.item.selling_price(plan.listing.price) is some(price) {
+        <button on.click={sell(price)}>"Sold for {spoken(price)}"</button>
+      }
+
       <button on.click={walk_away(first_offer)}>"They walked away"</button>
     </div>
   </section>
 }
 
-view RoundList(rounds: Rounds) {
+pub view RoundList(rounds: Rounds) {
   <ol class="rounds" aria-label="Rounds">
     for i, round in rounds.all key i {
       <li>
@@ -44,6 +49,10 @@ fn take_back() {
 
   // The button goes with the last round.
   if desk.item.rounds.all.is_empty() { Window.focus("offer") }
+}
+
+fn sell(price: Price) {
+  if desk.make(:sell(price)) { Window.focus("sale") }
 }
 
 fn walk_away(first_offer: Price) {

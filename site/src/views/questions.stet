@@ -33,13 +33,14 @@ view AboutTheItem() {
           id="name"
           maxlength="60"
           autocomplete="off"
+          disabled={desk.is_sold}
           value={desk.item.name}
           on.input={desk.rename(value)}
         />
       </label>
       <label>
         "Kind"
-        <select value={desk.item.kind} on.change={desk.set_kind(value)}>
+        <select disabled={desk.is_sold} value={desk.item.kind} on.change={desk.set_kind(value)}>
           for kind in Kind.all { <option value={kind.name}>{kind.label}</option> }
         </select>
       </label>
@@ -49,6 +50,7 @@ view AboutTheItem() {
       <div class="segmented" role="group" aria-labelledby="condition">
         for condition in Condition.all {
           <button
+            disabled={desk.is_sold}
             aria-pressed={condition == desk.item.condition}
             on.click={desk.set_condition(condition)}
           >
@@ -86,7 +88,7 @@ view AboutTheDeadline() {
   <section class="panel">
     <h2>"When do you need it gone?"</h2>
     <div>
-      <Field question={:deadline} type="date" min="{desk.today}"/>
+      <Field question={:deadline} type="date" min="{desk.day_shown}"/>
       <div class="row quick-dates">
         <QuickDate label="Today" day={desk.today}/>
         <QuickDate label="2 weeks" day={clothes.after(desk.today, 14)}/>
@@ -107,6 +109,7 @@ view AboutTheDeadline() {
 view QuickDate(label: Str, day: Date) {
   <button
     class="small"
+    disabled={desk.is_sold}
     aria-pressed={desk.item.deadline == "{day}"}
     on.click={desk.enter(:deadline, "{day}")}
   >

@@ -56,3 +56,4 @@
 }
 
 small, .muted { font-size: 0.75rem }
+.sold { color: var(--accept) }

@@ -38,7 +38,9 @@ view Hanger(id: Int, item: Answers) {
   <Garment kind={item.kind}/>
   <span id="item-{id}" class="title">{item.title()}</span>
   <small>
-    if item.offered() is some(offer) {
+    if item.sale is some(sale) {
+      <b class="sold">"Sold for {spoken(sale.price)}"</b>
+    } else if item.offered() is some(offer) {
       "{spoken(offer)} offered"
     } else if item.awaiting() is some(price) {
       "{spoken(price)} awaits an answer"

@@ -1,0 +1,16 @@
+// The sale of one of her items.
+import json { Json }
+import time { Date }
+import ./costs { Costs }
+import ./listing { Price }
+import ./receipt { Receipt }
+
+// It has its own copy of the costs, so its receipt rests on none of her answers, nor on the date.
+pub data Sold { day: Date, price: Price, costs: Costs }
+pub Sold is Json
+
+pub fn Sold.receipt(self) -> Receipt {
+  claim result.itemizes(@costs, @price)
+
+  Receipt.of("Your sale", @costs, @price)
+}

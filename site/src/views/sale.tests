@@ -1,0 +1,90 @@
+import test_tabs { BrowserTab, css, open_tab, wait }
+import ../pages { headline, headline_for, open_page, record, rounds_listed, sell_the_coat }
+
+with test_tabs
+
+fn endings(tab: BrowserTab) -> List<Text> { tab.texts(css(".haggle > div button")) }
+
+test "a sold item shows its day, rounds and receipt, and still does past its deadline" {
+  var tab = open_page()
+  sell_the_coat(tab)
+  expect tab.is_focused(css(".sale h2"))
+  if each(false, true) {
+    tab.close()
+    wait(24h * 66)
+    tab = open_tab("/")
+  }
+
+  expect tab.texts(css(".sale hgroup > *")) == ["Sold for $35", "on January 8, 2027"]
+  expect tab.texts(css(".rail small")) == ["Sold for $35"]
+  expect rounds_listed(tab) == "$30 $37, $32 $35"
+  expect tab.texts(css(".receipt dd")) == ["$35.00", "−$3.50", "−$0.30", "−$7.45", "$23.75"]
+  expect tab.value("Days listed") == "12" and tab.count(css(".wrong")) == 0
+}
+
+test "a sold item gives no advice, and can only be removed or put back on sale" {
+  tab = open_page()
+  tab.resize(390, 800)
+  advice = css(".tag, .ruler, .message, .haggle, .weeks, .working, .advice-link")
+  expect tab.count(advice) == 7
+  tab.click("Sold for $30")
+  expect tab.count(advice) == 0
+  expect tab.count(css(".desk :is(input, select, textarea, button):not([disabled])")) == 2
+  expect not tab.is_disabled("Remove") and not tab.is_disabled("Back on sale")
+}
+
+test "she can sell at the offer in hand whatever the advice, or else at her asking price" {
+  tab = open_page()
+  expect headline_for(tab, "8.50") == "Decline"
+  expect endings(tab) == ["Sold for $8.50", "They walked away"]
+  for offer in ["", "oops"] {
+    tab.type("Their offer", offer)
+    expect endings(tab) == []
+  }
+
+  tab.type("Their offer", "30")
+  record(tab, "40")
+  tab.type("Listed price", "36")
+  for (offer, price) in [("", "$36"), (" ", "$36"), ("25", "$25"), ("60", "$60")] {
+    tab.type("Their offer", offer)
+    expect endings(tab) == ["Sold for {price}", "They walked away"]
+  }
+
+  for offer in ["oops", "0"] {
+    tab.type("Their offer", offer)
+    expect endings(tab) == ["They walked away"]
+  }
+}
+
+test "Back on sale brings back the offer and the rounds as they were" {
+  tab = open_page()
+  tab.click("Record counter")
+  tab.type("Their offer", "$32.00")
+  tab.click("Sold for $32")
+  tab.reload()
+  tab.click("Back on sale")
+  expect tab.value("Their offer") == "$32.00" and tab.is_focused("Their offer")
+  expect rounds_listed(tab) == "$30 $37" and headline(tab) == "Counter at $35"
+}
+
+test "whatever stops the advice stops recording and selling, and loses no round" {
+  tab = open_page()
+  tab.click("Record counter")
+  tab.type("Their offer", "32")
+  for (label, text) in [("Listed price", ""), ("Postage", "7,45"), ("Gone by", "2027-01-07")] {
+    before = tab.value(label)
+    tab.type(label, text)
+    expect not tab.is_visible("Record counter") and not tab.is_visible("Sold for $32")
+    expect rounds_listed(tab) == "$30 $37"
+    tab.type(label, before)
+    expect tab.is_visible("Record counter") and tab.is_visible("Sold for $32")
+  }
+}
+
+test "an item that's added from a sold one has no sale and no rounds" {
+  tab = open_page()
+  sell_the_coat(tab)
+  tab.click("Add item")
+  expect tab.texts(css(".rail small")) == ["Sold for $35", "No offer"]
+  expect rounds_listed(tab) == "" and tab.is_focused("Name")
+}
