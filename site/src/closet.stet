@@ -2,6 +2,7 @@
 import json { Json }
 import time { Date }
 import ./answers { Answers, Change }
+import ./money { Usd }
 
 pub data Item { key id: Int, answers: Answers }
 
@@ -35,6 +36,30 @@ pub fn Closet.item_to_show(self, chosen_id: Int) -> Item {
   claim result.id == chosen_id or result == @items[0]
 
   @items[@place_of(chosen_id) else 0]
+}
+
+// How many of her items have sold, and what she kept from them in all.
+pub data Takings { count: Size, kept: Usd }
+
+pub fn Closet.takings(self) -> Takings {
+  claim result.count == @items.count(item => item.answers.sale is not none)
+  claim result.kept.units == @items.sum(item => kept_by_its_receipt(item))
+
+  Takings {
+    count: @items.count(item => item.answers.sale is not none),
+    kept: Usd.units(@items.sum(item => cents_kept(item))),
+  }
+}
+
+fn cents_kept(item: Item) -> Int {
+  sale = item.answers.sale else return 0
+  sale.costs.proceeds(sale.price).units
+}
+
+// The cents on the last line of a sold item's receipt.
+pub spec fn kept_by_its_receipt(item: Item) -> Int {
+  sale = item.answers.sale else return 0
+  sale.receipt().lines[4].amount.units
 }
 
 // Hangs an item at that place, or at the end if there are fewer items now. It returns the new id.

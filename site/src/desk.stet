@@ -23,6 +23,7 @@ live saved = storage.slot("closet", @older.value, area: :unsent)
 live chosen_id = storage.slot("chosen", 0, area: :session)
 
 pub live items = @saved.value.items
+pub live takings = @saved.value.takings()
 pub live is_unreadable = @saved.is_unreadable or (@saved.found is none and @older.is_unreadable)
 pub live open = @saved.value.item_to_show(@chosen_id.value)
 pub live item = @open.answers

@@ -57,3 +57,6 @@
 
 small, .muted { font-size: 0.75rem }
 .sold { color: var(--accept) }
+
+.takings { font-size: 0.85rem }
+.takings b { display: block; white-space: nowrap }

@@ -3,7 +3,7 @@ import icons { Icon }
 import widgets/tabs
 import ../answers { Answers }
 import ../desk
-import ../money { spoken }
+import ../money { exact, spoken }
 import ./garment { Garment }
 
 pub view Rail() {
@@ -30,6 +30,11 @@ pub view Rail() {
     <div class="adding">
       <button on.click={add_item()}><Icon name={icons.plus}/>"Add item"</button>
       <span class="muted">"{desk.items.size} in your closet"</span>
+      if desk.takings.count > 0 {
+        <p class="takings">
+          "{desk.takings.count} sold, and " <b>"{exact(desk.takings.kept)} kept"</b>
+        </p>
+      }
     </div>
   </div>
 }

@@ -88,3 +88,52 @@ test "an item that's added from a sold one has no sale and no rounds" {
   expect tab.texts(css(".rail small")) == ["Sold for $35", "No offer"]
   expect rounds_listed(tab) == "" and tab.is_focused("Name")
 }
+
+fn takings(tab: BrowserTab) -> Text { tab.texts(css(".takings")).join("") }
+
+fn sell_both(tab: BrowserTab) {
+  sell_the_coat(tab)
+  tab.click("Add item")
+  tab.type("Name", "Scarf")
+  tab.type("Listed price", "20")
+  tab.type("Their offer", "8")
+  tab.click("Sold for $8")
+}
+
+test "the closet adds up what she kept, and it reads the same past the deadline" {
+  tab = open_page()
+  expect takings(tab) == ""
+  sell_both(tab)
+  expect takings(tab) == "2 sold, and $23.20 kept"
+  tab.close()
+
+  wait(24h * 66)
+  later = open_tab("/")
+  expect takings(later) == "2 sold, and $23.20 kept"
+  expect later.texts(css(".receipt dd")).last() == "$23.75"
+  later.click(css(".title", text: "Scarf"))
+  expect later.texts(css(".sale hgroup > *")) == ["Sold for $8", "on January 8, 2027"]
+  expect later.texts(css(".receipt dd")) == ["$8.00", "−$0.80", "−$0.30", "−$7.45", "−$0.55"]
+}
+
+test "an item that's back on sale or removed doesn't count, until Undo brings back its sale" {
+  tab = open_page()
+  sell_both(tab)
+  tab.click(css(".title", text: "Example coat"))
+  tab.click("Back on sale")
+  expect rounds_listed(tab) == "$30 $37, $32 $35"
+  expect headline(tab) == "Waiting for an answer to $35"
+  expect takings(tab) == "1 sold, and −$0.55 kept"
+
+  tab.type("Listed price", "")
+  expect not tab.is_visible("Record counter") and endings(tab) == ["They walked away"]
+  tab.type("Listed price", "50")
+  expect rounds_listed(tab) == "$30 $37, $32 $35"
+
+  tab.click(css(".title", text: "Scarf"))
+  tab.click("Remove")
+  expect takings(tab) == ""
+  tab.click("Undo")
+  expect tab.texts(css(".sale h2")) == ["Sold for $8"]
+  expect takings(tab) == "1 sold, and −$0.55 kept"
+}
