@@ -1,5 +1,5 @@
-import test_tabs { becomes_true, css, open_tab, wait }
-import ./pages { open_page }
+import test_tabs { BrowserTab, becomes_true, css, open_tab, wait }
+import ./pages { headline, open_page, record }
 
 with test_tabs
 
@@ -9,6 +9,36 @@ test "nothing is cut off on a phone" {
   tab.click("See the made-up sales")
   expect not tab.overflows_horizontally(css("html"))
   for box in tab.bounding_boxes(css("table")) { expect box.x + box.width <= 344.0 }
+}
+
+fn expect_it_fits(tab: BrowserTab) {
+  expect not tab.overflows_horizontally(css("html"))
+  for box in tab.bounding_boxes(css(".findings :is(button, li, h2), .takings")) {
+    expect box.x + box.width <= 344.0
+  }
+
+  (hanger, words) = (tab.bounding_box(css("[role=tab]")), tab.bounding_box(css(".rail small")))
+  expect hanger.x <= words.x and words.x + words.width <= hanger.x + hanger.width
+}
+
+test "a haggle and a sale fit a phone, even at the largest prices" {
+  set_time_limit(120s)
+  tab = open_page()
+  tab.resize(360, 740)
+  tab.type("Listed price", "100,000")
+  tab.type("Their offer", "11,111.11")
+  record(tab, "99,999.99")
+  expect headline(tab) == "Waiting for an answer to $99,999.99"
+  expect_it_fits(tab)
+
+  tab.type("Their offer", "11,111.12")
+  record(tab, "100,000")
+  expect tab.count(css(".wrong")) == 1
+  expect_it_fits(tab)
+
+  tab.click("Sold for $11,111.12")
+  expect 0.0 <= tab.bounding_box(css(".sale h2")).y < 700.0
+  expect_it_fits(tab)
 }
 
 test "on a phone, the advice stays in sight while she answers, and leads back to the tag" {

@@ -36,7 +36,7 @@ pub view RoundList(rounds: Rounds) {
       <li>
         "They offered "
         <b>{spoken(round.offer)}</b>
-        ", and you countered at "
+        ", and you asked "
         <b>{spoken(round.counter)}</b>
         "."
       </li>

@@ -12,7 +12,7 @@ test "a recorded counter outlasts a reload, and the next offer is advised from i
   expect tab.is_focused("Their offer")
   tab.reload()
   expect tab.value("Their offer") == ""
-  expect tab.texts(css(".rounds li")) == ["They offered $30, and you countered at $37."]
+  expect tab.texts(css(".rounds li")) == ["They offered $30, and you asked $37."]
   expect headline(tab) == "Waiting for an answer to $37"
   expect tab.texts(css(".rail small")) == ["$37 awaits an answer"]
 

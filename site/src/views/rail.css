@@ -31,7 +31,7 @@
   flex: none;
   flex-direction: column;
   gap: 0;
-  width: 6.75rem;
+  min-width: 6.75rem;
   height: auto;
   padding: 0 0.25rem 0.4rem;
   line-height: 1.25;
@@ -48,7 +48,7 @@
 .rail :global([role="tab"]:hover svg) { rotate: 5deg; opacity: 1 }
 
 .title {
-  width: 100%;
+  width: 6.25rem;
   overflow: hidden;
   font-size: 0.85rem;
   text-overflow: ellipsis;
