@@ -4,10 +4,10 @@ import test_tabs { BrowserTab, css, open_blank_tab }
 import ./helpers { date }
 
 // Opens the page on January 8, 2027, at a time in UTC.
-pub fn open_page(zone: Str? = none, at: Duration = 12h) -> BrowserTab {
+pub fn open_page(zone: Str? = none, at: Duration = 12h, browser: Str = "tab") -> BrowserTab {
   now = date("2027-01-08").start_of_day() + at
   with Clock = FakeClock { ms: now.ms() } {
-    tab = open_blank_tab()
+    tab = open_blank_tab(browser: browser)
     if zone is some(name) { tab.set_time_zone(name) }
     tab.visit("/")
     tab
@@ -37,4 +37,11 @@ pub fn sell_the_coat(tab: BrowserTab) {
   tab.type("Their offer", "32")
   tab.click("Record counter")
   tab.click("Sold for $35")
+}
+
+// Has another tab change the saved closet, as this one would miss while it's frozen.
+pub fn change_unheard(tab: BrowserTab, before: Str, after: Str) {
+  saved = tab.stored(:unsent, "closet") else panic("nothing has been saved")
+  expect saved.contains(before)
+  tab.store(:unsent, "closet", saved.replace(before, after), is_heard: false)
 }

@@ -1,5 +1,5 @@
 import test_tabs { BrowserTab, css, wait }
-import ../pages { open_page }
+import ../pages { change_unheard, open_page }
 
 with test_tabs
 
@@ -75,13 +75,6 @@ test "two tabs share the closet, and each stays on its own item" {
   second.click(css(".title", text: "Red dress"))
   second.click("Remove")
   expect titles(first) == ["Example coat"] and first.value("Their offer") == "41"
-}
-
-// Has another tab change the saved closet, as this one would miss while it's frozen.
-fn change_unheard(tab: BrowserTab, before: Str, after: Str) {
-  saved = tab.stored(:unsent, "closet") else panic("nothing has been saved")
-  expect saved.contains(before)
-  tab.store(:unsent, "closet", saved.replace(before, after), is_heard: false)
 }
 
 test "a tab that missed another's change doesn't undo it" {
