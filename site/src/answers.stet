@@ -324,6 +324,9 @@ pub proof fn filing_adds_just_that_offer(answers: Answers, offer: Price, listing
   claim filed.listing(listing.today) is some(after)
     and after.earlier_offers == listing.earlier_offers + [offer]
     and listing == Listing { ..after, earlier_offers: listing.earlier_offers }
+
+  prove filed == answers.with_offer_filed()
+  prove read_offers(filed.earlier_offers) == some(listing.earlier_offers + [offer])
 }
 
 // A counter is recorded just when there's advice, and it's above the offer and no higher than the

@@ -32,6 +32,12 @@ pub fn Report.of(answers: Answers, today: Date, plan: Plan) -> Report? {
       and report.advice == bargaining.advise(plan, answers.rounds, report.offer)
   }
 
+  claim if result is some(report) {
+    report.is_staying
+      == (answers.rounds.all.last() is some(last)
+        and report.advice == :counter(min(last.counter, plan.listing.price)))
+  }
+
   // The headline says what the advice is, and the receipts are for the offer and any counter.
   claim if result is some(report) { wording.says(report.headline, report.advice) }
   claim if result is some(report) {
