@@ -25,7 +25,7 @@ It's written in Stet, whose pages are experimental. It has only been tried in Ch
 
 Each item remembers its haggle, with one buyer at a time. **Record counter** saves their offer and the price in **I countered at** as a *round*, and **Take back** undoes the last one. Your *asking price* is the lower of your last counter and the listed price. A counter is refused unless it's above the offer, and no higher than your asking price.
 
-A first offer is advised as above. A later one gets the first of these that fits:
+A first offer is advised as above. A later one gets the first of these that fits (bargaining.stet):
 
 1. Take it if it reaches today's lowest price, or if it reaches your asking price and leaves at least your fallback.
 2. Decline if your asking price would leave less than your fallback.
@@ -44,15 +44,24 @@ Whatever stops the advice also stops recording and selling, but loses no round.
 These hold for any answers that the page takes. The first four run from the text in the fields to the headline, receipts and reply that the views are given to draw.
 
 - **Proceeds are exact to the cent.** A receipt has the flat fee and the postage that you typed, each by its own name, and its lines add up. The percentage fee is the nearest cent to the true share, and half a cent goes to the site.
-- **A counteroffer is above the buyer's offer, and no higher than the listed price.** It's the price in the headline, the price on the second receipt, and the last figure in the reply, in every tone. The other replies end on the buyer's offer.
-- **A higher offer never turns accepting into declining,** or into countering, with everything else unchanged. Nor does it turn countering into declining.
-- You're never told to accept or ask for a price that loses money, or leaves less than your fallback. The full price is accepted unless it would.
+- **A counteroffer is above the buyer's offer, and no higher than the listed price or your last counter to them.** It's the price in the headline, the price on the second receipt, and the last figure in the reply, in every tone. The other replies end on the buyer's offer.
+- **A higher offer never turns accepting into declining,** or into countering, with everything else unchanged. Nor does it turn countering into declining. That holds in a haggle too.
+- You're never told to accept or ask for a price that loses money, or leaves less than your fallback. That holds in a haggle too, even where you gave your word. The full price is accepted unless it would.
 
 A trial on the ruler has the very headline and proceeds that typing its price as the offer would give.
 
-About the plan:
+About a haggle and a sale:
 
-- Today's lowest price, if there is one, is exactly where the advice turns to accepting, and no counter is below it.
+- A later offer is advised by just the three rules above, and a higher one never gets a higher counter. The prices at which the ruler's parts meet are exactly where the advice changes. Drawing them is only tested.
+- A counter is recorded exactly when there's a listing and an offer, and it's above that offer and no higher than the listed price or your last counter. That adds one round and clears the offer. Taking back removes just the last round, and makes its offer the one in hand. Changing an answer loses no round, and rounds are no part of the listing that a plan is made from.
+- A sale is made exactly when there's a listing and the price is the offer in hand, or your asking price as above. It has that day and your costs on that day.
+- **A sale's receipt never changes.** It's made from the sale alone, and no change to a sold item does anything, except Back on sale, which gives back the item just as it was.
+- **The total is exactly the sum of what the sold items' receipts say that you kept,** and the count is the number of those items.
+- A move is ignored if the saved offer or rounds aren't the ones that it was made on.
+
+About the plan, and a buyer's first offer:
+
+- Today's lowest price, if there is one, is exactly where the advice on it turns to accepting, and no counter to it is below that price.
 - The counter is chosen as step 4 says, going by how far the buyers in the plan came up. At least one in ten of them came up as far as the reach, and fewer went beyond it. An offer is declined only if no price within reach is as good as waiting.
 - The lowest price never rises from one day of a plan to the next, and never leaves less than your fallback. The weeks are every seventh day from today, and the last day. The day on which an offer "becomes enough" is the first whose lowest price it reaches.
 - Waiting is worth at least your fallback, and no more than the better of that and a sale at full price. On the last day it's worth just your fallback.
@@ -62,9 +71,9 @@ About what you type and keep:
 - There's a listing exactly when every answer but the offer can be read, and it holds each answer in its own place. From the day that you give them, the days listed go up by one a day.
 - Whatever stops the advice is a field that's marked as wrong, or an empty price or deadline.
 - An amount or a fee that's read is just the number that you typed or pasted, less any spaces around it and with nothing rounded, and "29,50" is never taken for 2950. Any amount from $0 to $100,000 is written so that it reads back the same.
-- Changing one answer leaves the others alone. Filing an offer adds just that offer after the earlier ones, clears its field, and changes nothing else in the listing.
+- Changing one answer leaves the others alone. Filing adds just the buyer's first offer after the earlier ones, clears the offer and the rounds, and changes nothing else in the listing.
 - Adding, changing or removing an item leaves the others as they were, and in their order. A removed item is gone, and no id is used twice.
-- Undo, straight after a removal, leaves the same answers in the same order as before. A later Undo loses nothing that you've done meanwhile.
+- Undo, straight after a removal, leaves the same answers, rounds and sales in the same order as before. A later Undo loses nothing that you've done meanwhile.
 - The notice after **Copy reply** is one of success if the browser said that it copied, and never otherwise. That a notice appears is only tested.
 
 The proofs are about calls that return. Choosing the advice from a plan is also proved never to panic.
@@ -74,7 +83,7 @@ The proofs are about calls that return. Choosing the advice from a plan is also 
 - The build refuses code that makes a request, sets a cookie, sends another window a message, or has a link or a picture that could carry your answers away (package.stet). That doesn't cover the style sheets or index.html, which the browser only lets load from the page's own site.
 - The build refuses a ruler that uses storage, which is the only way to change an answer or the reply's tone (views/ruler.stet).
 - The page keeps a plan while you type or try offers. That it's the plan for the open item's answers isn't proved, but is checked each time that the advice is put together. A trial is given that same plan.
-- A saved closet is checked as it's loaded, and is set aside if it's empty or its ids could clash.
+- A saved closet is checked as it's loaded, and is set aside if it's empty, its ids could clash, or it has a counter that isn't above its offer or is above the one before.
 
 ### Only tested
 
@@ -82,8 +91,9 @@ The proofs are about calls that return. Choosing the advice from a plan is also 
 - What waiting is worth, within those bounds. It's compared with a plain model, and with 20,000 simulated sellers.
 - That the largest and smallest answers get a plan, and don't cause a panic.
 - That a percentage fee or a date is accepted at all, and so are the other ways of typing an amount, such as "30.". Spaces around a number are tried in every field, with six kinds of space.
-- The reason under the headline, with its figures, and the notices. Also the words of a reply, so that it says yes when the headline does. The notice for a browser that refuses to copy is tested with a stand-in for the clipboard.
+- The reason under the headline, with its figures, and the notices. Also the words of a reply, so that it says yes when the headline does, and that you're staying when you are. The notice for a browser that refuses to copy is tested with a stand-in for the clipboard.
 - All that's drawn, and what joins the controls to the rules: which item a change goes to, which sales a plan is made from, saving, the Undo button, following the date, which price the ruler tries and when a trial ends, scrolling past the ruler, and two tabs at once. Page tests read back the example's figures, tables and charts against a separate calculation, and hold the page to the three rules for a made-up listing of each kind.
+- What joins a haggle to the page: what **I countered at** holds and complains of, which price is said to await an answer, which buttons show, and that a sold item shows no advice. Also that rounds and sales are saved and read back, and that an older closet opens.
 - That a trial's line is in a region that screen readers announce. It hasn't been tried with one.
 - That the closet is saved where it outlasts a killed browser. Killing one was only tried by hand.
 
@@ -96,14 +106,19 @@ The proofs are about calls that return. Choosing the advice from a plan is also 
 - The offer in hand doesn't change the forecast until it's filed, and an offer that's good enough is never risked on a counter. It's taken even if it leaves just your fallback.
 - A counter is in whole dollars where it can be, which means just what step 4 says.
 - The weekly prices use today's forecast, and each quiet day lowers the next. So on January 8 the example's table gives $24.40 for February 5, which is $21.27 on that day if no offer has come. Where there are later days with prices, a warning by the table says so, and to check the page again when an offer comes.
-- The ruler holds a trial of its own, by whole dollars from $1 to the listed price, and needs no offer. A line under it gives the price, what you'd keep and the headline, and the real offer stays marked. Everything else is about the offer that you typed. A trial is never saved, and ends when you press **End trial**, change an answer, file the offer, open another item or reload.
+- The ruler holds a trial of its own, by whole dollars from $1 to the listed price, and needs no offer. A line under it gives the price, what you'd keep and the headline, and the real offer stays marked. Everything else is about the offer that you typed. A trial is never saved, and ends when you press **End trial**, change an answer, record or take back a round, file the offer, sell, open another item or reload.
+- **I countered at** follows the advice until you type in it. Your own price stays until the offer or the rounds change, or the advice stops, and isn't saved. It's only complained of when you record it, and may leave less than your fallback, since it's what you said and not advice.
+- The reason for a later counter measures the buyer's move from their best offer in the rounds, and yours from your asking price. If you lower the listed price below your last counter, that's the price that awaits an answer, and the one that you'd be staying at.
+- An offer can be taken because you gave your word while the weekly summary, which goes by the lowest prices, says that it only becomes enough later.
+- **Take back** replaces any offer in the field. **They walked away** can't be undone. Both work on rounds while the advice is stopped, and if Their offer can't be read.
+- A sold item shows its days listed as of the sale. Back on sale, they've gone on counting, and its deadline may have passed. The total counts a sale at a loss.
 - Days listed go up by themselves. A blank cost counts as nothing. A missing price, an answer that can't be read or a deadline that has passed stops the advice until it's mended.
 - Spaces around a number are ignored, including no-break and thin ones, though not zero-width ones. In Earlier offers, any of them will do after a comma. One between two digits is refused, except that an ordinary space parts two earlier offers.
 - A new item starts with the open one's fees, postage and deadline. Removing the only item leaves a blank one, which Undo takes away if you haven't begun on it.
-- Tabs share the closet. A change is made to the newest saved answers, so a tab that's out of date doesn't undo another's. But the browser has no lock, so if two tabs save at the same instant, one change can be lost. In Chromium that happened with no gap between the saves, and never with 20 ms.
-- A closet that the page's first version saved is carried on. Its old copy stays in the browser as it was, and is what that version would show after a rollback.
+- Tabs share the closet. A change is made to the newest saved answers, so a tab that's out of date doesn't undo another's. If it has missed a round, an offer or a sale, its buttons for the haggle just bring it up to date. But the browser has no lock, so if two tabs save at the same instant, one change can be lost. In Chromium that happened with no gap between the saves, and never with 20 ms.
+- A closet that the page's first version saved is carried on. Its old copy stays in the browser as it was, and is what that version would show after a rollback. A version from before haggles drops every round and sale when it saves, so reload any tab that still has one open.
 - No chance is shown as 100%.
 
 ## Stet's parts
 
-It uses the starter's look, data_table, tabs, toasts, tooltips and icons. Earlier offers are a plain field and not combobox's MultiSelect, since there are no options to choose from, and the same amount can come twice. Removing an item has Undo in place of a dialog. The charts are drawn by hand, as this copy of Stet has no part for them.
+It uses the starter's look, data_table, tabs, toasts, tooltips and icons. Earlier offers are a plain field and not combobox's MultiSelect, since there are no options to choose from, and the same amount can come twice. The rounds are a numbered list of sentences and not a data_table, since there's nothing to sort or filter. Removing an item has Undo in place of a dialog. The charts are drawn by hand, as this copy of Stet has no part for them.

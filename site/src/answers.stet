@@ -1,5 +1,6 @@
 // What the seller has typed about one item, and the listing that it describes. It's kept as she
-// typed it, so a form that's half filled in is still there when she comes back.
+// typed it, so a form that's half filled in is still there when she comes back. The item's rounds
+// and its sale are kept with it.
 import json { Json }
 import time { Date }
 import unicode
@@ -49,7 +50,8 @@ pub fn Answers.example(today: Date) -> Answers {
   }
 }
 
-// Her next item most likely sells on the same site, and has to go by the same day.
+// Her next item most likely sells on the same site, and has to go by the same day. It has no
+// rounds and no sale.
 pub fn Answers.for_next_item(self, today: Date) -> Answers {
   Answers {
     counted_on: today,
