@@ -57,7 +57,7 @@ About a haggle and a sale:
 - A sale is made exactly when there's a listing and the price is the offer in hand, or your asking price as above. It has that day and your costs on that day.
 - **A sale's receipt never changes.** It's made from the sale alone, and no change to a sold item does anything, except Back on sale, which gives back the item just as it was.
 - **The total is exactly the sum of what the sold items' receipts say that you kept,** and the count is the number of those items.
-- A move is ignored if the saved offer or rounds aren't the ones that it was made on.
+- Recording, taking back, filing and selling do nothing if the saved offer or rounds aren't the ones that they were meant for.
 
 About the plan, and a buyer's first offer:
 
