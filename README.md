@@ -37,6 +37,18 @@ The ruler follows this advice. Rounds don't change the forecast, what waiting is
 
 Whatever stops the advice also stops recording and selling, but loses no round.
 
+## A small-sale fee
+
+On a price below **On prices under**, the site takes the **Small-sale fee** in place of its percentage, in full even if it's more than the price. The flat fee and postage come off as usual. Both fields are blank if there's no such fee. If just one is filled in, the other complains and the advice stops. They're saved with the item, and with its sale.
+
+**A higher price can then leave you less.** With 20%, or $2.95 under $15, you keep $12.04 of $14.99 and only $12.00 of $15. The page still never gives a higher offer worse advice, and never tells you to keep less than your fallback. Where that dip matters:
+
+- An offer that reaches your lowest price is taken, even if it's in the dip and leaves less than waiting. The reason says so. You aren't told to counter at such a price, unless you're staying at your own: a later counter goes up to the next whole dollar that's as good as waiting.
+- If the bottom of the dip leaves less than your fallback, every price under it is *ruled out*, since taking one would mean taking the dip too. It's never accepted, asked for or counted in what waiting is worth, even where you gave your word. With a fallback of $12.02 on the last day, your lowest price is $15.03 and not $14.97. The reason says so if the price would otherwise have done.
+- Waiting is still never put above a sale at full price, even where a lower price would leave more.
+
+**An open question for the owner.** If your listed price is itself ruled out, it's declined though it leaves your fallback. Say that it's listed at $14.99 with that fallback of $12.02. Taking $14.99 would mean taking an offer of $15, which leaves $12.00, so three of the page's rules can't all hold. The one that gives way is that the full price is accepted, as that can't leave you below your fallback. Should an offer above the listed price be let off one of the other two instead?
+
 ## The rules that it keeps
 
 ### Proved
@@ -114,7 +126,7 @@ The proofs are about calls that return. Choosing the advice from a plan is also 
 - A sold item shows its days listed as of the sale. Back on sale, they've gone on counting, and its deadline may have passed. The total counts a sale at a loss.
 - Days listed go up by themselves. A blank cost counts as nothing. A missing price, an answer that can't be read or a deadline that has passed stops the advice until it's mended.
 - Spaces around a number are ignored, including no-break and thin ones, though not zero-width ones. In Earlier offers, any of them will do after a comma. One between two digits is refused, except that an ordinary space parts two earlier offers.
-- A new item starts with the open one's fees, postage and deadline. Removing the only item leaves a blank one, which Undo takes away if you haven't begun on it.
+- A new item starts with the open one's fees, including any small-sale fee, and its postage and deadline. Removing the only item leaves a blank one, which Undo takes away if you haven't begun on it.
 - Tabs share the closet. A change is made to the newest saved answers, so a tab that's out of date doesn't undo another's. If it has missed a round, an offer or a sale, its buttons for the haggle just bring it up to date. But the browser has no lock, so if two tabs save at the same instant, one change can be lost. In Chromium that happened with no gap between the saves, and never with 20 ms.
 - A closet that the page's first version saved is carried on. Its old copy stays in the browser as it was, and is what that version would show after a rollback. A version from before haggles drops every round and sale when it saves, so reload any tab that still has one open.
 - No chance is shown as 100%.
