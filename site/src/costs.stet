@@ -2,16 +2,39 @@
 import json { Json }
 import ./money { Amount, FeeRate, Usd }
 
-pub data Costs { fee_rate: FeeRate = 0, flat_fee: Amount = 0, postage: Amount = 0 }
+// On a price below `under`, the site takes `fee` in place of its percentage.
+pub data SmallSale { fee: Amount, under: Amount }
+pub SmallSale is Json
+
+pub data Costs {
+  fee_rate: FeeRate = 0,
+  flat_fee: Amount = 0,
+  postage: Amount = 0,
+  small_sale: SmallSale? = none,
+}
+
 pub Costs is Json
 
-// The site's percentage of the price.
-pub fn Costs.commission(self, price: Amount) -> Usd {
-  // It's the nearest cent to the true share, and half a cent goes to the site.
-  claim -5000 < result.units * 10_000 - price.units * @fee_rate.units <= 5000
-  claim 0 <= result <= price
+// The site takes its percentage of this price and all above it.
+pub fn Costs.percentage_from(self) -> Amount { @small_sale?.under else 0 }
 
+// What the site takes from the price.
+pub fn Costs.commission(self, price: Amount) -> Usd {
+  claim @charges(result.units, price)
+  claim result >= 0 and (result <= price or price < @percentage_from())
+
+  if @small_sale is some(small) and price < small.under { return small.fee }
   Usd.units((price.units * @fee_rate.units + 5000) / 10_000)
+}
+
+// A small sale pays just the small-sale fee, in full. Any other pays the nearest cent to the true
+// share, and half a cent goes to the site.
+pub spec fn Costs.charges(self, cents: Int, price: Usd) -> Bool {
+  if @small_sale is some(small) and price < small.under {
+    cents == small.fee.units
+  } else {
+    -5000 < cents * 10_000 - price.units * @fee_rate.units <= 5000
+  }
 }
 
 // What she keeps. It's negative if the sale would cost her money.
@@ -23,9 +46,10 @@ pub fn Costs.proceeds(self, price: Amount) -> Usd {
   price - @commission(price) - @flat_fee - @postage
 }
 
-// However the fee rounds, a higher price never leaves her less.
+// However the fee rounds, a higher price never leaves her less, so long as both pay the same kind
+// of fee. Where the percentage takes over from a small-sale fee, what she keeps can dip.
 pub proof fn more_never_pays_less(costs: Costs, low: Amount, high: Amount) {
-  require low <= high
+  require low <= high, not (low < costs.percentage_from() <= high)
   claim costs.proceeds(low) <= costs.proceeds(high)
 }
 

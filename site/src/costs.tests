@@ -27,5 +27,25 @@ test "no price is enough if the site takes it all" {
 }
 
 test "the fee agrees with the library's decimal arithmetic" (costs: Costs, price: Amount) {
-  expect price.mul_div(costs.fee_rate.units, 10_000, :half_up) == some(costs.commission(price))
+  expected = match costs.small_sale {
+    some(small) if price < small.under => some(Usd(small.fee))
+    else => price.mul_div(costs.fee_rate.units, 10_000, :half_up)
+  }
+
+  expect expected == some(costs.commission(price))
+}
+
+const cheap = Costs { fee_rate: 20, small_sale: SmallSale { fee: 2.95, under: 15 } }
+
+test "a small sale pays the set fee in place of the percentage" {
+  expect cheap.commission(12) == 2.95 and cheap.proceeds(12) == 9.05
+  expect cheap.commission(14.99) == 2.95 and cheap.proceeds(14.99) == 12.04
+  expect cheap.commission(15) == 3 and cheap.proceeds(15) == 12
+  expect cheap.commission(18) == 3.60 and cheap.proceeds(18) == 14.40
+}
+
+test "the small-sale fee is charged in full, and so are the other costs" {
+  expect cheap.proceeds(2) == -0.95
+  expect Costs { ..usual, small_sale: cheap.small_sale }.proceeds(12) == 1.30
+  expect Costs { ..usual, small_sale: SmallSale { fee: 0, under: 15 } }.proceeds(12) == 4.25
 }

@@ -24,13 +24,13 @@ pub fn Receipt.of(title: Str, costs: Costs, price: Amount) -> Receipt {
   Receipt { title, lines }
 }
 
-// Each cost is beside its own name, and the site's fee is the nearest cent to its true share.
+// Each cost is beside its own name, and the site's fee is the one that this price pays.
 pub spec fn Receipt.itemizes(self, costs: Costs, price: Amount) -> Bool {
   [paid, fee, flat_fee, postage, kept] = @lines else return false
 
   paid == Line { name: "Price", amount: price }
     and fee.name == "Site's fee"
-    and -5000 < -fee.amount.units * 10_000 - price.units * costs.fee_rate.units <= 5000
+    and costs.charges(-fee.amount.units, price)
     and flat_fee == Line { name: "Flat fee", amount: -costs.flat_fee }
     and postage == Line { name: "Postage", amount: -costs.postage }
     and kept.name == "You keep"
