@@ -44,7 +44,7 @@ On a price below **On prices under**, the site takes the **Small-sale fee** in p
 **A higher price can then leave you less.** With 20%, or $2.95 under $15, you keep $12.04 of $14.99 and only $12.00 of $15. The page still never gives a higher offer worse advice, and never tells you to keep less than your fallback. Where that dip matters:
 
 - An offer that reaches your lowest price is taken, even if it's in the dip and leaves less than waiting. The reason says so. You aren't told to counter at such a price, unless you're staying at your own: a later counter goes up to the next whole dollar that's as good as waiting.
-- If the bottom of the dip leaves less than your fallback, every price under it is *ruled out*, since taking one would mean taking the dip too. It's never accepted, asked for or counted in what waiting is worth, even where you gave your word. With a fallback of $12.02 on the last day, your lowest price is $15.03 and not $14.97. The reason says so if the price would otherwise have done.
+- If the bottom of the dip leaves less than your fallback, every price under it is *ruled out*, since taking one would mean taking the dip too. It's never accepted, asked for or counted in what waiting is worth, even where you gave your word. With a fallback of $12.02 on the last day, your lowest price is $15.02 and not $14.97. The reason says so if the price would otherwise have done.
 - Waiting is still never put above a sale at full price, even where a lower price would leave more.
 
 **An open question for the owner.** If your listed price is itself ruled out, it's declined though it leaves your fallback. Say that it's listed at $14.99 with that fallback of $12.02. Taking $14.99 would mean taking an offer of $15, which leaves $12.00, so three of the page's rules can't all hold. The one that gives way is that the full price is accepted, as that can't leave you below your fallback. Should an offer above the listed price be let off one of the other two instead?

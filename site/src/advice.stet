@@ -6,28 +6,38 @@ import ./money { Amount, Usd }
 pub type Advice = accept | counter(Amount) | decline
 
 // All that an offer is weighed against. `waiting` is what she can expect to clear if she passes.
-pub data Position { listed: Amount, costs: Costs, waiting: Amount, haggling: Haggling }
+// No price under `floor` is taken or asked for.
+pub data Position {
+  listed: Amount,
+  costs: Costs,
+  waiting: Amount,
+  haggling: Haggling,
+  floor: Amount = 0,
+}
 
-// The lowest price that's as good as waiting, or none if not even the listed price is.
-pub fn Position.lowest_price(self) -> Amount? { @costs.lowest_price(@waiting, @listed) }
+// The lowest price that's as good as waiting, or none if there's none up to the listed price.
+pub fn Position.lowest_price(self) -> Amount? {
+  @costs.lowest_price(@waiting, @listed, floor: @floor)
+}
 
 pub fn Position.advise(self, offer: Amount) -> Advice {
   claim never panics
   claim terminates
-  claim (result is :accept) == (@costs.proceeds(offer) >= @waiting)
+  claim (result is :accept) == any price: Amount { price <= offer and @would_do(price) }
   claim if result is :counter(price) { offer < price <= @listed }
 
-  // She's never told to pay to be rid of it, or to ask for a price that's worse than waiting.
-  claim if result is :accept { @costs.proceeds(offer) >= 0 }
-  claim if result is :counter(price) { @costs.proceeds(price) >= @waiting }
+  // She's never told to ask for a price that's worse than waiting, or to take one unless it's in
+  // the dip after a small-sale fee.
+  claim if result is :counter(price) { @would_do(price) }
+  claim if result is :accept and not @would_do(offer) {
+    0 < @costs.percentage_from() <= offer and @would_do(@costs.percentage_from() - 0.01)
+  }
 
   // A counter is within the buyer's reach, and they're only turned away if no such price would do.
   claim if result is :counter(price) { price * 100 <= offer * @haggling.reach }
   claim if result is :decline {
     every price: Amount {
-      if price <= @listed and price * 100 <= offer * @haggling.reach {
-        @costs.proceeds(price) < @waiting
-      }
+      if price <= @listed and price * 100 <= offer * @haggling.reach { not @would_do(price) }
     }
   }
 
@@ -43,10 +53,15 @@ pub fn Position.advise(self, offer: Amount) -> Advice {
 
   claim if result is :counter(price) { @is_round(price) or @lowest_price() == some(price) }
 
-  if @costs.proceeds(offer) >= @waiting { return :accept }
+  if @costs.can_leave(@waiting, @floor, offer) { return :accept }
   lowest = @lowest_price() else return :decline
   if offer < @haggling.lowest_opening(lowest) { return :decline }
   :counter(@best_counter(offer, lowest))
+}
+
+// It's as good as waiting, and isn't ruled out.
+pub fn Position.would_do(self, price: Amount) -> Bool {
+  price >= @floor and @costs.proceeds(price) >= @waiting
 }
 
 // A round price is whole dollars, or else the price that it's listed at.
@@ -55,7 +70,7 @@ pub spec fn Position.is_round(self, price: Amount) -> Bool {
 }
 
 pub spec fn Position.could_ask(self, offer: Amount, price: Amount) -> Bool {
-  price <= @listed and price * 100 <= offer * @haggling.reach and @costs.proceeds(price) >= @waiting
+  price <= @listed and price * 100 <= offer * @haggling.reach and @would_do(price)
 }
 
 // The cents by which a counter would have beaten waiting, added up over the buyers who'd agree.
@@ -79,8 +94,8 @@ fn Position.best_counter(self, offer: Amount, lowest: Amount) -> Amount {
     }
   }
 
-  var best = min(Usd(lowest.to_int(:ceiling)), @listed)
-  if not @haggling.is_within_reach(offer, best) { return lowest }
+  var best = @rounded_up(lowest, @listed)
+  if not @would_do(best) or not @haggling.is_within_reach(offer, best) { return lowest }
 
   candidates = @candidates(offer)
   for at, price in candidates {
@@ -96,7 +111,23 @@ fn Position.best_counter(self, offer: Amount, lowest: Amount) -> Amount {
   best
 }
 
-// Between two prices where buyers stop, asking for more loses nobody. So only those are tried.
+// The first whole dollar from `price` that would do, or `ceiling` if there's none below that.
+pub fn Position.rounded_up(self, price: Amount, ceiling: Amount) -> Amount {
+  proved require @lowest_price() is some(lowest) and lowest <= price
+  claim min(price, ceiling) <= result <= ceiling
+  claim result == ceiling or (result.units % 100 == 0 and @would_do(result))
+  claim every other: Amount {
+    if price <= other < result and other.units % 100 == 0 { not @would_do(other) }
+  }
+
+  // The next dollar can be in the dip after a small-sale fee, so this looks on from there.
+  next_dollar = Usd(price.to_int(:ceiling))
+  enough = @costs.lowest_price(@waiting, ceiling, floor: next_dollar) else return ceiling
+  min(Usd(enough.to_int(:ceiling)), ceiling)
+}
+
+// Between two prices where buyers stop, asking for more loses nobody, and leaves her more unless
+// it ends the small-sale fee. So only those prices are tried, and the last dollar with that fee.
 fn Position.candidates(self, offer: Amount) -> List<Amount> {
   claim every price in result { @is_round(price) }
   claim every other: Amount {
@@ -120,7 +151,13 @@ fn Position.candidates(self, offer: Amount) -> List<Amount> {
     }
   }
 
-  @haggling.stretches.map(stretch => @stopping_price(offer, stretch)) + [@listed]
+  stops = @haggling.stretches.map(stretch => @stopping_price(offer, stretch))
+  stops + [@listed, @last_small_dollar()]
+}
+
+// The last whole dollar that pays the small-sale fee, or 0, and at most the listed price.
+fn Position.last_small_dollar(self) -> Amount {
+  min(Usd(max(@costs.percentage_from().to_int(:ceiling) - 1, 0)), @listed)
 }
 
 // The last whole dollar within reach that a buyer with this stretch would pay, or the listed price.

@@ -1,3 +1,5 @@
+import ./costs { SmallSale }
+
 // $40 leaves her $31, which is just what waiting is worth.
 fn position() -> Position {
   Position {
@@ -49,4 +51,22 @@ test "the listed price is asked for, cents and all, if it gains the most" {
 
 test "with no round price within reach, the counter is her lowest price" {
   expect Position { ..position(), waiting: 31.18 }.advise(32.50) == :counter(40.20)
+}
+
+// $14.99 leaves her all of it, $15 leaves her $12, and $16 leaves her $12.80.
+fn free_under_15(waiting: Amount) -> Position {
+  costs = Costs { fee_rate: 20, small_sale: SmallSale { fee: 0, under: 15 } }
+  Position { listed: 18, costs, waiting, haggling: Haggling { stretches: [150], reach: 150 } }
+}
+
+test "a counter stays under the small-sale limit if that leaves her more" {
+  expect free_under_15(11.50).advise(11) == :counter(14)
+  expect free_under_15(12.50).advise(11) == :counter(14)
+  expect free_under_15(12.50).advise(12) == :counter(18)
+}
+
+test "a counter isn't rounded up into the dip" {
+  expect free_under_15(14.40).advise(11) == :counter(14.40)
+  expect free_under_15(14.40).advise(12) == :counter(18)
+  expect free_under_15(14.41).advise(12) == :counter(14.41)
 }

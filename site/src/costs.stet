@@ -53,18 +53,44 @@ pub proof fn more_never_pays_less(costs: Costs, low: Amount, high: Amount) {
   claim costs.proceeds(low) <= costs.proceeds(high)
 }
 
-// The lowest price that leaves her `wanted`, or none if not even `ceiling` does.
-pub fn Costs.lowest_price(self, wanted: Usd, ceiling: Amount) -> Amount? {
-  claim (result is none) == (@proceeds(ceiling) < wanted)
-  claim if result is some(lowest) {
-    lowest <= ceiling and every price: Amount { (@proceeds(price) >= wanted) == (price >= lowest) }
+// To accept a price is to accept every higher one. So if the first that pays the percentage would
+// leave less than her fallback, the prices under it are ruled out. This is the lowest that isn't.
+pub fn Costs.floor(self, fallback: Amount) -> Amount {
+  claim every price: Amount {
+    (price >= result and @proceeds(price) >= fallback) == @is_safe(price, fallback)
   }
 
-  if @proceeds(ceiling) < wanted { return none }
-  var low: Amount = 0, high = ceiling
+  if @proceeds(@percentage_from()) < fallback { @percentage_from() } else { 0 }
+}
+
+// Neither this price nor any higher one leaves less than her fallback.
+pub spec fn Costs.is_safe(self, price: Amount, fallback: Amount) -> Bool {
+  every higher: Amount { higher < price or @proceeds(higher) >= fallback }
+}
+
+// Whether any price from `floor` to `ceiling` leaves her `wanted`.
+pub fn Costs.can_leave(self, wanted: Usd, floor: Amount, ceiling: Amount) -> Bool {
+  claim result == any price: Amount { floor <= price <= ceiling and @proceeds(price) >= wanted }
+
+  limit = @percentage_from()
+  if floor < limit <= ceiling and @proceeds(limit - 0.01) >= wanted { return true }
+  floor <= ceiling and @proceeds(ceiling) >= wanted
+}
+
+// The lowest price from `floor` to `ceiling` that leaves her `wanted`, if there is one.
+pub fn Costs.lowest_price(self, wanted: Usd, ceiling: Amount, floor: Amount = 0) -> Amount? {
+  claim (result is none) == not @can_leave(wanted, floor, ceiling)
+  claim if result is some(lowest) {
+    floor <= lowest <= ceiling
+      and @proceeds(lowest) >= wanted
+      and every price: Amount { @can_leave(wanted, floor, price) == (price >= lowest) }
+  }
+
+  if not @can_leave(wanted, floor, ceiling) { return none }
+  var low = floor, high = ceiling
   while low < high {
     middle: Amount = Usd.units((low.units + high.units) / 2)
-    if @proceeds(middle) >= wanted { high = middle } else { low = middle + 0.01 }
+    if @can_leave(wanted, floor, middle) { high = middle } else { low = middle + 0.01 }
   }
 
   high

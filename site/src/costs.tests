@@ -49,3 +49,16 @@ test "the small-sale fee is charged in full, and so are the other costs" {
   expect Costs { ..usual, small_sale: cheap.small_sale }.proceeds(12) == 1.30
   expect Costs { ..usual, small_sale: SmallSale { fee: 0, under: 15 } }.proceeds(12) == 4.25
 }
+
+test "the lowest price is found on either side of the dip, and from a floor" {
+  expect cheap.lowest_price(12.04, each(14.99, 15, 30)) == some(14.99)
+  expect cheap.lowest_price(12.04, 30, floor: 15) == some(15.05)
+  expect cheap.lowest_price(12.05, 30) == some(15.06)
+  expect cheap.lowest_price(12.05, 15) is none
+  expect cheap.lowest_price(0, 14.99, floor: 15) is none
+}
+
+test "small sales are ruled out once the dip goes below her fallback" {
+  expect cheap.floor(12) == 0 and cheap.floor(12.01) == 15
+  expect usual.floor(each(0, 100_000)) == 0
+}

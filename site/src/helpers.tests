@@ -1,6 +1,7 @@
 import time { Date }
-import ./costs { Costs }
+import ./costs { Costs, SmallSale }
 import ./listing { Listing, Price }
+import ./money { Amount }
 import ./rounds { Rounds }
 
 pub fn date(text: Str) -> Date { Date.parse(text) else panic("that isn't a date") }
@@ -20,6 +21,12 @@ pub fn coat() -> Listing {
     days_left: 49,
     fallback: 0,
   }
+}
+
+// The same coat on a site that takes 20%, or `fee` on a price under $15.
+pub fn cheap_coat(fee: Amount = 2.95) -> Listing {
+  costs = Costs { fee_rate: 20, small_sale: SmallSale { fee, under: 15 } }
+  Listing { ..coat(), price: 18, earlier_offers: [], costs, days_left: 51 }
 }
 
 // Each pair is an offer and her counter to it.

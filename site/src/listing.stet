@@ -25,3 +25,6 @@ pub data Listing {
 pub fn Listing.day(self, days_ahead: Int) -> Date { clothes.after(@today, days_ahead) }
 
 pub fn Listing.deadline(self) -> Date { @day(@days_left) }
+
+// Prices under this are ruled out. It's 0 unless there's a small-sale fee.
+pub fn Listing.floor(self) -> Amount { @costs.floor(@fallback) }

@@ -13,7 +13,7 @@ pub data Day {
   date: Date,
   // What she can expect to clear if she passes on this day's offer.
   waiting: Amount,
-  // It's none if not even the listed price is as good as waiting.
+  // It's none if no price up to the listed one would do.
   lowest: Amount?,
 }
 
@@ -28,7 +28,7 @@ pub type Plan {
   claim every i, day in @days { day.days_ahead == i }
   claim @days[@listing.days_left].waiting == @listing.fallback
   claim every day in @days {
-    day.lowest == @listing.costs.lowest_price(day.waiting, @listing.price)
+    day.lowest == @listing.costs.lowest_price(day.waiting, @listing.price, floor: @listing.floor())
   }
   claim every day in @days { day.waiting >= @listing.fallback }
   claim every day in @days {
@@ -42,14 +42,22 @@ pub fn Plan.of(listing: Listing, similar: [Sale]) -> Plan {
   claim every i, day in result.days { listing.today.plus_days(i) == some(day.date) }
 
   expected = Forecast.of(listing, similar)
-  takes = expected.offers.map(offer => listing.costs.proceeds(offer))
+  takes = expected.offers.map(offer => take_from(listing, offer))
   worths = waiting.worth_by_day(takes, expected.chances, listing.fallback)
-  days = List.filled_by(worths.size, i => plan_day(listing, i, worths[i]))
+
+  // A small sale can leave more than the full price, but she's never told to hold out for one.
+  most = max(listing.fallback, listing.costs.proceeds(listing.price))
+  days = List.filled_by(worths.size, i => plan_day(listing, i, min(worths[i], most)))
   Plan { listing, forecast: expected, haggling: Haggling.of(similar), days }
 }
 
+// An offer that's ruled out brings her nothing.
+fn take_from(listing: Listing, offer: Amount) -> Usd {
+  if offer < listing.floor() { 0 } else { listing.costs.proceeds(offer) }
+}
+
 fn plan_day(listing: Listing, days_ahead: Int, worth: Amount) -> Day {
-  lowest = listing.costs.lowest_price(worth, listing.price)
+  lowest = listing.costs.lowest_price(worth, listing.price, floor: listing.floor())
   Day { days_ahead, date: listing.day(days_ahead), waiting: worth, lowest }
 }
 
@@ -69,8 +77,18 @@ pub fn Plan.advise(self, offer: Amount) -> Advice {
   claim terminates
   claim if result is :counter(price) { offer < price <= @listing.price }
 
-  // The advice agrees with the worth of waiting and the lowest price that she's shown.
-  claim (result is :accept) == (@listing.costs.proceeds(offer) >= @today().waiting)
+  // The advice agrees with the worth of waiting and the lowest price that she's shown. An offer is
+  // accepted just if it's safe, and it or a lower price that's safe is as good as waiting.
+  claim (result is :accept) == any price: Amount {
+    price <= offer
+      and @listing.costs.proceeds(price) >= @today().waiting
+      and @listing.costs.is_safe(price, @listing.fallback)
+  }
+
+  claim if @listing.costs.small_sale is none {
+    (result is :accept) == (@listing.costs.proceeds(offer) >= @today().waiting)
+  }
+
   claim if @today().lowest is some(lowest) {
     (result is :accept) == (offer >= lowest) and if result is :counter(price) { price >= lowest }
   }
@@ -80,7 +98,7 @@ pub fn Plan.advise(self, offer: Amount) -> Advice {
   // She never sells for less than her fallback, and only that makes her refuse the full price.
   claim if result is :accept { @listing.costs.proceeds(offer) >= @listing.fallback }
   claim if result is :counter(price) { @listing.costs.proceeds(price) >= @listing.fallback }
-  claim if offer >= @listing.price and @listing.costs.proceeds(offer) >= @listing.fallback {
+  claim if offer >= @listing.price and @listing.costs.is_safe(offer, @listing.fallback) {
     result is :accept
   }
 
@@ -90,6 +108,7 @@ pub fn Plan.advise(self, offer: Amount) -> Advice {
     costs: @listing.costs,
     waiting: @days[0].waiting,
     haggling: @haggling,
+    floor: @listing.floor(),
   }
 
   claim result == own.advise(offer)
@@ -97,12 +116,13 @@ pub fn Plan.advise(self, offer: Amount) -> Advice {
   @position().advise(offer)
 }
 
-fn Plan.position(self) -> Position {
+pub fn Plan.position(self) -> Position {
   Position {
     listed: @listing.price,
     costs: @listing.costs,
     waiting: @today().waiting,
     haggling: @haggling,
+    floor: @listing.floor(),
   }
 }
 
@@ -120,7 +140,7 @@ pub fn Plan.first_day_for(self, offer: Amount) -> Day? {
 
   claim (result is some(first) and first.days_ahead == 0) == (@advise(offer) is :accept)
 
-  @days.first_where(day => @listing.costs.proceeds(offer) >= day.waiting)
+  @days.first_where(day => @listing.costs.can_leave(day.waiting, @listing.floor(), offer))
 }
 
 // For each day, the chance that a new offer has reached her lowest price by the end of it.

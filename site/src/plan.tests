@@ -1,6 +1,6 @@
 import ./clothes { Condition, Kind }
 import ./costs { Costs }
-import ./helpers { coat, date, is_near }
+import ./helpers { cheap_coat, coat, date, is_near }
 import ./sales { Bid }
 
 fn plan_for(listing: Listing) -> Plan {
@@ -76,4 +76,39 @@ test "the largest and smallest listings have plans" {
 
   expect plan.advise(price) == :accept
   expect plan.chances_sold().all(chance => 0.0 <= chance <= 1.0)
+}
+
+test "waiting and the lowest price allow for a small-sale fee" {
+  today = plan_for(cheap_coat()).today()
+  expect today.waiting == 8.33 and today.lowest == some(11.28)
+}
+
+test "an offer in the dip is taken if it reaches the lowest price and leaves her fallback" {
+  plan = plan_for(Listing { ..cheap_coat(fee: 0), fallback: 11 })
+  expect plan.today().lowest == some(plan.today().waiting) and 12 < plan.today().waiting < 14
+  expect plan.advise(each(14, 14.99, 15, 18)) == :accept
+  expect plan.first_day_for(15)?.days_ahead == some(0)
+}
+
+test "prices under a dip that goes below her fallback are ruled out" {
+  plan = plan_for(Listing { ..cheap_coat(), days_left: 0, fallback: 12.02 })
+  expect plan.today().lowest == some(15.02)
+  expect plan.advise(each(14.97, 14.99, 15, 15.01)) is :counter(_)
+  expect plan.advise(15.02) == :accept and plan.first_day_for(14.99) is none
+}
+
+test "offers that are ruled out add nothing to waiting" {
+  free = Listing { ..cheap_coat(fee: 0), fallback: 12.02 }
+  expect worth(free) == worth(Listing { ..free, costs: Costs { fee_rate: 20 } })
+}
+
+test "the full price is taken, though waiting for a small sale could leave more" {
+  plan = plan_for(Listing { ..cheap_coat(fee: 0), price: 15, fallback: 11.90 })
+  expect plan.today().waiting == 12 and plan.advise(15) == :accept
+}
+
+test "a listed price that's ruled out is declined, since a higher offer has to be" {
+  plan = plan_for(Listing { ..cheap_coat(), price: 14.99, fallback: 12.02 })
+  expect plan.today().lowest is none
+  expect plan.advise(each(14.99, 15)) == :decline and plan.advise(15.02) == :accept
 }
