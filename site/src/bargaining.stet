@@ -1,6 +1,6 @@
 // The advice on a buyer's offer, given the rounds that she has had with them.
 import ./advice { Advice }
-import ./money { Amount, Usd }
+import ./money { Amount }
 import ./plan { Plan }
 import ./rounds { Rounds }
 
@@ -24,19 +24,22 @@ pub fn advise(plan: Plan, rounds: Rounds, offer: Amount) -> Advice {
 
   best = rounds.best_offer() else return plan.advise(offer)
   asking = rounds.asking_price(plan.listing.price)
-  if offer >= asking and leaves_her_fallback(plan, offer) { return :accept }
+  if offer >= asking and is_safe(plan, offer) { return :accept }
 
-  // With no lowest price, not even the listed one leaves her fallback.
+  // With no lowest price, even the listed one is ruled out or leaves less than her fallback.
   lowest = plan.today().lowest else return :decline
   if offer >= lowest { return :accept }
-  if not leaves_her_fallback(plan, asking) { return :decline }
+  if not is_safe(plan, asking) { return :decline }
 
   matched = asking - max(offer - best, 0)
-  :counter(min(Usd(max(matched, lowest).to_int(:ceiling)), asking))
+  :counter(plan.position().rounded_up(max(matched, lowest), asking))
 }
 
-fn leaves_her_fallback(plan: Plan, price: Amount) -> Bool {
-  plan.listing.costs.proceeds(price) >= plan.listing.fallback
+// It leaves her fallback, and so does every higher price.
+fn is_safe(plan: Plan, price: Amount) -> Bool {
+  claim result == plan.listing.costs.is_safe(price, plan.listing.fallback)
+
+  price >= plan.listing.floor() and plan.listing.costs.proceeds(price) >= plan.listing.fallback
 }
 
 // The three rules for a later offer, of which the first that fits applies.
@@ -49,13 +52,24 @@ pub spec fn follows_the_rules(
 ) -> Bool {
   (costs, fallback, lowest) = (plan.listing.costs, plan.listing.fallback, plan.days[0].lowest)
   if lowest is some(least) and offer >= least { return advice is :accept }
-  if offer >= asking and costs.proceeds(offer) >= fallback { return advice is :accept }
-  if costs.proceeds(asking) < fallback { return advice is :decline }
+  if offer >= asking and costs.is_safe(offer, fallback) { return advice is :accept }
+  if not costs.is_safe(asking, fallback) { return advice is :decline }
 
   least = lowest else return false
   come_down = if offer > best { asking.units - (offer.units - best.units) } else { asking.units }
   rounded_up = (max(come_down, least.units) + 99) / 100 * 100
-  advice is :counter(price) and price.units == min(rounded_up, asking.units)
+  :counter(price) = advice else return false
+  if costs.small_sale is none { return price.units == min(rounded_up, asking.units) }
+
+  // It goes on up past any whole dollar that's in the dip, and so is worse than waiting.
+  waiting = plan.days[0].waiting
+  min(rounded_up, asking.units) <= price.units <= asking.units
+    and (price == asking or (price.units % 100 == 0 and costs.proceeds(price) >= waiting))
+    and every passed: Amount {
+      if rounded_up <= passed.units < price.units and passed.units % 100 == 0 {
+        costs.proceeds(passed) < waiting
+      }
+    }
 }
 
 // Where the advice turns from declining to countering, and from that to accepting.
@@ -80,11 +94,11 @@ pub fn zones(plan: Plan, rounds: Rounds) -> Zones? {
   }
 
   asking = rounds.asking_price(plan.listing.price)
-  if leaves_her_fallback(plan, asking) {
+  if is_safe(plan, asking) {
     return Zones { counter_from: 0, accept_from: min(asking, lowest) }
   }
 
-  break_even = try plan.listing.costs.lowest_price(plan.listing.fallback, plan.listing.price)
+  break_even = try plan.listing.lowest_price(plan.listing.fallback)
   Zones { counter_from: break_even, accept_from: break_even }
 }
 

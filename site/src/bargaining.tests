@@ -1,4 +1,4 @@
-import ./helpers { coat, date, rounds_of }
+import ./helpers { cheap_coat, coat, date, rounds_of }
 import ./listing { Listing }
 import ./sales
 
@@ -43,4 +43,24 @@ test "the largest and smallest haggles get advice" {
   expect advise(plan_for(price: 100_000), rounds, 0.01) == :counter(100_000)
   expect advise(plan_for(price: 100_000), rounds, 100_000) == :accept
   expect advise(plan_for(price: 0.01), rounds, 0.01) == :decline
+}
+
+// $14.99 leaves her all of it, $15 leaves her $12, and $16 leaves her $12.80.
+fn free_under_15(fallback: Amount) -> Plan {
+  Plan.of(Listing { ..cheap_coat(fee: 0), fallback }, sales.similar_sales(:coat, :good))
+}
+
+test "a later counter passes over a dip that's worse than waiting, unless she's staying there" {
+  plan = free_under_15(11)
+  expect 12 < plan.today().waiting < 12.80
+  expect advise(plan, rounds_of([(9, 17)]), 11) == :counter(16)
+  expect advise(plan, rounds_of([(9, 17)]), 12) == :counter(14)
+  expect advise(plan, rounds_of([(9, 15)]), 9) == :counter(15)
+}
+
+test "her word doesn't bind her to a price that's ruled out" {
+  (plan, rounds) = (free_under_15(12.80), rounds_of([(9, 14)]))
+  expect advise(plan, rounds, each(10, 14, 15, 15.99)) == :decline
+  expect advise(plan, rounds, 16) == :accept
+  expect zones(plan, rounds) == Zones { counter_from: 16, accept_from: 16 }
 }

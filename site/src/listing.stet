@@ -28,3 +28,8 @@ pub fn Listing.deadline(self) -> Date { @day(@days_left) }
 
 // Prices under this are ruled out. It's 0 unless there's a small-sale fee.
 pub fn Listing.floor(self) -> Amount { @costs.floor(@fallback) }
+
+// The lowest price that leaves her `wanted`, and is neither ruled out nor above the listed one.
+pub fn Listing.lowest_price(self, wanted: Amount) -> Amount? {
+  @costs.lowest_price(wanted, @price, floor: @floor())
+}

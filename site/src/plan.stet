@@ -27,9 +27,7 @@ pub type Plan {
   claim @days.size == @listing.days_left + 1
   claim every i, day in @days { day.days_ahead == i }
   claim @days[@listing.days_left].waiting == @listing.fallback
-  claim every day in @days {
-    day.lowest == @listing.costs.lowest_price(day.waiting, @listing.price, floor: @listing.floor())
-  }
+  claim every day in @days { day.lowest == @listing.lowest_price(day.waiting) }
   claim every day in @days { day.waiting >= @listing.fallback }
   claim every day in @days {
     day.waiting <= max(@listing.fallback, @listing.costs.proceeds(@listing.price))
@@ -57,7 +55,7 @@ fn take_from(listing: Listing, offer: Amount) -> Usd {
 }
 
 fn plan_day(listing: Listing, days_ahead: Int, worth: Amount) -> Day {
-  lowest = listing.costs.lowest_price(worth, listing.price, floor: listing.floor())
+  lowest = listing.lowest_price(worth)
   Day { days_ahead, date: listing.day(days_ahead), waiting: worth, lowest }
 }
 
