@@ -6,7 +6,7 @@ import time { Date }
 import unicode
 import ./amount_list
 import ./clothes { Condition, Kind }
-import ./costs { Costs }
+import ./costs { Costs, SmallSale }
 import ./listing { DaysLeft, DaysListed, Listing, Price }
 import ./money { Amount, FeeRate, Usd }
 import ./rounds { Round, Rounds }
@@ -26,6 +26,8 @@ pub data Answers {
   fee_rate: Text = "",
   flat_fee: Text = "",
   postage: Text = "",
+  small_sale_fee: Text = "",
+  small_sale_under: Text = "",
   deadline: Text = "",
   fallback: Text = "",
   rounds: Rounds = Rounds(),
@@ -58,6 +60,8 @@ pub fn Answers.for_next_item(self, today: Date) -> Answers {
     fee_rate: @fee_rate,
     flat_fee: @flat_fee,
     postage: @postage,
+    small_sale_fee: @small_sale_fee,
+    small_sale_under: @small_sale_under,
     deadline: @deadline,
   }
 }
@@ -75,6 +79,8 @@ pub table Question | label: Str                    | complaint: Str {
   fee_rate         | "Site's fee"                  | "Enter 0 to 100, such as 12.9."
   flat_fee         | "Flat fee"                    | "Enter an amount, such as 0.30."
   postage          | "Postage"                     | "Enter an amount, such as 7.45."
+  small_sale_fee   | "Small-sale fee"              | "Enter an amount, such as 2.95, or leave both fields blank."
+  small_sale_under | "On prices under"             | "Enter an amount, such as 15, or leave both fields blank."
   deadline         | "Gone by"                     | "Choose a day from today to a year from now."
   fallback         | "If it doesn't sell, I'd get" | "Enter an amount, such as 5."
 }
@@ -88,6 +94,8 @@ pub fn Answers.text(self, question: Question, today: Date) -> Text {
     :fee_rate => @fee_rate
     :flat_fee => @flat_fee
     :postage => @postage
+    :small_sale_fee => @small_sale_fee
+    :small_sale_under => @small_sale_under
     :deadline => @deadline
     :fallback => @fallback
   }
@@ -115,6 +123,8 @@ fn Answers.enter(edit self, question: Question, text: Str, today: Date) {
     :fee_rate => @fee_rate = text
     :flat_fee => @flat_fee = text
     :postage => @postage = text
+    :small_sale_fee => @small_sale_fee = text
+    :small_sale_under => @small_sale_under = text
     :deadline => @deadline = text
     :fallback => @fallback = text
   }
@@ -220,13 +230,20 @@ pub fn Answers.is_valid(self, question: Question, today: Date) -> Bool {
     :earlier_offers => read_offers(text) is not none
     :fee_rate => read_rate(text) is not none
     :flat_fee | :postage | :fallback => read_cost(text) is not none
+    :small_sale_fee | :small_sale_under => not @has_small_sale() or typed.amount(text) is not none
     :deadline => read_deadline(text, today) is not none
   }
 }
 
-// Whether its field shows a complaint. One that looks empty never does.
+// Once she has typed in either of a small sale's fields, both are needed.
+fn Answers.has_small_sale(self) -> Bool {
+  not @small_sale_fee.is_blank() or not @small_sale_under.is_blank()
+}
+
+// Whether its field shows a complaint. One that looks empty only does if it's half of a small sale.
 pub fn Answers.is_wrong(self, question: Question, today: Date) -> Bool {
-  not @text(question, today).is_blank() and not @is_valid(question, today)
+  not @is_valid(question, today)
+    and (question is :small_sale_fee | :small_sale_under or not @text(question, today).is_blank())
 }
 
 // The answers that she has to give or mend before there can be a plan, which needs no offer.
@@ -254,11 +271,16 @@ pub fn Answers.listing(self, today: Date) -> Listing? {
       fee_rate: try read_rate(@fee_rate),
       flat_fee: try read_cost(@flat_fee),
       postage: try read_cost(@postage),
+      small_sale: if @has_small_sale() { some(try @read_small_sale()) } else { none },
     },
     today,
     days_left: try read_deadline(@deadline, today),
     fallback: try read_cost(@fallback),
   }
+}
+
+fn Answers.read_small_sale(self) -> SmallSale? {
+  SmallSale { fee: try typed.amount(@small_sale_fee), under: try typed.amount(@small_sale_under) }
 }
 
 // The listing has what shows in each field, under that field's question. This doesn't go by the
@@ -278,6 +300,11 @@ pub spec fn Answers.describe(self, listing: Listing, today: Date) -> Bool {
     and listing.costs.fee_rate == (if rate.is_blank() { some(0) } else { typed.rate(rate) })
     and means(@text(:flat_fee, today), listing.costs.flat_fee)
     and means(@text(:postage, today), listing.costs.postage)
+    and mean_small_sale(
+      @text(:small_sale_fee, today),
+      @text(:small_sale_under, today),
+      listing.costs.small_sale,
+    )
     and means(@text(:fallback, today), listing.fallback)
     and listing.today == today
     and listing.days_left == time.days_between(today, deadline)
@@ -286,6 +313,14 @@ pub spec fn Answers.describe(self, listing: Listing, today: Date) -> Bool {
 // A blank cost counts as nothing.
 pub spec fn means(text: Str, cost: Usd) -> Bool {
   if text.is_blank() { cost == 0 } else { typed.amount(text) is some(amount) and amount == cost }
+}
+
+// There's no small-sale fee just if both of its fields are blank.
+spec fn mean_small_sale(fee: Str, under: Str, small_sale: SmallSale?) -> Bool {
+  if fee.is_blank() and under.is_blank() { return small_sale is none }
+  small_sale is some(small)
+    and typed.amount(fee) == some(small.fee)
+    and typed.amount(under) == some(small.under)
 }
 
 pub fn Answers.offered(self) -> Price? {

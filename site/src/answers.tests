@@ -45,6 +45,22 @@ test "only the price and the deadline can't be left blank" {
   expect Answers { counted_on: today }.missing(today) == [:price, :deadline]
 }
 
+fn with_small_sale(fee: Str, under: Str) -> Answers {
+  Answers { ..typed_coat(), small_sale_fee: fee, small_sale_under: under }
+}
+
+test "a small-sale fee needs both of its amounts, or neither" {
+  today = date("2027-01-08")
+  expect with_small_sale("$2.95", "15.").listing(today)?.costs.small_sale
+    == SmallSale { fee: 2.95, under: 15 }
+  expect with_small_sale("0", "0").missing(today) == []
+  expect with_small_sale(" ", "\u{200b}").listing(today) == coat()
+  expect with_small_sale(each("2.95", "0"), each("", " ", "-1")).missing(today)
+    == [:small_sale_under]
+  expect with_small_sale(each("", "2,95"), "15").missing(today) == [:small_sale_fee]
+  expect with_small_sale("oops", "").missing(today) == [:small_sale_fee, :small_sale_under]
+}
+
 test "an offer joins the earlier ones, however those were typed, and only once" {
   answers = Answers {
     ..typed_coat(),
@@ -80,7 +96,7 @@ table Space | text: Str {
 fn gap(spaces: [Space]) -> Text { spaces.map(space => space.text).join("") }
 
 fn with_answer(question: Question, text: Str) -> Answers {
-  typed_coat().changed(:enter(question, text), date("2027-01-08"))
+  with_small_sale("2.95", "15").changed(:enter(question, text), date("2027-01-08"))
 }
 
 test "spaces of any kind around a number leave it that number" (before: [Space], after: [Space]) {

@@ -94,7 +94,16 @@ spec fn has_her_costs(receipt: Receipt, answers: Answers) -> Bool {
 
   rate = typed_rate else return false
 
-  -5000 < -fee.units * 10_000 - price.units * rate.units <= 5000
+  // The site takes the small-sale fee or the percentage, and never both.
+  is_the_sites_fee = if not answers.small_sale_under.is_blank()
+      and typed.amount(answers.small_sale_under) is some(under)
+      and price < under {
+    typed.amount(answers.small_sale_fee) is some(small_sale_fee) and -fee == small_sale_fee
+  } else {
+    -5000 < -fee.units * 10_000 - price.units * rate.units <= 5000
+  }
+
+  is_the_sites_fee
     and means(answers.flat_fee, -flat_fee)
     and means(answers.postage, -postage)
     and kept == price + fee + flat_fee + postage

@@ -81,6 +81,14 @@ view AboutTheCosts() {
       <MoneyField question={:postage} placeholder="0"/>
     </div>
     <small class="muted">"Leave the postage blank if the buyer pays it."</small>
+    <div class="fields">
+      <MoneyField question={:small_sale_fee}/>
+      <MoneyField question={:small_sale_under}/>
+    </div>
+    <small class="muted">
+      "Some sites take a set fee in place of their percentage, such as $2.95 on prices under $15. "
+      "Leave both blank if yours doesn't."
+    </small>
   </section>
 }
 

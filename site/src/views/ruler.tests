@@ -191,6 +191,8 @@ test "changing any answer ends a trial, and changing it back doesn't bring it ba
     ("Site's fee", "5"),
     ("Flat fee", "1"),
     ("Postage", "oops"),
+    ("Small-sale fee", "2.95"),
+    ("On prices under", "15"),
     ("Gone by", "2027-02-01"),
     ("If it doesn't sell, I'd get", "99"),
   ] {

@@ -1,0 +1,136 @@
+import test_tabs { BrowserTab, css }
+import ../pages { headline, headline_for, open_page }
+
+with test_tabs
+
+fn open_cheap_coat() -> BrowserTab {
+  tab = open_page()
+  tab.type("Listed price", "18")
+  tab.type("Site's fee", "20")
+  for label in ["Earlier offers", "Flat fee", "Postage"] { tab.type(label, "") }
+  tab
+}
+
+fn set_fee(tab: BrowserTab, fee: Str = "2.95", under: Str = "15") {
+  tab.type("Small-sale fee", fee)
+  tab.type("On prices under", under)
+}
+
+fn fee_fields(tab: BrowserTab) -> List<Text> {
+  [tab.value("Small-sale fee"), tab.value("On prices under")]
+}
+
+fn receipts(tab: BrowserTab) -> List<Text> {
+  tab.texts(css(".receipt dd")).chunks(5).map(lines => lines.join(" "))
+}
+
+fn waiting_and_lowest(tab: BrowserTab) -> List<Text> { tab.texts(css(".figure"))[1..3] }
+
+test "both fields start blank, and then there's only the percentage" {
+  tab = open_cheap_coat()
+  expect fee_fields(tab) == ["", ""]
+  expect waiting_and_lowest(tab) == ["$8.81", "$11.01"]
+  expect headline_for(tab, "11.10") == "Take it"
+  expect receipts(tab) == ["$11.10 −$2.22 $0.00 $0.00 $8.88"]
+}
+
+test "waiting, the lowest price, the advice and the ruler allow for the fee" {
+  tab = open_cheap_coat()
+  set_fee(tab)
+  expect waiting_and_lowest(tab) == ["$8.33", "$11.28"]
+  expect headline_for(tab, "11.10") == "Counter at $13"
+  expect receipts(tab) == ["$11.10 −$2.95 $0.00 $0.00 $8.15", "$13.00 −$2.95 $0.00 $0.00 $10.05"]
+  expect headline_for(tab, "11.28") == "Take it"
+  expect tab.texts(css(".ruler span"))
+    == ["Decline under $8.36", "Counter in between", "Take $11.28 or more"]
+  tab.type("Try another offer", "14")
+  expect tab.has_text(css(".trial"), "at $14 you'd keep $11.05")
+}
+
+test "a receipt has whichever fee its price pays" {
+  tab = open_cheap_coat()
+  set_fee(tab)
+  for (offer, receipt) in [
+    ("12", "$12.00 −$2.95 $0.00 $0.00 $9.05"),
+    ("15", "$15.00 −$3.00 $0.00 $0.00 $12.00"),
+    ("18", "$18.00 −$3.60 $0.00 $0.00 $14.40"),
+    ("2", "$2.00 −$2.95 $0.00 $0.00 −$0.95"),
+  ] {
+    tab.type("Their offer", offer)
+    expect receipts(tab) == [receipt]
+  }
+
+  expect headline(tab) == "Decline"
+  expect tab.texts(css(".receipt dt")) == ["Price", "Site's fee", "Flat fee", "Postage", "You keep"]
+}
+
+test "on the last day, an offer has to leave her fallback after the fee" {
+  tab = open_cheap_coat()
+  set_fee(tab)
+  tab.click("Today")
+  tab.type("If it doesn't sell, I'd get", "5")
+  expect waiting_and_lowest(tab) == ["$5.00", "$7.95"]
+  expect headline_for(tab, "7") == "Counter at $9"
+  expect receipts(tab)[0] == "$7.00 −$2.95 $0.00 $0.00 $4.05"
+  expect headline_for(tab, "7.95") == "Take it"
+  expect receipts(tab) == ["$7.95 −$2.95 $0.00 $0.00 $5.00"]
+}
+
+test "a haggle and its sale allow for the fee, which is saved and passed to the next item" {
+  tab = open_cheap_coat()
+  set_fee(tab)
+  expect headline_for(tab, "10") == "Counter at $13"
+  tab.click("Record counter")
+  expect headline_for(tab, "11") == "Counter at $12"
+  tab.click("Record counter")
+  tab.click("Sold for $12")
+  tab.reload()
+  expect receipts(tab) == ["$12.00 −$2.95 $0.00 $0.00 $9.05"]
+  expect tab.texts(css(".takings")) == ["1 sold, and $9.05 kept"]
+  expect tab.is_disabled("Small-sale fee") and tab.is_disabled("On prices under")
+  tab.click("Add item")
+  expect fee_fields(tab) == ["2.95", "15"]
+}
+
+test "the flat fee and postage come off a small sale too, even if its fee is 0" {
+  tab = open_page()
+  set_fee(tab)
+  expect headline(tab) == "Counter at $37"
+  expect receipts(tab)[0] == "$30.00 −$3.00 −$0.30 −$7.45 $19.25"
+  tab.type("Their offer", "12")
+  expect receipts(tab) == ["$12.00 −$2.95 −$0.30 −$7.45 $1.30"]
+  tab.type("Small-sale fee", "0")
+  expect receipts(tab) == ["$12.00 $0.00 −$0.30 −$7.45 $4.25"]
+}
+
+test "half a fee, or one that can't be read, gets a complaint and no advice" {
+  tab = open_page()
+  for (fee, under, label, example) in [
+    ("2.95", "", "On prices under", "15"),
+    ("", "15", "Small-sale fee", "2.95"),
+    ("2,95", "15", "Small-sale fee", "2.95"),
+  ] {
+    set_fee(tab, fee: fee, under: under)
+    expect tab.texts(css(".wrong"))
+      == ["Enter an amount, such as {example}, or leave both fields blank."]
+    expect tab.attribute(label, "aria-invalid") == "true"
+    expect tab.texts(css(".answer > *"))
+      == ["Nearly there", "Fill in or correct “{label}” to get advice."]
+    expect receipts(tab) == [] and not tab.is_visible("Sold for $30")
+  }
+
+  set_fee(tab, fee: "", under: "")
+  expect headline(tab) == "Counter at $37" and tab.count(css(".wrong")) == 0
+}
+
+// The version before small-sale fees saved this, when the example coat sold for $12.
+const older_closet = `{"items":[{"id":0,"answers":{"name":"Example coat","kind":"coat","condition":"good","offer":"12","price":"50","days_listed":"12","counted_on":"2027-01-08","earlier_offers":"28","fee_rate":"10","flat_fee":"0.30","postage":"7.45","deadline":"2027-02-28","fallback":"","rounds":{"all":[]},"sale":{"day":"2027-01-08","price":12.00,"costs":{"fee_rate":10.00,"flat_fee":0.30,"postage":7.45}}}}],"next_id":1}`
+
+test "an older closet opens with both fields blank, and its sale as it was" {
+  tab = open_page()
+  tab.store(:unsent, "closet", older_closet)
+  tab.reload()
+  expect fee_fields(tab) == ["", ""]
+  expect receipts(tab) == ["$12.00 −$1.20 −$0.30 −$7.45 $3.05"]
+  expect tab.texts(css(".takings")) == ["1 sold, and $3.05 kept"]
+}
