@@ -41,6 +41,17 @@ test "a haggle and a sale fit a phone, even at the largest prices" {
   expect_it_fits(tab)
 }
 
+test "the small-sale fields fit a phone, side by side, with their hint and complaints" {
+  tab = open_page()
+  tab.resize(320, 740)
+  tab.type("Small-sale fee", "2,95")
+  expect tab.count(css(".wrong")) == 2 and tab.has_text(css(".questions"), "Leave both blank")
+  expect not tab.overflows_horizontally(css("html"))
+  (fee, under) = (tab.bounding_box("Small-sale fee"), tab.bounding_box("On prices under"))
+  expect fee.y == under.y and fee.x + fee.width < under.x and under.x + under.width <= 304.0
+  expect tab.attribute(each("Small-sale fee", "On prices under"), "inputmode") == "decimal"
+}
+
 test "on a phone, the advice stays in sight while she answers, and leads back to the tag" {
   tab = open_page()
   tab.resize(390, 800)

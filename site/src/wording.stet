@@ -33,6 +33,7 @@ pub fn reason(plan: Plan, rounds: Rounds, offer: Amount) -> Text {
   }
 
   step = match rounds.best_offer() {
+    _ if needs_the_dip_explained(plan, rounds, offer) => about_ruled_out(plan)
     some(best) => later_step(plan, rounds, best, offer)
     none => next_step(plan, offer)
   }
@@ -53,11 +54,31 @@ fn unsold(plan: Plan) -> Str {
   if plan.listing.fallback > 0 { "you'd get if it didn't sell" } else { "giving it away" }
 }
 
-const say_yes = "Say yes while they're keen."
+// She'd expect the offer to do, or else her asking price, but it's ruled out.
+fn needs_the_dip_explained(plan: Plan, rounds: Rounds, offer: Amount) -> Bool {
+  (costs, floor) = (plan.listing.costs, plan.listing.floor())
+  if offer < floor and costs.proceeds(offer) >= plan.today().waiting { return true }
+  asking = rounds.asking_price(plan.listing.price)
+  asking < floor
+    and costs.proceeds(asking) >= plan.listing.fallback
+    and bargaining.advise(plan, rounds, offer) is :decline
+}
+
+fn about_ruled_out(plan: Plan) -> Text {
+  limit = spoken(plan.listing.floor())
+  "At {limit} the site takes its percentage, and you'd keep less than {unsold(plan)}. So no lower price is advised, even one that would leave you enough."
+}
+
+fn about_accepting(plan: Plan, offer: Amount) -> Text {
+  costs = plan.listing.costs
+  if costs.proceeds(offer) >= plan.today().waiting { return "Say yes while they're keen." }
+  limit = costs.percentage_from()
+  "But it's above your lowest price. From {spoken(limit)} the site takes its percentage, so {spoken(limit - 0.01)} would leave you more."
+}
 
 fn next_step(plan: Plan, offer: Amount) -> Text {
   match (plan.advise(offer), plan.today().lowest) {
-    (:accept, _) => say_yes
+    (:accept, _) => about_accepting(plan, offer)
     (:counter(price), _) => {
       chance = percent(plan.haggling.chance_of_yes(offer, price))
       "Going by similar sales, {chance} of buyers would come up to {spoken(price)}."
@@ -71,7 +92,7 @@ fn next_step(plan: Plan, offer: Amount) -> Text {
 fn later_step(plan: Plan, rounds: Rounds, best: Amount, offer: Amount) -> Text {
   asking = rounds.asking_price(plan.listing.price)
   match bargaining.advise(plan, rounds, offer) {
-    :accept if plan.advise(offer) is :accept => say_yes
+    :accept if plan.advise(offer) is :accept => about_accepting(plan, offer)
     :accept => "But it meets your asking price of {spoken(asking)}, and you gave your word."
     :counter(price) => "{their_move(best, offer)}, and {her_move(asking, price)}."
     :decline =>

@@ -1,5 +1,5 @@
 import test_tabs { BrowserTab, css }
-import ../pages { headline, headline_for, open_page }
+import ../pages { headline, headline_for, open_page, record }
 
 with test_tabs
 
@@ -133,4 +133,58 @@ test "an older closet opens with both fields blank, and its sale as it was" {
   expect fee_fields(tab) == ["", ""]
   expect receipts(tab) == ["$12.00 −$1.20 −$0.30 −$7.45 $3.05"]
   expect tab.texts(css(".takings")) == ["1 sold, and $3.05 kept"]
+}
+
+fn reason(tab: BrowserTab) -> Text { tab.texts(css(".answer p")).join("") }
+
+test "the reason says why an offer in the dip is taken" {
+  tab = open_cheap_coat()
+  set_fee(tab, fee: "0")
+  tab.type("Listed price", "16")
+  tab.type("If it doesn't sell, I'd get", "12")
+  if each(false, true) {
+    tab.type("Their offer", "9")
+    record(tab, "16")
+  }
+
+  expect headline_for(tab, "15") == "Take it"
+  expect reason(tab).ends_with(
+    "less than you can expect from waiting. But it's above your lowest price. From $15 the site takes its percentage, so $14.99 would leave you more."
+  )
+}
+
+const ruled_out = "At $15 the site takes its percentage, and you'd keep less than you'd get if it didn't sell. So no lower price is advised, even one that would leave you enough."
+
+// $14.99 leaves her $12.04, $15 leaves her $12.00, and $15.02 leaves her $12.02.
+fn open_above_the_dip() -> BrowserTab {
+  tab = open_cheap_coat()
+  set_fee(tab)
+  tab.click("Today")
+  tab.type("If it doesn't sell, I'd get", "12.02")
+  tab
+}
+
+test "the reason says why a small sale that would leave her fallback isn't taken" {
+  tab = open_above_the_dip()
+  expect waiting_and_lowest(tab) == ["$12.02", "$15.02"]
+  expect headline_for(tab, "14.99").starts_with("Counter at")
+  expect reason(tab)
+    == "Their offer leaves you $0.02 more than you'd get if it didn't sell. {ruled_out}"
+  for offer in ["14.96", "15"] {
+    expect headline_for(tab, offer).starts_with("Counter at")
+    expect reason(tab).contains("Going by similar sales")
+  }
+
+  expect headline_for(tab, "15.02") == "Take it"
+}
+
+test "the reason doesn't say that a listed or asking price leaves too little if it's only ruled out" {
+  tab = open_above_the_dip()
+  tab.type("Their offer", "10")
+  if each(false, true) { record(tab, "14.99") } else { tab.type("Listed price", "14.99") }
+  for offer in ["10", "14.99", "15"] {
+    expect headline_for(tab, offer) == "Decline" and reason(tab).ends_with(ruled_out)
+  }
+
+  expect headline_for(tab, "15.02") == "Take it"
 }
