@@ -1,5 +1,5 @@
 // Whether to accept an offer, counter it or decline it.
-import ./costs { Costs }
+import ./costs { Costs, more_never_pays_less }
 import ./haggling { Haggling, Stretch }
 import ./money { Amount, Usd }
 
@@ -116,6 +116,10 @@ pub fn Position.rounded_up(self, price: Amount, ceiling: Amount) -> Amount {
   proved require @lowest_price() is some(lowest) and lowest <= price
   claim min(price, ceiling) <= result <= ceiling
   claim result == ceiling or (result.units % 100 == 0 and @would_do(result))
+  claim if @costs.small_sale is none {
+    result.units == min((price.units + 99) / 100 * 100, ceiling.units)
+  }
+
   claim every other: Amount {
     if price <= other < result and other.units % 100 == 0 { not @would_do(other) }
   }
@@ -140,7 +144,10 @@ fn Position.candidates(self, offer: Amount) -> List<Amount> {
     // The least keen buyer who'd pay `other` stops at a price that all of those buyers would pay.
     agreeing = @haggling.stretches.filter(stretch => would_pay(offer, stretch, other))
     if other != @listed and agreeing.min() is some(least) {
-      price = @stopping_price(offer, least)
+      stop = @stopping_price(offer, least)
+      price = if other < @costs.percentage_from() <= stop { @last_small_dollar() } else { stop }
+      prove other <= price <= stop
+      more_never_pays_less(@costs, other, price)
       prove @haggling.stretches.has(least) and @could_ask(offer, price)
       count_same(
         @haggling.stretches,

@@ -18,6 +18,12 @@ pub fn advise(plan: Plan, rounds: Rounds, offer: Amount) -> Advice {
       and if rounds.all.last() is some(last) { price <= last.counter }
   }
 
+  // A counter leaves her more than the offer would, unless the offer is ruled out or she's staying.
+  claim if result is :counter(price) and offer >= plan.listing.floor() {
+    plan.listing.costs.proceeds(price) > plan.listing.costs.proceeds(offer)
+      or (not rounds.all.is_empty() and price == rounds.asking_price(plan.listing.price))
+  }
+
   // Not even her word makes her sell for less than her fallback.
   claim if result is :accept { plan.listing.costs.proceeds(offer) >= plan.listing.fallback }
   claim if result is :counter(price) { plan.listing.costs.proceeds(price) >= plan.listing.fallback }

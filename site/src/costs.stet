@@ -89,6 +89,9 @@ pub fn Costs.lowest_price(self, wanted: Usd, ceiling: Amount, floor: Amount = 0)
   if not @can_leave(wanted, floor, ceiling) { return none }
   var low = floor, high = ceiling
   while low < high {
+    invariant @can_leave(wanted, floor, high)
+    invariant low == floor or not @can_leave(wanted, floor, low - 0.01)
+
     middle: Amount = Usd.units((low.units + high.units) / 2)
     if @can_leave(wanted, floor, middle) { high = middle } else { low = middle + 0.01 }
   }

@@ -32,6 +32,7 @@ pub type Plan {
   claim every day in @days {
     day.waiting <= max(@listing.fallback, @listing.costs.proceeds(@listing.price))
   }
+  claim @listing.price >= @listing.floor() or @days[0].waiting == @listing.fallback
   claim every i in 1..@days.size { @days[i - 1].waiting >= @days[i].waiting }
 
 pub fn Plan.of(listing: Listing, similar: [Sale]) -> Plan {
@@ -44,7 +45,7 @@ pub fn Plan.of(listing: Listing, similar: [Sale]) -> Plan {
   worths = waiting.worth_by_day(takes, expected.chances, listing.fallback)
 
   // A small sale can leave more than the full price, but she's never told to hold out for one.
-  most = max(listing.fallback, listing.costs.proceeds(listing.price))
+  most = max(listing.fallback, take_from(listing, listing.price))
   days = List.filled_by(worths.size, i => plan_day(listing, i, min(worths[i], most)))
   Plan { listing, forecast: expected, haggling: Haggling.of(similar), days }
 }

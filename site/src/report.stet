@@ -4,8 +4,8 @@ import time { Date }
 import ./advice { Advice }
 import ./answers { Answers, means }
 import ./bargaining { a_higher_offer_never_fares_worse }
-import ./listing { Price }
-import ./money { FeeRate, spoken }
+import ./listing { Listing, Price }
+import ./money { Amount, FeeRate, spoken }
 import ./plan { Plan }
 import ./receipt { Receipt }
 import ./replies { Tone }
@@ -82,6 +82,21 @@ pub proof fn receipts_have_her_costs(answers: Answers, today: Date, plan: Plan, 
   require Report.of(answers, today, plan) == some(report)
   claim typed.amount(answers.offer) is some(offer) and report.receipts[0].lines[0].amount == offer
   claim every receipt in report.receipts { has_her_costs(receipt, answers) }
+
+  itemized_with_her_costs(answers, plan.listing, report.receipts[0], report.offer)
+  if report.advice is :counter(price) {
+    itemized_with_her_costs(answers, plan.listing, report.receipts[1], price)
+  }
+}
+
+proof fn itemized_with_her_costs(
+  answers: Answers,
+  listing: Listing,
+  receipt: Receipt,
+  price: Amount,
+) {
+  require answers.describe(listing, listing.today), receipt.itemizes(listing.costs, price)
+  claim has_her_costs(receipt, answers)
 }
 
 spec fn has_her_costs(receipt: Receipt, answers: Answers) -> Bool {
@@ -95,7 +110,8 @@ spec fn has_her_costs(receipt: Receipt, answers: Answers) -> Bool {
   rate = typed_rate else return false
 
   // The site takes the small-sale fee or the percentage, and never both.
-  is_the_sites_fee = if not answers.small_sale_under.is_blank()
+  is_left_blank = answers.small_sale_fee.is_blank() and answers.small_sale_under.is_blank()
+  is_the_sites_fee = if not is_left_blank
       and typed.amount(answers.small_sale_under) is some(under)
       and price < under {
     typed.amount(answers.small_sale_fee) is some(small_sale_fee) and -fee == small_sale_fee
