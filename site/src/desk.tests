@@ -3,7 +3,7 @@
 // rules.
 import random
 import test_tabs { BrowserTab, css }
-import ./costs { Costs }
+import ./costs { Costs, SmallSale }
 import ./helpers { date }
 import ./listing { DaysLeft, Listing }
 import ./money { Usd }
@@ -19,6 +19,8 @@ data Typed {
   rate: Int,
   flat_fee: Int,
   postage: Int,
+  // The fee, and the price that it's charged under.
+  small_sale: (Int, Int)? = none,
   fallback: Int,
   days_left: DaysLeft,
 }
@@ -36,6 +38,23 @@ test "what she reads follows from what she typed" {
     postage: rng.between(100, 900),
     fallback: rng.between(0, 900),
     days_left: rng.between(30, 366),
+  })
+
+  expect headlines.first() == "Decline" and headlines.last() == "Take it"
+  expect headlines.any(headline => headline.starts_with("Counter at"))
+}
+
+test "what she reads follows from a small-sale fee that she typed" {
+  headlines = try_offers(Typed {
+    kind: :shirt,
+    condition: :like_new,
+    price: 2150,
+    rate: 1290,
+    flat_fee: 30,
+    postage: 145,
+    small_sale: (295, 1505),
+    fallback: 400,
+    days_left: 60,
   })
 
   expect headlines.first() == "Decline" and headlines.last() == "Take it"
@@ -87,6 +106,11 @@ fn enter_all(tab: BrowserTab, typed: Typed) {
   tab.type("Site's fee", in_dollars(typed.rate))
   tab.type("Flat fee", in_dollars(typed.flat_fee))
   tab.type("Postage", in_dollars(typed.postage))
+  if typed.small_sale is some((fee, under)) {
+    tab.type("Small-sale fee", in_dollars(fee))
+    tab.type("On prices under", in_dollars(under))
+  }
+
   tab.type("If it doesn't sell, I'd get", in_dollars(typed.fallback))
   tab.type("Gone by", "{listing_of(typed).deadline()}")
 }
@@ -102,6 +126,10 @@ fn listing_of(typed: Typed) -> Listing {
       fee_rate: money.Percent.units(typed.rate),
       flat_fee: Usd.units(typed.flat_fee),
       postage: Usd.units(typed.postage),
+      small_sale: typed.small_sale.map(((fee, under)) => SmallSale {
+        fee: Usd.units(fee),
+        under: Usd.units(under),
+      }),
     },
     today: date("2027-01-08"),
     days_left: typed.days_left,
@@ -111,7 +139,11 @@ fn listing_of(typed: Typed) -> Listing {
 
 fn receipt(typed: Typed, price: Int) -> List<Int> {
   share = price * typed.rate
-  fee = share / 10_000 + if share % 10_000 >= 5000 { 1 } else { 0 }
+  fee = match typed.small_sale {
+    some((small_fee, under)) if price < under => small_fee
+    else => share / 10_000 + if share % 10_000 >= 5000 { 1 } else { 0 }
+  }
+
   [price, -fee, -typed.flat_fee, -typed.postage, price - fee - typed.flat_fee - typed.postage]
 }
 

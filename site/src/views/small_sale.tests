@@ -188,3 +188,22 @@ test "the reason doesn't say that a listed or asking price leaves too little if 
 
   expect headline_for(tab, "15.02") == "Take it"
 }
+
+test "the largest and smallest fees and limits are all drawn" {
+  set_time_limit(120s)
+  tab = open_cheap_coat()
+  tab.type("Listed price", "100,000")
+  tab.type("Gone by", "2028-01-08")
+  for (fee, under, offer, kept, advice) in [
+    ("100,000", "100,000", "0.01", "−$99,999.99", "Decline"),
+    ("100,000", "100,000", "100,000", "$80,000.00", "Take it"),
+    ("0", "100,000", "99,999.99", "$99,999.99", "Take it"),
+    ("0", "100,000", "100,000", "$80,000.00", "Take it"),
+    ("100,000", "0.01", "0.01", "$0.01", "Decline"),
+    ("100,000", "0", "0.01", "$0.01", "Decline"),
+  ] {
+    set_fee(tab, fee: fee, under: under)
+    expect headline_for(tab, offer) == advice and receipts(tab)[0].ends_with(" {kept}")
+    expect [".ruler", ".price-chart", ".bars"].all(part => tab.count(css(part)) == 1)
+  }
+}
