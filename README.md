@@ -11,6 +11,10 @@ It's written in Stet, whose pages are experimental. It has only been tried in Ch
     stet test           # runs the tests, some of them in Chromium
     stet release        # writes the site to site/dist
 
+## An open question
+
+With [a small-sale fee](#a-small-sale-fee), three of the page's rules can't always hold together. Say that the site takes 20%, or $2.95 under $15, the item is listed at $14.99, and you'd get $12.02 if it didn't sell. The full price leaves $12.04, so it should be taken. Then so should a higher offer, but $15 leaves only $12.00. The page declines both and says why, since that can't leave you worse off than not selling. Should an offer above the listed price be let off one of the rules instead?
+
 ## How it decides
 
 **The sales are made up,** so the odds show the method and aren't market data. The files named here are in site/src/, where desk.stet has the state and views/ has what's drawn.
@@ -18,7 +22,7 @@ It's written in Stet, whose pages are experimental. It has only been tried in Ch
 1. There are 60 sales for each kind and condition, with every offer that they drew (sales.stet). A listing gets less notice out of season, and as it ages (clothes.stet).
 2. Those offers are scaled to your listed price. Your days listed and earlier offers adjust how often they come and how high they are (forecast.stet).
 3. At the deadline, the item is worth your *fallback*, which is what you'd get if it didn't sell. Each day before that adds the chance of an offer that beats waiting (waiting.stet).
-4. A day's lowest price is the least that leaves you as much as waiting does (plan.stet). An offer that reaches it is accepted. A lower one is countered if one buyer in ten would come up to it, and is otherwise declined. Of the whole-dollar prices within that reach, and your listed price if it is too, the counter is the one with the best expected gain. If none of those is enough, it's your lowest price (advice.stet).
+4. A day's lowest price is the least that leaves you as much as waiting does (plan.stet), unless a small-sale fee rules that price out. An offer that reaches it is accepted. A lower one is countered if one buyer in ten would come up to it, and is otherwise declined. Of the whole-dollar prices within that reach, and your listed price if it is too, the counter is the one with the best expected gain. If none of those is enough, it's your lowest price (advice.stet).
 5. The headline, the receipts and the reply are put together from your answers and that plan (report.stet).
 
 ## A haggle
@@ -44,10 +48,8 @@ On a price below **On prices under**, the site takes the **Small-sale fee** in p
 **A higher price can then leave you less.** With 20%, or $2.95 under $15, you keep $12.04 of $14.99 and only $12.00 of $15. The page still never gives a higher offer worse advice, and never tells you to keep less than your fallback. Where that dip matters:
 
 - An offer that reaches your lowest price is taken, even if it's in the dip and leaves less than waiting. The reason says so. You aren't told to counter at such a price, unless you're staying at your own: a later counter goes up to the next whole dollar that's as good as waiting.
-- If the bottom of the dip leaves less than your fallback, every price under it is *ruled out*, since taking one would mean taking the dip too. It's never accepted, asked for or counted in what waiting is worth, even where you gave your word. With a fallback of $12.02 on the last day, your lowest price is $15.02 and not $14.97. The reason says so if the price would otherwise have done.
-- Waiting is still never put above a sale at full price, even where a lower price would leave more.
-
-**An open question for the owner.** If your listed price is itself ruled out, it's declined though it leaves your fallback. Say that it's listed at $14.99 with that fallback of $12.02. Taking $14.99 would mean taking an offer of $15, which leaves $12.00, so three of the page's rules can't all hold. The one that gives way is that the full price is accepted, as that can't leave you below your fallback. Should an offer above the listed price be let off one of the other two instead?
+- If the bottom of the dip leaves less than your fallback, every price under it is *ruled out*, since taking one would mean taking the dip too. It's never accepted, asked for or counted in what waiting is worth, even if it's your listed price or you gave your word. With a fallback of $12.02 on the last day, your lowest price is $15.02 and not $14.97. The reason says so if the price would otherwise have done.
+- Waiting is still never put above a sale at full price, even where a lower price would leave more. It counts a future offer in the dip as one that you'd pass on if it's worse than waiting, so it can be a little hopeful.
 
 ## The rules that it keeps
 
@@ -55,16 +57,18 @@ On a price below **On prices under**, the site takes the **Small-sale fee** in p
 
 These hold for any answers that the page takes. The first four run from the text in the fields to the headline, receipts and reply that the views are given to draw.
 
-- **Proceeds are exact to the cent.** A receipt has the flat fee and the postage that you typed, each by its own name, and its lines add up. The percentage fee is the nearest cent to the true share, and half a cent goes to the site.
+- **Proceeds are exact to the cent.** A receipt has the flat fee and the postage that you typed, each by its own name, and its lines add up. The site's fee is just the small-sale fee that you typed if the price is under its limit, and otherwise just the percentage. That's the nearest cent to the true share, and half a cent goes to the site.
 - **A counteroffer is above the buyer's offer, and no higher than the listed price or your last counter to them.** It's the price in the headline, the price on the second receipt, and the last figure in the reply, in every tone. The other replies end on the buyer's offer.
 - **A higher offer never turns accepting into declining,** or into countering, with everything else unchanged. Nor does it turn countering into declining. That holds in a haggle too.
-- You're never told to accept or ask for a price that loses money, or leaves less than your fallback. That holds in a haggle too, even where you gave your word. The full price is accepted unless it would.
+- You're never told to accept or ask for a price that loses money, or leaves less than your fallback. That holds in a haggle too, even where you gave your word. The full price is accepted unless it would, or a small-sale fee rules it out.
+
+A counter leaves you more than the offer would, unless the offer is ruled out or you're staying at your price.
 
 A trial on the ruler has the very headline and proceeds that typing its price as the offer would give.
 
 About a haggle and a sale:
 
-- A later offer is advised by just the three rules above, and a higher one never gets a higher counter. The prices at which the ruler's parts meet are exactly where the advice changes. Drawing them is only tested.
+- A later offer is advised by just the three rules above, with the exceptions for a small-sale fee's dip, and a higher one never gets a higher counter. The prices at which the ruler's parts meet are exactly where the advice changes. Drawing them is only tested.
 - A counter is recorded exactly when there's a listing and an offer, and it's above that offer and no higher than the listed price or your last counter. That adds one round and clears the offer. Taking back removes just the last round, and makes its offer the one in hand. Changing an answer loses no round, and rounds are no part of the listing that a plan is made from.
 - A sale is made exactly when there's a listing and the price is the offer in hand, or your asking price as above. It has that day and your costs on that day.
 - **A sale's receipt never changes.** It's made from the sale alone, and no change to a sold item does anything, except Back on sale, which gives back the item just as it was.
@@ -73,14 +77,15 @@ About a haggle and a sale:
 
 About the plan, and a buyer's first offer:
 
+- An offer is accepted exactly when it, or a lower price, is as good as waiting and isn't ruled out. With no small-sale fee, that's exactly when the offer is as good as waiting.
 - Today's lowest price, if there is one, is exactly where the advice on it turns to accepting, and no counter to it is below that price.
-- The counter is chosen as step 4 says, going by how far the buyers in the plan came up. At least one in ten of them came up as far as the reach, and fewer went beyond it. An offer is declined only if no price within reach is as good as waiting.
+- The counter is chosen as step 4 says, going by how far the buyers in the plan came up. At least one in ten of them came up as far as the reach, and fewer went beyond it. An offer is declined only if every price within reach is worse than waiting, or ruled out.
 - The lowest price never rises from one day of a plan to the next, and never leaves less than your fallback. The weeks are every seventh day from today, and the last day. The day on which an offer "becomes enough" is the first whose lowest price it reaches.
 - Waiting is worth at least your fallback, and no more than the better of that and a sale at full price. On the last day it's worth just your fallback.
 
 About what you type and keep:
 
-- There's a listing exactly when every answer but the offer can be read, and it holds each answer in its own place. From the day that you give them, the days listed go up by one a day.
+- There's a listing exactly when every answer but the offer can be read, and it holds each answer in its own place. It has no small-sale fee just if both of those fields are blank, and otherwise needs both. From the day that you give them, the days listed go up by one a day.
 - Whatever stops the advice is a field that's marked as wrong, or an empty price or deadline.
 - An amount or a fee that's read is just the number that you typed or pasted, less any spaces around it and with nothing rounded, and "29,50" is never taken for 2950. Any amount from $0 to $100,000 is written so that it reads back the same.
 - Changing one answer leaves the others alone. Filing adds just the buyer's first offer after the earlier ones, clears the offer and the rounds, and changes nothing else in the listing.
@@ -100,11 +105,12 @@ The proofs are about calls that return. Choosing the advice from a plan is also 
 ### Only tested
 
 - The made-up sales, the forecast, how far each buyer came up, and the chances that are shown. They're compared with small cases worked by hand.
-- What waiting is worth, within those bounds. It's compared with a plain model, and with 20,000 simulated sellers.
+- What waiting is worth, within those bounds. It's compared with a plain model, and with 20,000 simulated sellers. That it leaves out offers that are ruled out is tested with one listing.
 - That the largest and smallest answers get a plan, and don't cause a panic.
 - That a percentage fee or a date is accepted at all, and so are the other ways of typing an amount, such as "30.". Spaces around a number are tried in every field, with six kinds of space.
 - The reason under the headline, with its figures, and the notices. Also the words of a reply, so that it says yes when the headline does, and that you're staying when you are. The notice for a browser that refuses to copy is tested with a stand-in for the clipboard.
 - All that's drawn, and what joins the controls to the rules: which item a change goes to, which sales a plan is made from, saving, the Undo button, following the date, which price the ruler tries and when a trial ends, scrolling past the ruler, and two tabs at once. Page tests read back the example's figures, tables and charts against a separate calculation, and hold the page to the three rules for a made-up listing of each kind.
+- That the small-sale fields are saved, are passed to a new item, and are blank in an older closet, whose sales read as they did.
 - What joins a haggle to the page: what **I countered at** holds and complains of, which price is said to await an answer, which buttons show, and that a sold item shows no advice. Also that rounds and sales are saved and read back, and that an older closet opens.
 - That a trial's line is in a region that screen readers announce. It hasn't been tried with one.
 - That the closet is saved where it outlasts a killed browser. Killing one was only tried by hand.
@@ -124,11 +130,11 @@ The proofs are about calls that return. Choosing the advice from a plan is also 
 - An offer can be taken because you gave your word while the weekly summary, which goes by the lowest prices, says that it only becomes enough later.
 - **Take back** replaces any offer in the field. **They walked away** can't be undone. Both work on rounds while the advice is stopped, and if Their offer can't be read.
 - A sold item shows its days listed as of the sale. Back on sale, they've gone on counting, and its deadline may have passed. The total counts a sale at a loss.
-- Days listed go up by themselves. A blank cost counts as nothing. A missing price, an answer that can't be read or a deadline that has passed stops the advice until it's mended.
+- Days listed go up by themselves. A blank cost counts as nothing, except that a small-sale fee of nothing has to be typed as 0. No price is under a limit of 0. A missing price, an answer that can't be read or a deadline that has passed stops the advice until it's mended.
 - Spaces around a number are ignored, including no-break and thin ones, though not zero-width ones. In Earlier offers, any of them will do after a comma. One between two digits is refused, except that an ordinary space parts two earlier offers.
 - A new item starts with the open one's fees, including any small-sale fee, and its postage and deadline. Removing the only item leaves a blank one, which Undo takes away if you haven't begun on it.
 - Tabs share the closet. A change is made to the newest saved answers, so a tab that's out of date doesn't undo another's. If it has missed a round, an offer or a sale, its buttons for the haggle just bring it up to date. But the browser has no lock, so if two tabs save at the same instant, one change can be lost. In Chromium that happened with no gap between the saves, and never with 20 ms.
-- A closet that the page's first version saved is carried on. Its old copy stays in the browser as it was, and is what that version would show after a rollback. A version from before haggles drops every round and sale when it saves, so reload any tab that still has one open.
+- A closet that the page's first version saved is carried on. Its old copy stays in the browser as it was, and is what that version would show after a rollback. A version from before haggles drops every round and sale when it saves, and one from before small-sale fees drops those, from sales too, which changes their receipts. So reload any tab that still has one open.
 - No chance is shown as 100%.
 
 ## Stet's parts
