@@ -55,45 +55,59 @@ On a price below **On prices under**, the site takes the **Small-sale fee** in p
 
 ### Proved
 
-These hold for any answers that the page takes. The first four run from the text in the fields to the headline, receipts and reply that the views are given to draw.
+These hold for any answers that the page takes. They're about what the page works out, and two things that they all rest on are only tested:
 
-- **Proceeds are exact to the cent.** A receipt has the flat fee and the postage that you typed, each by its own name, and its lines add up. The site's fee is just the small-sale fee that you typed if the price is under its limit, and otherwise just the percentage. That's the nearest cent to the true share, and half a cent goes to the site.
-- **A counteroffer is above the buyer's offer, and no higher than the listed price or your last counter to them.** It's the price in the headline, the price on the second receipt, and the last figure in the reply, in every tone. The other replies end on the buyer's offer.
+- **Drawing, saving and the buttons.** So no proof says that what you see, or what comes back after a reload, is what was worked out.
+- **What waiting is worth,** apart from the bounds below. The advice is proved to follow from that figure, but the figure isn't proved to be right.
+
+These four are proved all the way from the text that you type to the headline, the receipts and the reply:
+
+- **Proceeds are exact to the cent.** A receipt has the flat fee and the postage that you typed, each by its own name, and its lines add up. The site's fee is just the small-sale fee if the price is under its limit, and otherwise just the percentage. A percentage is rounded to the nearest cent, and half a cent goes to the site.
+- **A counteroffer is above the buyer's offer, and no higher than the listed price or your last counter to them.** It's the price in the headline, the price on the second receipt, and the last figure in the reply, in every tone. In a yes or a no, the last figure is the buyer's offer.
 - **A higher offer never turns accepting into declining,** or into countering, with everything else unchanged. Nor does it turn countering into declining. That holds in a haggle too.
-- You're never told to accept or ask for a price that loses money, or leaves less than your fallback. That holds in a haggle too, even where you gave your word. The full price is accepted unless it would, or a small-sale fee rules it out.
+- You're never told to accept or ask for a price that loses money, or leaves less than your fallback. That holds in a haggle too, even where you gave your word.
 
-A counter leaves you more than the offer would, unless the offer is ruled out or you're staying at your price.
+Two more have exceptions, because [a small-sale fee](#a-small-sale-fee) can make a higher price leave you less:
 
-A trial on the ruler has the very headline and proceeds that typing its price as the offer would give.
+- Your full price is accepted if it leaves at least your fallback, unless that fee rules it out. Then it's declined, even if selling would beat your fallback.
+- A counter leaves you more than the offer would, unless that fee rules the offer out, or you're staying at your price. In those cases **you can be told to counter at a price that leaves you less,** so compare the two receipts. REVIEWS.md has examples.
+
+About a buyer's first offer, and the lowest prices:
+
+- With no small-sale fee, an offer is accepted exactly when it leaves you as much as waiting. With one, it's accepted exactly when it, or a lower price, does so and isn't ruled out.
+- If there's a lowest price today, offers from that price up are accepted and no others. No counter is below it.
+- The counter is chosen as step 4 of [How it decides](#how-it-decides) says. A price is *within reach* if at least one in ten of the made-up buyers came up that far. An offer is declined only if every price within reach, up to the listed one, is worse than waiting or ruled out.
+- As worked out today, the lowest price never rises from one day to the next, and never leaves less than your fallback. The weeks are every seventh day from today, and the last day. An offer "becomes enough" on the first day whose lowest price it reaches.
+- Waiting is worth at least your fallback, and no more than the better of that and a sale at full price. On the last day it's worth just your fallback.
+
+About the ruler:
+
+- A trial has the very headline and proceeds that typing its price as the offer would give.
+- The prices at which the ruler's parts meet are exactly where the advice changes, in a haggle too.
 
 About a haggle and a sale:
 
-- A later offer is advised by just the three rules above, with the exceptions for a small-sale fee's dip, and a higher one never gets a higher counter. The prices at which the ruler's parts meet are exactly where the advice changes. Drawing them is only tested.
-- A counter is recorded exactly when there's a listing and an offer, and it's above that offer and no higher than the listed price or your last counter. That adds one round and clears the offer. Taking back removes just the last round, and makes its offer the one in hand. Changing an answer loses no round, and rounds are no part of the listing that a plan is made from.
-- A sale is made exactly when there's a listing and the price is the offer in hand, or your asking price as above. It has that day and your costs on that day.
-- **A sale's receipt never changes.** It's made from the sale alone, and no change to a sold item does anything, except Back on sale, which gives back the item just as it was.
+- A later offer is advised by just the three rules in [A haggle](#a-haggle), with the exceptions for a small-sale fee's dip. A higher one never gets a higher counter.
+- A counter is recorded exactly when there's advice on an offer, and the counter is above that offer and no higher than your asking price. That adds one round and clears the offer.
+- **Take back** removes just the last round, and makes its offer the one in hand.
+- Changing an answer loses no round, and rounds don't affect what waiting is worth or the lowest prices.
+- **They walked away** adds just the buyer's first offer after the earlier ones, and clears the offer and the rounds. If the advice is stopped, as when the deadline has passed, it's only proved to leave your other answers alone. What it then does to Earlier offers was only tried by hand.
+- A sale is made exactly when the advice isn't stopped and the price is the offer in hand, or your asking price if that field is empty after a round. It has that day, and your costs on that day.
+- **Nothing that you do to a sold item changes its receipt.** You can only remove the item, or press **Back on sale**, which gives it back just as it was. But [an older version of the page](#what-the-brief-left-open) can change or drop a sale when it saves.
 - **The total is exactly the sum of what the sold items' receipts say that you kept,** and the count is the number of those items.
-- Recording, taking back, filing and selling do nothing if the saved offer or rounds aren't the ones that they were meant for.
-
-About the plan, and a buyer's first offer:
-
-- An offer is accepted exactly when it, or a lower price, is as good as waiting and isn't ruled out. With no small-sale fee, that's exactly when the offer is as good as waiting.
-- Today's lowest price, if there is one, is exactly where the advice on it turns to accepting, and no counter to it is below that price.
-- The counter is chosen as step 4 says, going by how far the buyers in the plan came up. At least one in ten of them came up as far as the reach, and fewer went beyond it. An offer is declined only if every price within reach is worse than waiting, or ruled out.
-- The lowest price never rises from one day of a plan to the next, and never leaves less than your fallback. The weeks are every seventh day from today, and the last day. The day on which an offer "becomes enough" is the first whose lowest price it reaches.
-- Waiting is worth at least your fallback, and no more than the better of that and a sale at full price. On the last day it's worth just your fallback.
+- Recording, taking back, walking away and selling do nothing if another tab has since saved a different offer or rounds.
 
 About what you type and keep:
 
-- There's a listing exactly when every answer but the offer can be read, and it holds each answer in its own place. It has no small-sale fee just if both of those fields are blank, and otherwise needs both. From the day that you give them, the days listed go up by one a day.
-- Whatever stops the advice is a field that's marked as wrong, or an empty price or deadline.
+- The advice is stopped exactly when an answer other than the offer can't be used. That's always a field with a complaint, or an empty price or deadline.
+- Otherwise each answer is used for the question that you gave it to. There's no small-sale fee just if both of its fields are blank. From the day that you give them, the days listed go up by one a day.
 - An amount or a fee that's read is just the number that you typed or pasted, less any spaces around it and with nothing rounded, and "29,50" is never taken for 2950. Any amount from $0 to $100,000 is written so that it reads back the same.
-- Changing one answer leaves the others alone. Filing adds just the buyer's first offer after the earlier ones, clears the offer and the rounds, and changes nothing else in the listing.
-- Adding, changing or removing an item leaves the others as they were, and in their order. A removed item is gone, and no id is used twice.
+- Changing one answer leaves the others alone.
+- Adding, changing or removing an item leaves the others as they were, and in their order. A removed item is gone, and a new one is never mistaken for it.
 - Undo, straight after a removal, leaves the same answers, rounds and sales in the same order as before. A later Undo loses nothing that you've done meanwhile.
-- The notice after **Copy reply** is one of success if the browser said that it copied, and never otherwise. That a notice appears is only tested.
+- The notice after **Copy reply** is one of success if the browser said that it copied, and never otherwise.
 
-The proofs are about calls that return. Choosing the advice from a plan is also proved never to panic.
+Choosing the advice from the lowest prices is proved never to crash. Elsewhere the rules hold whenever the page gets an answer, and that it always gets one is only tested.
 
 ### Checked by the build, or as the page runs
 
