@@ -45,3 +45,29 @@ All of this was on the built page, in Chromium.
 - A double click or tap on each button of a haggle, a sale and Add item, at four widths from 360 to 1440.
 - Removing seven items and undoing them all, filing while the advice is stopped, a killed browser, and a saved closet that was cut short.
 - Amounts of $0.01 and $100,000, 9,999 days listed, 5,000 earlier offers, a closet of 1,000 items, a date typed key by key, and names with markup, emoji and control characters.
+
+## January 8, 2027, again, at 81b055b
+
+No new bug was found. The code hasn't changed since the review above, so its bug and its eight points are still open. This one looked where that didn't: at the forecast, the passing of days, the browser and its storage. It used no working small-sale fee, except to try odd text in that fee's limit.
+
+### For the owner to decide
+
+Each of these could hurt a seller, but could also be what's wanted. The cases start from the example coat, on that day. README.md gives the rules behind 11 and 12, and the rest aren't in it.
+
+9. **A joke offer lowers her price by dollars.** Enter an offer of 1, and press They walked away. The lowest price falls from $32.24 to $28.09, and an offer of 29 goes from "Counter at $36" to "Take it". After a second such offer it's $24.92, and 25 is taken. That button files the offer even if the page declined it, and she has to know to delete it from Earlier offers.
+10. **Better condition can mean a lower price.** Make it a bag listed at 15, with earlier offers of "9, 9, 9", no postage and a deadline of July 7. With tags, the lowest price is $12.66, and 12.75 is taken. Like new, it's $12.89, and 12.75 is countered. This was rare, in 1 of 180 random listings, and grows with the number of earlier offers.
+11. **Cutting the listed price mid-haggle offers a sale below the buyer's own bid.** Record the counter of 37 to the offer of 30, and list it at 25. The page says "Waiting for an answer to $25" and has a button "Sold for $25", under "They offered $30, and you asked $37".
+12. **A yes that comes the day after the deadline can't be recorded as it stands.** Set Gone by to today, and record a counter of 37. The next day, the haggle has only Take back and They walked away. She has to move the deadline to get Sold for, and the page only says to do that "to get advice".
+13. **Undo lasts about ten seconds,** which is sooner than the reload in point 7. It was there 6 seconds after removing a sold item, and gone at 12.
+14. **One damaged item hides the whole closet, and the warning goes at her first edit.** The damage was made by hand, as an unknown kind in one of two items. The old text stays in the browser, but the page has no way to get it back. Nothing that was typed made the page save such a closet.
+15. **A narrow phone cuts off her costs.** At 320 pixels, a site's fee of 13.25 shows as "1…" and postage of 12.95 as "12…". At 360 that fee is still 4 pixels too wide, and at 375 both fit.
+
+### What was tried, and held
+
+All of this was on the built page, in Chromium. No other browser or screen reader was tried.
+
+- **The forecast.** 180 random listings, each in all four conditions, on 12 dates up to March 1, 2028, which take in the ends of the seasons and a leap day. A separate calculation, from the made-up sales and the same method, checked 7,092 rows of the weekly table and the chance of a better offer. Waiting agreed to about 0.1% of the listed price or a cent, and the chances to within a point. Each lowest price was the least that leaves as much as waiting. That checks the sums, and not whether the method suits real buyers.
+- **What's drawn against what's saved.** 2,000 random steps of typing, haggling, selling, removing, undoing and leaps of the date, with 125 reloads. The words, fields, ruler and charts were the same after each, apart from a complaint about I countered at, which isn't saved. Nothing panicked.
+- **Storage.** Full or blocked storage gets a notice, and the advice goes on. Nothing was lost by quitting at once, or by killing the browser from 30 ms after an edit, or with two tabs open. A frozen tab, and one brought back by Back, caught up. Typing in an item as another tab removed it changed no other item.
+- **Typing.** 30 odd texts in each of ten fields, such as a card number, a tracking number, numbers past 2^53 and 2^63, and other scripts' digits. Also typing mid-field, Ctrl+Z, a Japanese input method, half an emoji in a name, and April 31.
+- Six pairs of time zone and language, from UTC−11 to UTC+14, and sorting the made-up sales by four of their columns.
