@@ -1,8 +1,10 @@
 // The advice on a buyer's offer, given the rounds that she has had with them.
 import ./advice { Advice }
+import ./listing { Listing }
 import ./money { Amount }
 import ./plan { Plan }
 import ./rounds { Rounds }
+import ./sales { Sale }
 
 pub fn advise(plan: Plan, rounds: Rounds, offer: Amount) -> Advice {
   claim never panics
@@ -123,5 +125,30 @@ pub proof fn a_higher_offer_never_fares_worse(
       and advise(plan, rounds, low) is :counter(first)
       and advise(plan, rounds, high) is :counter(second) {
     second <= first
+  }
+}
+
+// An earlier offer under a quarter of the listed price changes nothing that's worked out, wherever
+// it is in the list.
+pub proof fn a_joke_offer_counts_for_nothing(
+  listing: Listing,
+  joked: Listing,
+  joke: Amount,
+  at: Size,
+  similar: [Sale],
+) {
+  require joke.units * 4 < listing.price.units, at <= listing.earlier_offers.size
+  require joked == Listing { ..listing, earlier_offers: joked.earlier_offers }
+  require joked.earlier_offers
+    == listing.earlier_offers[..at] + [joke] + listing.earlier_offers[at..]
+
+  claim if Plan.of(listing, similar) returns before and Plan.of(joked, similar) returns after {
+    identical(after.forecast, before.forecast)
+      and after.days == before.days
+      and every rounds: Rounds {
+        every offer: Amount {
+          advise(after, rounds, offer) == advise(before, rounds, offer)
+        }
+      }
   }
 }
