@@ -20,7 +20,7 @@ With [a small-sale fee](#a-small-sale-fee), three of the page's rules can't alwa
 **The sales are made up,** so the odds show the method and aren't market data. The files named here are in site/src/, where desk.stet has the state and views/ has what's drawn.
 
 1. There are 60 sales for each kind and condition, with every offer that they drew (sales.stet). A listing gets less notice out of season, and as it ages (clothes.stet).
-2. Those offers are scaled to your listed price. Your days listed and earlier offers adjust how often they come and how high they are (forecast.stet).
+2. Those offers are scaled to your listed price. Your days listed and earlier offers adjust how often they come and how high they are (forecast.stet). An earlier offer **under a quarter of today's listed price** stays in the list, but counts for nothing.
 3. At the deadline, the item is worth your *fallback*, which is what you'd get if it didn't sell. Each day before that adds the chance of an offer that beats waiting (waiting.stet).
 4. A day's lowest price is the least that leaves you as much as waiting does (plan.stet), unless a small-sale fee rules that price out. An offer that reaches it is accepted. A lower one is countered if one buyer in ten would come up to it, and is otherwise declined. Of the whole-dollar prices within that reach, and your listed price if it is too, the counter is the one with the best expected gain. If none of those is enough, it's your lowest price (advice.stet).
 5. The headline, the receipts and the reply are put together from your answers and that plan (report.stet).
@@ -78,6 +78,7 @@ About a buyer's first offer, and the lowest prices:
 - If there's a lowest price today, offers from that price up are accepted and no others. No counter is below it.
 - The counter is chosen as step 4 of [How it decides](#how-it-decides) says. A price is *within reach* if at least one in ten of the made-up buyers came up that far. An offer is declined only if every price within reach, up to the listed one, is worse than waiting or ruled out.
 - As worked out today, the lowest price never rises from one day to the next, and never leaves less than your fallback. The weeks are every seventh day from today, and the last day. An offer "becomes enough" on the first day whose lowest price it reaches.
+- Adding an earlier offer under a quarter of the listed price changes nothing in the forecast, what waiting is worth, the lowest prices or the advice, in a haggle too.
 - Waiting is worth at least your fallback, and no more than the better of that and a sale at full price. On the last day it's worth just your fallback.
 
 About the ruler:
@@ -133,7 +134,7 @@ Choosing the advice from the lowest prices is proved never to crash. Elsewhere t
 
 - Money is in US dollars, up to $100,000. The deadline is at most 366 days away. Seasons are northern: winter clothes sell best from September to February, and summer ones from March to August.
 - The percentage fee is on the item's price alone. If a site also charges it on tax or on the buyer's postage, that has to go in the flat fee.
-- Your listed price is taken to be fair, and the page doesn't ask what the item is worth. For an overpriced item the advice is too hopeful, until quiet days and very low offers pull it down. Any earlier offer is also a sign of interest, so filing one that's a little too low can raise your lowest price.
+- Your listed price is taken to be fair, and the page doesn't ask what the item is worth. For an overpriced item the advice is too hopeful, until quiet days and low offers pull it down, which those under a quarter of the price never do. An earlier offer that counts is also a sign of interest, so filing one that's a little too low can raise your lowest price.
 - Waiting is an average, and puts no price on risk or on having the money sooner. It counts future offers as they're first made, with nothing added for haggling.
 - The offer in hand doesn't change the forecast until it's filed, and an offer that's good enough is never risked on a counter. It's taken even if it leaves just your fallback.
 - A counter is in whole dollars where it can be, which means just what step 4 says.

@@ -151,4 +151,17 @@ pub proof fn a_joke_offer_counts_for_nothing(
         }
       }
   }
+
+  prove joked.serious_offers() == listing.serious_offers()
+  prove if Plan.of(listing, similar) returns before and Plan.of(joked, similar) returns after {
+    identical(after.forecast, before.forecast)
+  }
+
+  prove if Plan.of(listing, similar) returns before and Plan.of(joked, similar) returns after {
+    every i, day in after.days { day.waiting == before.days[i].waiting }
+  }
+
+  prove if Plan.of(listing, similar) returns before and Plan.of(joked, similar) returns after {
+    after.days == before.days
+  }
 }

@@ -31,9 +31,9 @@ pub fn Forecast.of(listing: Listing, similar: [Sale]) -> Forecast {
 
   attention_so_far = kind.total_attention(listing.day(-listing.days_listed), listing.days_listed)
   usual_offers_by_now = usual_rate * attention_so_far
-  pace =
-    (weight_of_sales + F64(listing.earlier_offers.size)) / (weight_of_sales + usual_offers_by_now)
-  height = height_of_offers(listing, shares.sum() / F64(shares.size))
+  earlier = listing.serious_offers()
+  pace = (weight_of_sales + F64(earlier.size)) / (weight_of_sales + usual_offers_by_now)
+  height = height_of_offers(earlier, listing.price, shares.sum() / F64(shares.size))
 
   Forecast {
     offers: shares.map(share => offer_of(listing.price, share * height)),
@@ -44,12 +44,12 @@ pub fn Forecast.of(listing: Listing, similar: [Sale]) -> Forecast {
   }
 }
 
-fn height_of_offers(listing: Listing, usual_share: F64) -> F64 {
-  usual_offer = F64(listing.price) * usual_share
+fn height_of_offers(earlier: [Amount], price: Amount, usual_share: F64) -> F64 {
+  usual_offer = F64(price) * usual_share
 
   // An offer from before a price cut can be above today's price, and counts as the full price.
-  own = listing.earlier_offers.sum(offer => F64(min(offer, listing.price)) / usual_offer)
-  (weight_of_sales + own) / (weight_of_sales + F64(listing.earlier_offers.size))
+  own = earlier.sum(offer => F64(min(offer, price)) / usual_offer)
+  (weight_of_sales + own) / (weight_of_sales + F64(earlier.size))
 }
 
 // Buyers offer whole dollars, and never more than they're asked for.

@@ -26,6 +26,16 @@ pub fn Listing.day(self, days_ahead: Int) -> Date { clothes.after(@today, days_a
 
 pub fn Listing.deadline(self) -> Date { @day(@days_left) }
 
+// An earlier offer under a quarter of the listed price says nothing about the ones to come.
+pub fn is_joke(offer: Amount, listed: Price) -> Bool { offer * 4 < listed }
+
+// The earlier offers that count.
+pub fn Listing.serious_offers(self) -> List<Amount> {
+  claim result == @earlier_offers.filter(offer => offer.units * 4 >= @price.units)
+
+  @earlier_offers.filter(offer => not is_joke(offer, @price))
+}
+
 // Prices under this are ruled out. It's 0 unless there's a small-sale fee.
 pub fn Listing.floor(self) -> Amount { @costs.floor(@fallback) }
 

@@ -42,7 +42,7 @@ test "each of her answers moves the worth of waiting the way that it should" {
   expect worth(Listing { ..coat(), condition: :worn }) < usual
   expect worth(Listing { ..coat(), days_listed: 120 }) < usual
   expect worth(Listing { ..coat(), earlier_offers: [45] }) > usual
-  expect worth(Listing { ..coat(), earlier_offers: [10] }) < usual
+  expect worth(Listing { ..coat(), earlier_offers: [13] }) < usual
   expect worth(Listing { ..coat(), costs: Costs {} }) > usual
   expect worth(Listing { ..coat(), days_left: 7 }) < usual
   expect worth(Listing { ..coat(), fallback: 10 }) > usual

@@ -117,7 +117,7 @@ pub fn about_sales(plan: Plan, similar: [Sale]) -> Text {
 }
 
 pub fn about_listing(plan: Plan) -> Text {
-  offers = plan.listing.earlier_offers.size.with_noun("earlier offer", "earlier offers")
+  offers = plan.listing.serious_offers().size.with_noun("earlier offer", "earlier offers")
   days = plan.listing.days_listed.with_noun("day", "days")
   usual = plan.forecast.usual_offers_by_now.to_fixed(1)
   pace = compared(plan.forecast.pace, "less often", "just as often", "more often")
