@@ -20,7 +20,7 @@ With [a small-sale fee](#a-small-sale-fee), three of the page's rules can't alwa
 **The sales are made up,** so the odds show the method and aren't market data. The files named here are in site/src/, where desk.stet has the state and views/ has what's drawn.
 
 1. There are 60 sales for each kind and condition, with every offer that they drew (sales.stet). A listing gets less notice out of season, and as it ages (clothes.stet).
-2. Those offers are scaled to your listed price. Your days listed and earlier offers adjust how often they come and how high they are (forecast.stet). An earlier offer **under a quarter of today's listed price** stays in the list, but counts for nothing.
+2. Those offers are scaled to your listed price. Your days listed and earlier offers adjust how often they come and how high they are (forecast.stet). An earlier offer **under a quarter of today's listed price** stays in the list, but counts for nothing. A note by Earlier offers says how many are left out, and that if they were serious your price may be too high.
 3. At the deadline, the item is worth your *fallback*, which is what you'd get if it didn't sell. Each day before that adds the chance of an offer that beats waiting (waiting.stet).
 4. A day's lowest price is the least that leaves you as much as waiting does (plan.stet), unless a small-sale fee rules that price out. An offer that reaches it is accepted. A lower one is countered if one buyer in ten would come up to it, and is otherwise declined. Of the whole-dollar prices within that reach, and your listed price if it is too, the counter is the one with the best expected gain. If none of those is enough, it's your lowest price (advice.stet).
 5. The headline, the receipts and the reply are put together from your answers and that plan (report.stet).
@@ -146,6 +146,7 @@ Choosing the advice from the lowest prices is proved never to crash. Elsewhere t
 - **Take back** replaces any offer in the field. **They walked away** can't be undone. Both work on rounds while the advice is stopped, and if Their offer can't be read.
 - A sold item shows its days listed as of the sale. Back on sale, they've gone on counting, and its deadline may have passed. The total counts a sale at a loss.
 - Days listed go up by themselves. A blank cost counts as nothing, except that a small-sale fee of nothing has to be typed as 0. No price is under a limit of 0. A missing price, an answer that can't be read or a deadline that has passed stops the advice until it's mended.
+- The note about offers that are left out shows whenever the listed price and Earlier offers can be read, unless the item is sold. A 0 there means that there was no offer, so the note doesn't count it.
 - Spaces around a number are ignored, including no-break and thin ones, though not zero-width ones. In Earlier offers, any of them will do after a comma. One between two digits is refused, except that an ordinary space parts two earlier offers.
 - A new item starts with the open one's fees, including any small-sale fee, and its postage and deadline. Removing the only item leaves a blank one, which Undo takes away if you haven't begun on it.
 - Tabs share the closet. A change is made to the newest saved answers, so a tab that's out of date doesn't undo another's. If it has missed a round, an offer or a sale, its buttons for the haggle just bring it up to date. But the browser has no lock, so if two tabs save at the same instant, one change can be lost. In Chromium that happened with no gap between the saves, and never with 20 ms.

@@ -7,7 +7,7 @@ import unicode
 import ./amount_list
 import ./clothes { Condition, Kind }
 import ./costs { Costs, SmallSale }
-import ./listing { DaysLeft, DaysListed, Listing, Price }
+import ./listing { DaysLeft, DaysListed, Listing, Price, is_joke }
 import ./money { Amount, FeeRate, Usd }
 import ./rounds { Round, Rounds }
 import ./sold { Sold }
@@ -321,6 +321,18 @@ spec fn mean_small_sale(fee: Str, under: Str, small_sale: SmallSale?) -> Bool {
   small_sale is some(small)
     and typed.amount(fee) == some(small.fee)
     and typed.amount(under) == some(small.under)
+}
+
+// How many of the earlier offers are left out of the forecast, whether or not there's advice.
+pub fn Answers.joke_count(self) -> Size {
+  claim every today: Date {
+    if @listing(today) is some(listing) {
+      result == listing.earlier_offers.size - listing.serious_offers().size
+    }
+  }
+
+  (some(listed), some(offers)) = (read_price(@price), read_offers(@earlier_offers)) else return 0
+  offers.count(offer => is_joke(offer, listed))
 }
 
 pub fn Answers.offered(self) -> Price? {

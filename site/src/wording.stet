@@ -125,6 +125,12 @@ pub fn about_listing(plan: Plan) -> Text {
   "It has had {offers} in {days}, where {usual} is usual. So expect offers {pace}, and {height}."
 }
 
+pub fn about_jokes(count: Size) -> Text {
+  offers = count.with_noun("offer is", "offers are")
+  they_were = if count == 1 { "it was" } else { "they were" }
+  "{offers} left out, for being under a quarter of your listed price. If {they_were} serious, your price may be too high."
+}
+
 pub fn about_waiting(plan: Plan) -> Text {
   start = "At the deadline it's worth {exact(plan.listing.fallback)}."
   if plan.listing.days_left == 0 { return "{start} That's today, so waiting adds nothing." }

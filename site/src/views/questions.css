@@ -14,6 +14,8 @@
 
 .name-and-kind { grid-template-columns: minmax(0, 3fr) minmax(0, 2fr) }
 
+.jokes:empty { position: absolute }
+
 .condition {
   display: grid;
   gap: 0.3rem;

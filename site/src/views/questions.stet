@@ -3,6 +3,7 @@ import icons { Icon }
 import time { Date }
 import ../clothes { Condition, Kind }
 import ../desk
+import ../wording
 import ./field { Field, MoneyField }
 
 pub view Questions() {
@@ -14,6 +15,8 @@ pub view Questions() {
 }
 
 view AboutTheItem() {
+  live jokes = if desk.is_sold { 0 } else { desk.item.joke_count() }
+
   <section class="panel">
     <header class="row">
       <h2>"What are you selling?"</h2>
@@ -69,6 +72,10 @@ view AboutTheItem() {
       placeholder="None"
       hint="Any that came before this one, such as 25, 28."
     />
+    // This is here while it's empty too, or a screen reader would miss the first note.
+    <div class="jokes" role="status">
+      if @jokes > 0 { <small class="alert warning">{wording.about_jokes(@jokes)}</small> }
+    </div>
   </section>
 }
 
