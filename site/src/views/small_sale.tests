@@ -189,6 +189,71 @@ test "the reason doesn't say that a listed or asking price leaves too little if 
   expect headline_for(tab, "15.02") == "Take it"
 }
 
+fn kept(tab: BrowserTab) -> List<Text> { tab.texts(css(".receipt dl > :last-child dd")) }
+
+// $14 leaves her $13, $14.99 leaves her $13.99, $15 leaves her $12, and $15.62 her fallback.
+fn open_on_the_last_day(listed: Str) -> BrowserTab {
+  tab = open_cheap_coat()
+  set_fee(tab, fee: "1")
+  tab.type("Listed price", listed)
+  tab.click("Today")
+  tab.type("If it doesn't sell, I'd get", "12.50")
+  tab
+}
+
+test "a small sale that leaves her fallback is taken, though the dip above it doesn't" {
+  tab = open_on_the_last_day("16")
+  expect headline_for(tab, "14") == "Take it"
+  expect waiting_and_lowest(tab) == ["$12.50", "$13.50"]
+  expect headline_for(tab, "13") == "Counter at $14"
+  expect headline_for(tab, "15") == "Take it at $14.99" and kept(tab) == ["$12.00", "$13.99"]
+  expect headline_for(tab, "15.61") == "Take it at $14.99"
+  expect headline_for(tab, each("15.62", "16")) == "Take it" and kept(tab).size == 1
+}
+
+test "a full price under the dip is taken, and so is every higher offer" {
+  tab = open_on_the_last_day("14")
+  expect ["14", "15", "16"].map(offer => headline_for(tab, offer))
+    == ["Take it", "Take it at $14.99", "Take it"]
+}
+
+test "small sales count toward waiting, whatever the dip leaves" {
+  tab = open_cheap_coat()
+  set_fee(tab, fee: "0")
+  tab.type("If it doesn't sell, I'd get", "12.01")
+  expect waiting_and_lowest(tab) == ["$12.62", "$12.62"]
+  expect headline_for(tab, "14") == "Take it"
+
+  // $15 leaves less than $14.99 does, but more than waiting, so it isn't poor.
+  set_fee(tab)
+  tab.type("If it doesn't sell, I'd get", "")
+  expect waiting_and_lowest(tab) == ["$8.33", "$11.28"]
+  expect headline_for(tab, "15") == "Take it" and kept(tab) == ["$12.00"]
+}
+
+fn open_with_free_small_sales() -> BrowserTab {
+  tab = open_cheap_coat()
+  set_fee(tab, fee: "0")
+  tab.type("Listed price", "27")
+  tab
+}
+
+test "she doesn't stay at an asking price that leaves less than their offer" {
+  tab = open_with_free_small_sales()
+  tab.type("Their offer", "13")
+  record(tab, "15")
+  expect headline_for(tab, "13") == "Counter at $14.99" and kept(tab) == ["$13.00", "$14.99"]
+  expect headline_for(tab, "14") == "Take it"
+  expect headline_for(tab, "15") == "Take it at $14.99"
+}
+
+test "a first offer that's worse than waiting is taken at the price under the limit" {
+  tab = open_with_free_small_sales()
+  expect waiting_and_lowest(tab)[0] == "$13.53"
+  expect headline_for(tab, "16") == "Take it at $14.99"
+  expect headline_for(tab, "17") == "Take it"
+}
+
 test "the largest and smallest fees and limits are all drawn" {
   set_time_limit(120s)
   tab = open_cheap_coat()
