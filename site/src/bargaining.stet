@@ -26,6 +26,20 @@ pub fn advise(plan: Plan, rounds: Rounds, offer: Amount) -> Advice {
       or (not rounds.all.is_empty() and price == rounds.asking_price(plan.listing.price))
   }
 
+  // Whatever the fees, she's never told to ask for a price that leaves her less than the offer, or
+  // to turn down a full price that leaves her fallback.
+  claim if result is :counter(price) {
+    plan.listing.costs.proceeds(price) >= plan.listing.costs.proceeds(offer)
+  }
+
+  claim if offer >= plan.listing.price
+      and plan.listing.costs.proceeds(offer) >= plan.listing.fallback {
+    result is :accept
+  }
+
+  // Nor is she told to turn down any offer that leaves her as much as waiting.
+  claim if plan.listing.costs.proceeds(offer) >= plan.today().waiting { result is :accept }
+
   // Not even her word makes her sell for less than her fallback.
   claim if result is :accept { plan.listing.costs.proceeds(offer) >= plan.listing.fallback }
   claim if result is :counter(price) { plan.listing.costs.proceeds(price) >= plan.listing.fallback }

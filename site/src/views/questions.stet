@@ -74,7 +74,9 @@ view AboutTheItem() {
     />
     // This is here while it's empty too, or a screen reader would miss the first note.
     <div class="jokes" role="status">
-      if @jokes > 0 { <small class="alert warning">{wording.about_jokes(@jokes)}</small> }
+      if @jokes > 0 {
+        <small class="alert warning">{wording.about_jokes(@jokes)}</small>
+      }
     </div>
   </section>
 }
