@@ -11,10 +11,6 @@ It's written in Stet, whose pages are experimental. It has only been tried in Ch
     stet test           # runs the tests, some of them in Chromium
     stet release        # writes the site to site/dist
 
-## An open question
-
-With [a small-sale fee](#a-small-sale-fee), three of the page's rules can't always hold together. Say that the site takes 20%, or $2.95 under $15, the item is listed at $14.99, and you'd get $12.02 if it didn't sell. The full price leaves $12.04, so it should be taken. Then so should a higher offer, but $15 leaves only $12.00. The page declines both and says why, since that can't leave you worse off than not selling. Should an offer above the listed price be let off one of the rules instead?
-
 ## How it decides
 
 **The sales are made up,** so the odds show the method and aren't market data. The files named here are in site/src/, where desk.stet has the state and views/ has what's drawn.
@@ -22,7 +18,7 @@ With [a small-sale fee](#a-small-sale-fee), three of the page's rules can't alwa
 1. There are 60 sales for each kind and condition, with every offer that they drew (sales.stet). A listing gets less notice out of season, and as it ages (clothes.stet).
 2. Those offers are scaled to your listed price. Your days listed and earlier offers adjust how often they come and how high they are (forecast.stet). An earlier offer **under a quarter of today's listed price** stays in the list, but counts for nothing. A note by Earlier offers says how many are left out, and that if they were serious your price may be too high.
 3. At the deadline, the item is worth your *fallback*, which is what you'd get if it didn't sell. Each day before that adds the chance of an offer that beats waiting (waiting.stet).
-4. A day's lowest price is the least that leaves you as much as waiting does (plan.stet), unless a small-sale fee rules that price out. An offer that reaches it is accepted. A lower one is countered if one buyer in ten would come up to it, and is otherwise declined. Of the whole-dollar prices within that reach, and your listed price if it is too, the counter is the one with the best expected gain. If none of those is enough, it's your lowest price (advice.stet).
+4. A day's lowest price is the least that leaves you as much as waiting does (plan.stet). An offer that reaches it is accepted. A lower one is countered if one buyer in ten would come up to it, and is otherwise declined. Of the whole-dollar prices within that reach, and your listed price if it is too, the counter is the one with the best expected gain. If none of those is enough, it's your lowest price (advice.stet).
 5. The headline, the receipts and the reply are put together from your answers and that plan (report.stet).
 
 ## A haggle
@@ -45,11 +41,12 @@ Whatever stops the advice also stops recording and selling, but loses no round.
 
 On a price below **On prices under**, the site takes the **Small-sale fee** in place of its percentage, in full even if it's more than the price. The flat fee and postage come off as usual. Both fields are blank if there's no such fee. If just one is filled in, the other complains and the advice stops. They're saved with the item, and with its sale.
 
-**A higher price can then leave you less.** With 20%, or $2.95 under $15, you keep $12.04 of $14.99 and only $12.00 of $15. The page still never gives a higher offer worse advice, and never tells you to keep less than your fallback. Where that dip matters:
+**A higher price can then leave you less.** With 20%, or $2.95 under $15, you keep $12.04 of $14.99 and only $12.00 of $15. A price is *poor* if it's at or above the limit, and leaves less than both waiting and the price a cent under the limit, which is $14.99 here. No price is ruled out.
 
-- An offer that reaches your lowest price is taken, even if it's in the dip and leaves less than waiting. The reason says so. You aren't told to counter at such a price, unless you're staying at your own: a later counter goes up to the next whole dollar that's as good as waiting.
-- If the bottom of the dip leaves less than your fallback, every price under it is *ruled out*, since taking one would mean taking the dip too. It's never accepted, asked for or counted in what waiting is worth, even if it's your listed price or you gave your word. With a fallback of $12.02 on the last day, your lowest price is $15.02 and not $14.97. The reason says so if the price would otherwise have done.
-- Waiting is still never put above a sale at full price, even where a lower price would leave more. It counts a future offer in the dip as one that you'd pass on if it's worse than waiting, so it can be a little hopeful.
+- A first offer is accepted just when it, or some lower price, leaves as much as waiting.
+- An accepted offer that's poor gets **Take it at $14.99**, since buyers gladly pay less. That's a yes, and not a counter, even if the item is listed for less. The reply says yes at that price, and a second receipt shows it. **Sold for** and the figures still go by the offer that you typed, so enter $14.99 as the offer first.
+- In a haggle's three rules, a poor asking price counts as $14.99, and so does a poor offer when asking whether it leaves your fallback. A later counter that would land in the dip goes up to the next whole dollar that's as good as waiting, or to your asking price.
+- Waiting can be worth more than your full price leaves. It counts a future offer at what that offer leaves, so a poor one is counted as one that you'd pass on.
 
 ## The rules that it keeps
 
@@ -142,6 +139,7 @@ Choosing the advice from the lowest prices is proved never to crash. Elsewhere t
 - The ruler holds a trial of its own, by whole dollars from $1 to the listed price, and needs no offer. A line under it gives the price, what you'd keep and the headline, and the real offer stays marked. Everything else is about the offer that you typed. A trial is never saved, and ends when you press **End trial**, change an answer, record or take back a round, file the offer, sell, open another item or reload.
 - **I countered at** follows the advice until you type in it. Your own price stays until the offer or the rounds change, or the advice stops, and isn't saved. It's only complained of when you record it, and may leave less than your fallback, since it's what you said and not advice.
 - The reason for a later counter measures the buyer's move from their best offer in the rounds, and yours from your asking price. If you lower the listed price below your last counter, that's the price that awaits an answer, and the one that you'd be staying at.
+- A counter at $14.99, from a poor asking price, is worded as coming down and not as staying, since the buyer hasn't heard that price before. What you can record, the price that awaits an answer and **Sold for** still go by the real asking price.
 - An offer can be taken because you gave your word while the weekly summary, which goes by the lowest prices, says that it only becomes enough later.
 - **Take back** replaces any offer in the field. **They walked away** can't be undone. Both work on rounds while the advice is stopped, and if Their offer can't be read.
 - A sold item shows its days listed as of the sale. Back on sale, they've gone on counting, and its deadline may have passed. The total counts a sale at a loss.

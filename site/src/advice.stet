@@ -3,35 +3,58 @@ import ./costs { Costs, more_never_pays_less }
 import ./haggling { Haggling, Stretch }
 import ./money { Amount, Usd }
 
-pub type Advice = accept | counter(Amount) | decline
+// `accept_at` is a yes to a poor offer, at a lower price that leaves her more.
+pub type Advice = accept | accept_at(Amount) | counter(Amount) | decline
 
-// All that an offer is weighed against. `waiting` is what she can expect to clear if she passes.
-// No price under `floor` is taken or asked for.
-pub data Position {
-  listed: Amount,
-  costs: Costs,
-  waiting: Amount,
-  haggling: Haggling,
-  floor: Amount = 0,
+pub fn Advice.is_yes(self) -> Bool { self is :accept | :accept_at(_) }
+
+// The price that she names, or else the one that she's answering.
+pub fn Advice.price(self, offer: Amount) -> Amount {
+  match self {
+    :accept_at(price) | :counter(price) => price
+    :accept | :decline => offer
+  }
 }
 
+// All that an offer is weighed against. `waiting` is what she can expect to clear if she passes.
+pub data Position { listed: Amount, costs: Costs, waiting: Amount, haggling: Haggling }
+
 // The lowest price that's as good as waiting, or none if there's none up to the listed price.
-pub fn Position.lowest_price(self) -> Amount? {
-  @costs.lowest_price(@waiting, @listed, floor: @floor)
+pub fn Position.lowest_price(self) -> Amount? { @costs.lowest_price(@waiting, @listed) }
+
+// A price is poor if it's at or above the small-sale limit, and leaves less than both waiting and
+// the price a cent under that limit. It then counts as that price, and any other as itself.
+pub fn Position.counts_as(self, price: Amount) -> Amount {
+  claim result
+    == if @costs.small_sale is some(small)
+        and 0 < small.under <= price
+        and @costs.proceeds(price) < min(@waiting, @costs.proceeds(small.under - 0.01)) {
+          small.under - 0.01
+        } else {
+          price
+        }
+
+  limit = @costs.percentage_from()
+  if limit == 0 or price < limit or @would_do(price) { return price }
+  under: Amount = limit - 0.01
+  if @costs.proceeds(price) < @costs.proceeds(under) { under } else { price }
+}
+
+// How she says yes to an offer. Buyers gladly pay less.
+pub fn Position.yes_to(self, offer: Amount) -> Advice {
+  price = @counts_as(offer)
+  if price == offer { :accept } else { :accept_at(price) }
 }
 
 pub fn Position.advise(self, offer: Amount) -> Advice {
   claim never panics
   claim terminates
-  claim (result is :accept) == any price: Amount { price <= offer and @would_do(price) }
+  claim result.is_yes() == any price: Amount { price <= offer and @would_do(price) }
+  claim if result.is_yes() { result == @yes_to(offer) }
   claim if result is :counter(price) { offer < price <= @listed }
 
-  // She's never told to ask for a price that's worse than waiting, or to take one unless it's in
-  // the dip after a small-sale fee.
-  claim if result is :counter(price) { @would_do(price) }
-  claim if result is :accept and not @would_do(offer) {
-    0 < @costs.percentage_from() <= offer and @would_do(@costs.percentage_from() - 0.01)
-  }
+  // She's never told to take or ask for a price that's worse than waiting.
+  claim result is :decline or @would_do(result.price(offer))
 
   // A counter is within the buyer's reach, and they're only turned away if no such price would do.
   claim if result is :counter(price) { price * 100 <= offer * @haggling.reach }
@@ -53,16 +76,14 @@ pub fn Position.advise(self, offer: Amount) -> Advice {
 
   claim if result is :counter(price) { @is_round(price) or @lowest_price() == some(price) }
 
-  if @costs.can_leave(@waiting, @floor, offer) { return :accept }
+  if @costs.can_leave(@waiting, offer) { return @yes_to(offer) }
   lowest = @lowest_price() else return :decline
   if offer < @haggling.lowest_opening(lowest) { return :decline }
   :counter(@best_counter(offer, lowest))
 }
 
-// It's as good as waiting, and isn't ruled out.
-pub fn Position.would_do(self, price: Amount) -> Bool {
-  price >= @floor and @costs.proceeds(price) >= @waiting
-}
+// It's as good as waiting.
+pub fn Position.would_do(self, price: Amount) -> Bool { @costs.proceeds(price) >= @waiting }
 
 // A round price is whole dollars, or else the price that it's listed at.
 pub spec fn Position.is_round(self, price: Amount) -> Bool {

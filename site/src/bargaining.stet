@@ -20,62 +20,66 @@ pub fn advise(plan: Plan, rounds: Rounds, offer: Amount) -> Advice {
       and if rounds.all.last() is some(last) { price <= last.counter }
   }
 
-  // A counter leaves her more than the offer would, unless the offer is ruled out or she's staying.
-  claim if result is :counter(price) and offer >= plan.listing.floor() {
-    plan.listing.costs.proceeds(price) > plan.listing.costs.proceeds(offer)
-      or (not rounds.all.is_empty() and price == rounds.asking_price(plan.listing.price))
+  // A counter never leaves her less than the offer would, and leaves her more unless it's what her
+  // asking price counts as.
+  spec costs = plan.listing.costs
+  claim if result is :counter(price) { costs.proceeds(price) >= costs.proceeds(offer) }
+  claim if result is :counter(price) and costs.proceeds(price) == costs.proceeds(offer) {
+    not rounds.all.is_empty()
+      and price == plan.position().counts_as(rounds.asking_price(plan.listing.price))
   }
 
-  // Whatever the fees, she's never told to ask for a price that leaves her less than the offer, or
-  // to turn down a full price that leaves her fallback.
-  claim if result is :counter(price) {
-    plan.listing.costs.proceeds(price) >= plan.listing.costs.proceeds(offer)
+  // She's never told to turn down a full price that leaves her fallback, or any offer that leaves
+  // her as much as waiting.
+  claim if offer >= plan.listing.price and costs.proceeds(offer) >= plan.listing.fallback {
+    result.is_yes()
   }
 
-  claim if offer >= plan.listing.price
-      and plan.listing.costs.proceeds(offer) >= plan.listing.fallback {
-    result is :accept
+  claim if costs.proceeds(offer) >= plan.today().waiting { result is :accept }
+
+  // Not even her word makes her sell for less than her fallback, or at a poor price.
+  claim result is :decline or costs.proceeds(result.price(offer)) >= plan.listing.fallback
+  claim result is :decline or plan.position().counts_as(result.price(offer)) == result.price(offer)
+
+  // A yes at another price costs the buyer less, and leaves her more.
+  claim if result is :accept_at(price) {
+    price < offer and costs.proceeds(price) > costs.proceeds(offer)
   }
-
-  // Nor is she told to turn down any offer that leaves her as much as waiting.
-  claim if plan.listing.costs.proceeds(offer) >= plan.today().waiting { result is :accept }
-
-  // Not even her word makes her sell for less than her fallback.
-  claim if result is :accept { plan.listing.costs.proceeds(offer) >= plan.listing.fallback }
-  claim if result is :counter(price) { plan.listing.costs.proceeds(price) >= plan.listing.fallback }
 
   best = rounds.best_offer() else return plan.advise(offer)
-  asking = rounds.asking_price(plan.listing.price)
-  if offer >= asking and is_safe(plan, offer) { return :accept }
+  position = plan.position()
+  asking = position.counts_as(rounds.asking_price(plan.listing.price))
+  if offer >= asking and leaves_her_fallback(plan, position.counts_as(offer)) {
+    return position.yes_to(offer)
+  }
 
-  // With no lowest price, even the listed one is ruled out or leaves less than her fallback.
+  // With no lowest price, no price up to the listed one leaves her fallback.
   lowest = plan.today().lowest else return :decline
-  if offer >= lowest { return :accept }
-  if not is_safe(plan, asking) { return :decline }
+  if offer >= lowest { return position.yes_to(offer) }
+  if not leaves_her_fallback(plan, asking) { return :decline }
 
   matched = asking - max(offer - best, 0)
-  :counter(plan.position().rounded_up(max(matched, lowest), asking))
+  :counter(position.rounded_up(max(matched, lowest), asking))
 }
 
-// It leaves her fallback, and so does every higher price.
-fn is_safe(plan: Plan, price: Amount) -> Bool {
-  claim result == plan.listing.costs.is_safe(price, plan.listing.fallback)
-
-  price >= plan.listing.floor() and plan.listing.costs.proceeds(price) >= plan.listing.fallback
+fn leaves_her_fallback(plan: Plan, price: Amount) -> Bool {
+  plan.listing.costs.proceeds(price) >= plan.listing.fallback
 }
 
 // The three rules for a later offer, of which the first that fits applies.
 pub spec fn follows_the_rules(
   plan: Plan,
-  asking: Amount,
+  asked: Amount,
   best: Amount,
   offer: Amount,
   advice: Advice,
 ) -> Bool {
   (costs, fallback, lowest) = (plan.listing.costs, plan.listing.fallback, plan.days[0].lowest)
-  if lowest is some(least) and offer >= least { return advice is :accept }
-  if offer >= asking and costs.is_safe(offer, fallback) { return advice is :accept }
-  if not costs.is_safe(asking, fallback) { return advice is :decline }
+  (asking, taken) = (plan.position().counts_as(asked), plan.position().counts_as(offer))
+  is_yes = if taken == offer { advice is :accept } else { advice == :accept_at(taken) }
+  if lowest is some(least) and offer >= least { return is_yes }
+  if offer >= asking and costs.proceeds(taken) >= fallback { return is_yes }
+  if costs.proceeds(asking) < fallback { return advice is :decline }
 
   least = lowest else return false
   come_down = if offer > best { asking.units - (offer.units - best.units) } else { asking.units }
@@ -106,7 +110,7 @@ pub fn zones(plan: Plan, rounds: Rounds) -> Zones? {
   claim if result is some(found) {
     every offer: Amount {
       (advise(plan, rounds, offer) is :decline) == (offer < found.counter_from)
-        and (advise(plan, rounds, offer) is :accept) == (offer >= found.accept_from)
+        and advise(plan, rounds, offer).is_yes() == (offer >= found.accept_from)
     }
   }
 
@@ -115,8 +119,8 @@ pub fn zones(plan: Plan, rounds: Rounds) -> Zones? {
     return Zones { counter_from: try plan.lowest_to_counter(), accept_from: lowest }
   }
 
-  asking = rounds.asking_price(plan.listing.price)
-  if is_safe(plan, asking) {
+  asking = plan.position().counts_as(rounds.asking_price(plan.listing.price))
+  if leaves_her_fallback(plan, asking) {
     return Zones { counter_from: 0, accept_from: min(asking, lowest) }
   }
 
@@ -131,7 +135,7 @@ pub proof fn a_higher_offer_never_fares_worse(
   high: Amount,
 ) {
   require low <= high
-  claim if advise(plan, rounds, low) is :accept { advise(plan, rounds, high) is :accept }
+  claim if advise(plan, rounds, low).is_yes() { advise(plan, rounds, high).is_yes() }
   claim if advise(plan, rounds, high) is :decline { advise(plan, rounds, low) is :decline }
 
   // Once they're haggling, a buyer who offers more is never asked for more.
@@ -139,6 +143,13 @@ pub proof fn a_higher_offer_never_fares_worse(
       and advise(plan, rounds, low) is :counter(first)
       and advise(plan, rounds, high) is :counter(second) {
     second <= first
+  }
+}
+
+// If she's told to take an offer at a lower price, entering that price gets a plain yes.
+pub proof fn the_lower_price_is_taken_as_it_is(plan: Plan, rounds: Rounds, offer: Amount) {
+  claim if advise(plan, rounds, offer) is :accept_at(price) {
+    advise(plan, rounds, price) is :accept
   }
 }
 

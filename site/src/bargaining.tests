@@ -50,17 +50,18 @@ fn free_under_15(fallback: Amount) -> Plan {
   Plan.of(Listing { ..cheap_coat(fee: 0), fallback }, sales.similar_sales(:coat, :good))
 }
 
-test "a later counter passes over a dip that's worse than waiting, unless she's staying there" {
+test "a later counter passes over a dip that's worse than waiting, and doesn't stay in it" {
   plan = free_under_15(11)
   expect 12 < plan.today().waiting < 12.80
   expect advise(plan, rounds_of([(9, 17)]), 11) == :counter(16)
   expect advise(plan, rounds_of([(9, 17)]), 12) == :counter(14)
-  expect advise(plan, rounds_of([(9, 15)]), 9) == :counter(15)
+  expect advise(plan, rounds_of([(9, 15)]), 9) == :counter(14.99)
 }
 
-test "her word doesn't bind her to a price that's ruled out" {
-  (plan, rounds) = (free_under_15(12.80), rounds_of([(9, 14)]))
-  expect advise(plan, rounds, each(10, 14, 15, 15.99)) == :decline
-  expect advise(plan, rounds, 16) == :accept
-  expect zones(plan, rounds) == Zones { counter_from: 16, accept_from: 16 }
+test "her word holds under a dip that goes below her fallback" {
+  (plan, rounds) = (free_under_15(12.80), rounds_of([(9, 13)]))
+  expect plan.today().waiting > 13
+  expect advise(plan, rounds, 10) == :counter(13) and advise(plan, rounds, 13) == :accept
+  expect advise(plan, rounds, each(15, 16)) == :accept_at(14.99)
+  expect zones(plan, rounds) == Zones { counter_from: 0, accept_from: 13 }
 }

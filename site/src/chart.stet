@@ -8,7 +8,7 @@ pub fn share(amount: Usd, whole: Usd) -> F64 { 100.0 * F64(amount) / F64(whole) 
 // The class in style.css that has the colors for this advice.
 pub fn color_class(advice: Advice?) -> Literal {
   match advice {
-    some(:accept) => "accept"
+    some(:accept | :accept_at(_)) => "accept"
     some(:counter(_)) => "counter"
     some(:decline) => "decline"
     none => "undecided"
@@ -79,7 +79,7 @@ pub fn histogram(plan: Plan) -> Histogram {
   for offer in plan.forecast.offers {
     edit bar = bars[(offer.to_int(:ceiling) - 1) / band]
     match plan.advise(offer) {
-      :accept => bar.accept += 1
+      :accept | :accept_at(_) => bar.accept += 1
       :counter(_) => bar.counter += 1
       :decline => bar.decline += 1
     }

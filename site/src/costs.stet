@@ -53,23 +53,8 @@ pub proof fn more_never_pays_less(costs: Costs, low: Amount, high: Amount) {
   claim costs.proceeds(low) <= costs.proceeds(high)
 }
 
-// To accept a price is to accept every higher one. So if the first that pays the percentage would
-// leave less than her fallback, the prices under it are ruled out. This is the lowest that isn't.
-pub fn Costs.floor(self, fallback: Amount) -> Amount {
-  claim every price: Amount {
-    (price >= result and @proceeds(price) >= fallback) == @is_safe(price, fallback)
-  }
-
-  if @proceeds(@percentage_from()) < fallback { @percentage_from() } else { 0 }
-}
-
-// Neither this price nor any higher one leaves less than her fallback.
-pub spec fn Costs.is_safe(self, price: Amount, fallback: Amount) -> Bool {
-  every higher: Amount { higher < price or @proceeds(higher) >= fallback }
-}
-
 // Whether any price from `floor` to `ceiling` leaves her `wanted`.
-pub fn Costs.can_leave(self, wanted: Usd, floor: Amount, ceiling: Amount) -> Bool {
+pub fn Costs.can_leave(self, wanted: Usd, ceiling: Amount, floor: Amount = 0) -> Bool {
   claim result == any price: Amount { floor <= price <= ceiling and @proceeds(price) >= wanted }
 
   limit = @percentage_from()
@@ -79,21 +64,21 @@ pub fn Costs.can_leave(self, wanted: Usd, floor: Amount, ceiling: Amount) -> Boo
 
 // The lowest price from `floor` to `ceiling` that leaves her `wanted`, if there is one.
 pub fn Costs.lowest_price(self, wanted: Usd, ceiling: Amount, floor: Amount = 0) -> Amount? {
-  claim (result is none) == not @can_leave(wanted, floor, ceiling)
+  claim (result is none) == not @can_leave(wanted, ceiling, floor: floor)
   claim if result is some(lowest) {
     floor <= lowest <= ceiling
       and @proceeds(lowest) >= wanted
-      and every price: Amount { @can_leave(wanted, floor, price) == (price >= lowest) }
+      and every price: Amount { @can_leave(wanted, price, floor: floor) == (price >= lowest) }
   }
 
-  if not @can_leave(wanted, floor, ceiling) { return none }
+  if not @can_leave(wanted, ceiling, floor: floor) { return none }
   var low = floor, high = ceiling
   while low < high {
-    invariant @can_leave(wanted, floor, high)
-    invariant low == floor or not @can_leave(wanted, floor, low - 0.01)
+    invariant @can_leave(wanted, high, floor: floor)
+    invariant low == floor or not @can_leave(wanted, low - 0.01, floor: floor)
 
     middle: Amount = Usd.units((low.units + high.units) / 2)
-    if @can_leave(wanted, floor, middle) { high = middle } else { low = middle + 0.01 }
+    if @can_leave(wanted, middle, floor: floor) { high = middle } else { low = middle + 0.01 }
   }
 
   high

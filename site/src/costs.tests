@@ -57,8 +57,3 @@ test "the lowest price is found on either side of the dip, and from a floor" {
   expect cheap.lowest_price(12.05, 15) is none
   expect cheap.lowest_price(0, 14.99, floor: 15) is none
 }
-
-test "small sales are ruled out once the dip goes below her fallback" {
-  expect cheap.floor(12) == 0 and cheap.floor(12.01) == 15
-  expect usual.floor(each(0, 100_000)) == 0
-}

@@ -36,10 +36,5 @@ pub fn Listing.serious_offers(self) -> List<Amount> {
   @earlier_offers.filter(offer => not is_joke(offer, @price))
 }
 
-// Prices under this are ruled out. It's 0 unless there's a small-sale fee.
-pub fn Listing.floor(self) -> Amount { @costs.floor(@fallback) }
-
-// The lowest price that leaves her `wanted`, and is neither ruled out nor above the listed one.
-pub fn Listing.lowest_price(self, wanted: Amount) -> Amount? {
-  @costs.lowest_price(wanted, @price, floor: @floor())
-}
+// The lowest price that leaves her `wanted`, and isn't above the listed one.
+pub fn Listing.lowest_price(self, wanted: Amount) -> Amount? { @costs.lowest_price(wanted, @price) }

@@ -4,7 +4,7 @@ import ./advice { Advice, Position }
 import ./forecast { Forecast }
 import ./haggling { Haggling }
 import ./listing { Listing }
-import ./money { Amount, Usd }
+import ./money { Amount }
 import ./sales { Sale }
 import ./waiting
 
@@ -29,10 +29,8 @@ pub type Plan {
   claim @days[@listing.days_left].waiting == @listing.fallback
   claim every day in @days { day.lowest == @listing.lowest_price(day.waiting) }
   claim every day in @days { day.waiting >= @listing.fallback }
-  claim every day in @days {
-    day.waiting <= max(@listing.fallback, @listing.costs.proceeds(@listing.price))
-  }
-  claim @listing.price >= @listing.floor() or @days[0].waiting == @listing.fallback
+  // Waiting never promises more than her fallback, or some price up to the listed one, would leave.
+  claim every day in @days { day.waiting == @listing.fallback or day.lowest is not none }
   claim every i in 1..@days.size { @days[i - 1].waiting >= @days[i].waiting }
 
 pub fn Plan.of(listing: Listing, similar: [Sale]) -> Plan {
@@ -41,18 +39,10 @@ pub fn Plan.of(listing: Listing, similar: [Sale]) -> Plan {
   claim every i, day in result.days { listing.today.plus_days(i) == some(day.date) }
 
   expected = Forecast.of(listing, similar)
-  takes = expected.offers.map(offer => take_from(listing, offer))
+  takes = expected.offers.map(offer => listing.costs.proceeds(offer))
   worths = waiting.worth_by_day(takes, expected.chances, listing.fallback)
-
-  // A small sale can leave more than the full price, but she's never told to hold out for one.
-  most = max(listing.fallback, take_from(listing, listing.price))
-  days = List.filled_by(worths.size, i => plan_day(listing, i, min(worths[i], most)))
+  days = List.filled_by(worths.size, i => plan_day(listing, i, worths[i]))
   Plan { listing, forecast: expected, haggling: Haggling.of(similar), days }
-}
-
-// An offer that's ruled out brings her nothing.
-fn take_from(listing: Listing, offer: Amount) -> Usd {
-  if offer < listing.floor() { 0 } else { listing.costs.proceeds(offer) }
 }
 
 fn plan_day(listing: Listing, days_ahead: Int, worth: Amount) -> Day {
@@ -77,11 +67,9 @@ pub fn Plan.advise(self, offer: Amount) -> Advice {
   claim if result is :counter(price) { offer < price <= @listing.price }
 
   // The advice agrees with the worth of waiting and the lowest price that she's shown. An offer is
-  // accepted just if it's safe, and it or a lower price that's safe is as good as waiting.
-  claim (result is :accept) == any price: Amount {
-    price <= offer
-      and @listing.costs.proceeds(price) >= @today().waiting
-      and @listing.costs.is_safe(price, @listing.fallback)
+  // accepted just if it or a lower price is as good as waiting.
+  claim result.is_yes() == any price: Amount {
+    price <= offer and @listing.costs.proceeds(price) >= @today().waiting
   }
 
   claim if @listing.costs.small_sale is none {
@@ -89,16 +77,16 @@ pub fn Plan.advise(self, offer: Amount) -> Advice {
   }
 
   claim if @today().lowest is some(lowest) {
-    (result is :accept) == (offer >= lowest) and if result is :counter(price) { price >= lowest }
+    result.is_yes() == (offer >= lowest) and if result is :counter(price) { price >= lowest }
   }
 
   claim if @lowest_to_counter() is some(least) { (result is :decline) == (offer < least) }
 
-  // She never sells for less than her fallback, and only that makes her refuse the full price.
-  claim if result is :accept { @listing.costs.proceeds(offer) >= @listing.fallback }
-  claim if result is :counter(price) { @listing.costs.proceeds(price) >= @listing.fallback }
-  claim if offer >= @listing.price and @listing.costs.is_safe(offer, @listing.fallback) {
-    result is :accept
+  // She never sells for less than waiting is worth, and only her fallback makes her refuse the full
+  // price.
+  claim result is :decline or @listing.costs.proceeds(result.price(offer)) >= @today().waiting
+  claim if offer >= @listing.price and @listing.costs.proceeds(offer) >= @listing.fallback {
+    result.is_yes()
   }
 
   // The claims about the best counter hold for this plan's own costs and buyers.
@@ -107,7 +95,6 @@ pub fn Plan.advise(self, offer: Amount) -> Advice {
     costs: @listing.costs,
     waiting: @days[0].waiting,
     haggling: @haggling,
-    floor: @listing.floor(),
   }
 
   claim result == own.advise(offer)
@@ -121,7 +108,6 @@ pub fn Plan.position(self) -> Position {
     costs: @listing.costs,
     waiting: @today().waiting,
     haggling: @haggling,
-    floor: @listing.floor(),
   }
 }
 
@@ -137,9 +123,9 @@ pub fn Plan.first_day_for(self, offer: Amount) -> Day? {
     }
   }
 
-  claim (result is some(first) and first.days_ahead == 0) == (@advise(offer) is :accept)
+  claim (result is some(first) and first.days_ahead == 0) == @advise(offer).is_yes()
 
-  @days.first_where(day => @listing.costs.can_leave(day.waiting, @listing.floor(), offer))
+  @days.first_where(day => @listing.costs.can_leave(day.waiting, offer))
 }
 
 // For each day, the chance that a new offer has reached her lowest price by the end of it.
@@ -155,7 +141,7 @@ pub fn Plan.chances_sold(self) -> List<F64> {
 
 pub proof fn a_higher_offer_never_fares_worse(plan: Plan, low: Amount, high: Amount) {
   require low <= high
-  claim if plan.advise(low) is :accept { plan.advise(high) is :accept }
+  claim if plan.advise(low).is_yes() { plan.advise(high).is_yes() }
   claim if plan.advise(high) is :decline { plan.advise(low) is :decline }
 }
 

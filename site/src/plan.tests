@@ -7,7 +7,7 @@ fn plan_for(listing: Listing) -> Plan {
   Plan.of(listing, sales.similar_sales(listing.kind, listing.condition))
 }
 
-fn worth(listing: Listing) -> Usd { plan_for(listing).today().waiting }
+fn worth(listing: Listing) -> money.Usd { plan_for(listing).today().waiting }
 
 test "two days, worked by hand" {
   // Offers of $20 and $40 leave her $10.25 and $28.25. One comes tomorrow with a chance of 0.626,
@@ -83,32 +83,33 @@ test "waiting and the lowest price allow for a small-sale fee" {
   expect today.waiting == 8.33 and today.lowest == some(11.28)
 }
 
-test "an offer in the dip is taken if it reaches the lowest price and leaves her fallback" {
+test "an offer in the dip is taken at the price under it, if it's worse than waiting" {
   plan = plan_for(Listing { ..cheap_coat(fee: 0), fallback: 11 })
   expect plan.today().lowest == some(plan.today().waiting) and 12 < plan.today().waiting < 14
-  expect plan.advise(each(14, 14.99, 15, 18)) == :accept
+  expect plan.advise(each(14, 14.99, 18)) == :accept and plan.advise(15) == :accept_at(14.99)
   expect plan.first_day_for(15)?.days_ahead == some(0)
 }
 
-test "prices under a dip that goes below her fallback are ruled out" {
+test "prices under a dip that goes below her fallback are still taken" {
   plan = plan_for(Listing { ..cheap_coat(), days_left: 0, fallback: 12.02 })
-  expect plan.today().lowest == some(15.02)
-  expect plan.advise(each(14.97, 14.99, 15, 15.01)) is :counter(_)
-  expect plan.advise(15.02) == :accept and plan.first_day_for(14.99) is none
+  expect plan.today().lowest == some(14.97)
+  expect plan.advise(each(14.97, 14.99, 15.02)) == :accept
+  expect plan.advise(each(15, 15.01)) == :accept_at(14.99)
+  expect plan.first_day_for(14.99)?.days_ahead == some(0)
 }
 
-test "offers that are ruled out add nothing to waiting" {
+test "small sales add to waiting, though the dip goes below her fallback" {
   free = Listing { ..cheap_coat(fee: 0), fallback: 12.02 }
-  expect worth(free) == worth(Listing { ..free, costs: Costs { fee_rate: 20 } })
+  expect worth(free) > worth(Listing { ..free, costs: Costs { fee_rate: 20 } })
 }
 
-test "the full price is taken, though waiting for a small sale could leave more" {
+test "waiting can be worth more than the full price leaves, which is still taken" {
   plan = plan_for(Listing { ..cheap_coat(fee: 0), price: 15, fallback: 11.90 })
-  expect plan.today().waiting == 12 and plan.advise(15) == :accept
+  expect plan.today().waiting > 12 and plan.advise(15) == :accept_at(14.99)
 }
 
-test "a listed price that's ruled out is declined, since a higher offer has to be" {
-  plan = plan_for(Listing { ..cheap_coat(), price: 14.99, fallback: 12.02 })
-  expect plan.today().lowest is none
-  expect plan.advise(each(14.99, 15)) == :decline and plan.advise(15.02) == :accept
+test "a listed price just under the dip is taken, and a higher offer is taken at that price" {
+  plan = plan_for(Listing { ..cheap_coat(), price: 14.99, days_left: 0, fallback: 12.02 })
+  expect plan.today().lowest == some(14.97)
+  expect plan.advise(15) == :accept_at(14.99) and plan.advise(each(14.99, 15.02)) == :accept
 }

@@ -13,11 +13,12 @@ pub table Tone | label: Str {
 pub Tone is Json
 
 pub fn reply(advice: Advice, offer: Amount, tone: Tone) -> Text {
-  // A counter ends on her price, and the other replies on the buyer's.
-  claim ends_on(result, spoken(if advice is :counter(price) { price } else { offer }))
+  // It ends on her price if she names one, and otherwise on the buyer's.
+  claim ends_on(result, spoken(advice.price(offer)))
 
   match advice {
     :accept => acceptance(spoken(offer), tone)
+    :accept_at(price) => acceptance_for_less(spoken(offer), spoken(price), tone)
     :counter(price) => counteroffer(spoken(offer), spoken(price), tone)
     :decline => refusal(spoken(offer), tone)
   }
@@ -45,6 +46,16 @@ fn acceptance(offer: Str, tone: Tone) -> Text {
     :friendly => "Hi! Yes, {offer} works for me. Thank you so much, and I hope you love it!"
     :brief => "{offer} works. It's yours!"
     :firm => "I accept your offer of {offer}. It's yours as soon as you've paid."
+  }
+}
+
+fn acceptance_for_less(offer: Str, price: Str, tone: Tone) -> Text {
+  claim if is_figure(price) { ends_on(result, price) }
+
+  match tone {
+    :friendly => "Hi! Yes, and you don't even need to pay {offer}. It's yours for {price}. Thank you so much, and I hope you love it!"
+    :brief => "Yes, and make it just {price}. It's yours!"
+    :firm => "I accept, at the lower price of {price}. It's yours as soon as you've paid."
   }
 }
 

@@ -38,12 +38,16 @@ pub fn Report.of(answers: Answers, today: Date, plan: Plan) -> Report? {
         and report.advice == :counter(min(last.counter, plan.listing.price)))
   }
 
-  // The headline says what the advice is, and the receipts are for the offer and any counter.
+  // The headline says what the advice is, and the receipts are for the offer and any price of hers.
   claim if result is some(report) { wording.says(report.headline, report.advice) }
   claim if result is some(report) {
-    report.receipts.size == (if report.advice is :counter(_) { 2 } else { 1 })
+    report.receipts.size == (if report.advice is :counter(_) | :accept_at(_) { 2 } else { 1 })
       and report.receipts[0].title == "Their offer"
       and report.receipts[0].itemizes(plan.listing.costs, report.offer)
+      and (if report.advice is :accept_at(price) {
+        report.receipts[1].title == "Your yes"
+          and report.receipts[1].itemizes(plan.listing.costs, price)
+      })
       and if report.advice is :counter(price) {
         report.receipts[1].title == "Your counter"
           and report.receipts[1].itemizes(plan.listing.costs, price)
@@ -54,8 +58,10 @@ pub fn Report.of(answers: Answers, today: Date, plan: Plan) -> Report? {
   advice = bargaining.advise(plan, answers.rounds, offer)
   asking = answers.rounds.asking_price(plan.listing.price)
   var receipts: List<Receipt> = [Receipt.of("Their offer", plan.listing.costs, offer)]
-  if advice is :counter(price) {
-    receipts.push(Receipt.of("Your counter", plan.listing.costs, price))
+  match advice {
+    :accept_at(price) => receipts.push(Receipt.of("Your yes", plan.listing.costs, price))
+    :counter(price) => receipts.push(Receipt.of("Your counter", plan.listing.costs, price))
+    :accept | :decline => {}
   }
 
   Report {
@@ -69,8 +75,8 @@ pub fn Report.of(answers: Answers, today: Date, plan: Plan) -> Report? {
 }
 
 pub fn Report.reply(self, tone: Tone) -> Text {
-  // A yes or a no is to the price that the buyer offered.
-  claim @advice is :counter(_) or replies.ends_on(result, spoken(@offer))
+  // A plain yes or a no is to the price that the buyer offered.
+  claim @advice is :counter(_) | :accept_at(_) or replies.ends_on(result, spoken(@offer))
 
   if @is_staying and @advice is :counter(price) { return replies.staying(@offer, price, tone) }
   replies.reply(@advice, @offer, tone)
@@ -84,7 +90,7 @@ pub proof fn receipts_have_her_costs(answers: Answers, today: Date, plan: Plan, 
   claim every receipt in report.receipts { has_her_costs(receipt, answers) }
 
   itemized_with_her_costs(answers, plan.listing, report.receipts[0], report.offer)
-  if report.advice is :counter(price) {
+  if report.advice is :counter(price) | :accept_at(price) {
     itemized_with_her_costs(answers, plan.listing, report.receipts[1], price)
   }
 }
@@ -136,7 +142,9 @@ pub proof fn a_counter_is_between_her_prices(
 ) {
   require answers.listing(today) == some(plan.listing)
   require Report.of(answers, today, plan) == some(report)
-  claim report.headline == "Take it" or report.headline == "Decline" or report.advice is :counter(_)
+  claim report.headline == "Take it"
+    or report.headline == "Decline"
+    or report.advice is :counter(_) | :accept_at(_)
   claim if report.advice is :counter(price) {
     typed.amount(answers.offer) is some(offer)
       and typed.amount(answers.price) is some(listed)
@@ -145,6 +153,48 @@ pub proof fn a_counter_is_between_her_prices(
       and report.headline == "Counter at " + spoken(price)
       and report.receipts[1].lines[0].amount == price
       and replies.ends_on(report.reply(tone), spoken(price))
+  }
+}
+
+// A yes at another price is at a cent under the limit that she typed, which is below the offer.
+// It's the same price in the headline, on the receipt and in the reply, and it leaves her more.
+pub proof fn a_lower_price_leaves_her_more(
+  answers: Answers,
+  today: Date,
+  plan: Plan,
+  report: Report,
+  tone: Tone,
+) {
+  require answers.listing(today) == some(plan.listing)
+  require Report.of(answers, today, plan) == some(report)
+  claim if report.advice is :accept_at(price) {
+    typed.amount(answers.small_sale_under) is some(under)
+      and price.units + 1 == under.units <= report.offer.units
+      and report.headline == "Take it at " + spoken(price)
+      and report.receipts[1].lines[0].amount == price
+      and report.receipts[1].lines[4].amount > report.receipts[0].lines[4].amount
+      and replies.ends_on(report.reply(tone), spoken(price))
+  }
+}
+
+// A counter's receipt never shows less than the offer's, and an offer of her full price is taken if
+// its receipt shows the fallback that she typed.
+pub proof fn she_never_refuses_good_money(
+  answers: Answers,
+  today: Date,
+  plan: Plan,
+  report: Report,
+) {
+  require answers.listing(today) == some(plan.listing)
+  require Report.of(answers, today, plan) == some(report)
+
+  spec kept = report.receipts[0].lines[4].amount
+  claim if report.advice is :counter(_) { report.receipts[1].lines[4].amount >= kept }
+  claim means(answers.fallback, plan.listing.fallback)
+  claim if typed.amount(answers.price) is some(listed)
+      and report.offer >= listed
+      and kept >= plan.listing.fallback {
+    report.headline.starts_with("Take it")
   }
 }
 
@@ -163,7 +213,7 @@ pub proof fn a_higher_offer_never_reads_worse(
   spec raised = Answers { ..answers, offer: higher }
   claim raised.listing(today) == some(plan.listing) and raised.offered() is not none
   claim if Report.of(raised, today, plan) returns some(second) {
-    (if first.headline == "Take it" { second.headline == "Take it" })
+    (if first.headline.starts_with("Take it") { second.headline.starts_with("Take it") })
       and (if second.headline == "Decline" { first.headline == "Decline" })
   }
 

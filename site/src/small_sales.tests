@@ -11,7 +11,7 @@ import ./rounds { Rounds }
 import ./sales
 
 // It's above the listed price and the small-sale limit of each listing here.
-const top = 2000
+const top = 3100
 
 data Model { listed: Int, rate: Int, fee: Int, under: Int, postage: Int, fallback: Int }
 
@@ -19,13 +19,19 @@ fn Model.kept(self, price: Int) -> Int {
   price - @postage - if price < @under { @fee } else { (price * @rate + 50) / 100 }
 }
 
-// No offer from this one up leaves less than her fallback.
-fn Model.safe_from(self) -> Int {
-  for price in reverse 0..=top {
-    if @kept(price) < @fallback { return price + 1 }
+// A poor price counts as the one that's a cent under the limit.
+fn Model.counted(self, price: Int, waiting: Int) -> Int {
+  is_poor = price >= @under and @kept(price) < waiting and @kept(price) < @kept(@under - 1)
+  if is_poor { @under - 1 } else { price }
+}
+
+// The first whole dollar from `price` that's as good as waiting, and at most her asking price.
+fn Model.rounded_up(self, price: Int, asking: Int, waiting: Int) -> Int {
+  for dollar in price.ceil_div(100) * 100..asking by 100 {
+    if @kept(dollar) >= waiting { return dollar }
   }
 
-  0
+  asking
 }
 
 fn Model.plan(self) -> Plan {
@@ -41,15 +47,16 @@ fn Model.plan(self) -> Plan {
 }
 
 table rank(advice: Advice) -> Int {
-  :decline    => 0
-  :counter(_) => 1
-  :accept     => 2
+  :decline      => 0
+  :counter(_)   => 1
+  :accept       => 2
+  :accept_at(_) => 2
 }
 
 test "the advice follows the model, and keeps its promises, on each side of the dip" {
   set_time_limit(120s)
   model = Model {
-    listed: each(1400, 1500, 1850),
+    listed: each(1400, 1500, 1850, 3000),
     rate: 20,
     fee: each(0, 295, 500),
     under: each(1450, 1500),
@@ -58,24 +65,47 @@ test "the advice follows the model, and keeps its promises, on each side of the 
   }
 
   plan = model.plan()
-  (waiting, safe_from) = (plan.today().waiting.units, model.safe_from())
-  lowest = List
-    .filled_by(model.listed + 1, price => price)
-    .first_where(price => price >= safe_from and model.kept(price) >= waiting)
+  waiting = plan.today().waiting.units
+  enough =
+    List.filled_by(top + 1, price => price).first_where(price => model.kept(price) >= waiting)
+  lowest = if enough is some(least) and least <= model.listed { enough } else { none }
   expect plan.today().lowest?.units == lowest
 
   for rounds in [Rounds(), rounds_of([(9, 14)]), rounds_of([(9, 15)]), rounds_of([(8, 18)])] {
-    asking = rounds.asking_price(plan.listing.price).units
+    asking = model.counted(rounds.asking_price(plan.listing.price).units, waiting)
     var before = 0
     for offer in 800..=top {
       advice = bargaining.advise(plan, rounds, Usd.units(offer))
-      is_enough = (lowest is some(least) and offer >= least) or offer >= asking
-      expect (advice == :accept) == (is_enough and offer >= safe_from)
       expect rank(advice) >= before
       before = rank(advice)
 
+      taken = model.counted(offer, waiting)
+      is_yes = if rounds.all.is_empty() {
+        enough is some(least) and offer >= least
+      } else {
+        (lowest is some(least) and offer >= least)
+          or (offer >= asking and model.kept(taken) >= model.fallback)
+      }
+
+      expect (advice == :accept) == (is_yes and taken == offer)
+      expect (advice == :accept_at(Usd.units(taken))) == (is_yes and taken != offer)
+      if is_yes {
+        expect model.kept(taken) >= model.fallback
+        continue
+      }
+
+      expect offer < model.listed or model.kept(offer) < model.fallback
+      if rounds.best_offer() is some(best) {
+        expect (advice == :decline) == (model.kept(asking) < model.fallback)
+        if advice is :counter(price) and lowest is some(least) {
+          matched = asking - max(offer - best.units, 0)
+          expect price.units == model.rounded_up(max(matched, least), asking, waiting)
+        }
+      }
+
       :counter(price) = advice else continue
-      expect offer < price.units <= asking and price.units >= safe_from
+      expect offer < price.units <= rounds.asking_price(plan.listing.price).units
+      expect model.kept(price.units) >= max(model.kept(offer), model.fallback)
       expect model.kept(price.units) >= waiting or price.units == asking
     }
   }

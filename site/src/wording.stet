@@ -11,6 +11,7 @@ pub fn headline(advice: Advice) -> Text {
 
   match advice {
     :accept => "Take it"
+    :accept_at(price) => "Take it at {spoken(price)}"
     :counter(price) => "Counter at {spoken(price)}"
     :decline => "Decline"
   }
@@ -19,6 +20,8 @@ pub fn headline(advice: Advice) -> Text {
 pub spec fn says(text: [u8], advice: Advice) -> Bool {
   (text == "Take it") == (advice is :accept)
     and (text == "Decline") == (advice is :decline)
+    and text.starts_with("Take it") == advice.is_yes()
+    and (if advice is :accept_at(price) { text == "Take it at " + spoken(price) })
     and if advice is :counter(price) { text == "Counter at " + spoken(price) }
 }
 
@@ -33,7 +36,6 @@ pub fn reason(plan: Plan, rounds: Rounds, offer: Amount) -> Text {
   }
 
   step = match rounds.best_offer() {
-    _ if needs_the_dip_explained(plan, rounds, offer) => about_ruled_out(plan)
     some(best) => later_step(plan, rounds, best, offer)
     none => next_step(plan, offer)
   }
@@ -54,31 +56,21 @@ fn unsold(plan: Plan) -> Str {
   if plan.listing.fallback > 0 { "you'd get if it didn't sell" } else { "giving it away" }
 }
 
-// She'd expect the offer to do, or else her asking price, but it's ruled out.
-fn needs_the_dip_explained(plan: Plan, rounds: Rounds, offer: Amount) -> Bool {
-  (costs, floor) = (plan.listing.costs, plan.listing.floor())
-  if offer < floor and costs.proceeds(offer) >= plan.today().waiting { return true }
-  asking = rounds.asking_price(plan.listing.price)
-  asking < floor
-    and costs.proceeds(asking) >= plan.listing.fallback
-    and bargaining.advise(plan, rounds, offer) is :decline
-}
-
-fn about_ruled_out(plan: Plan) -> Text {
-  limit = spoken(plan.listing.floor())
-  "At {limit} the site takes its percentage, and you'd keep less than {unsold(plan)}. So no lower price is advised, even one that would leave you enough."
-}
-
-fn about_accepting(plan: Plan, offer: Amount) -> Text {
+// Why a poor price gives way to the one that's a cent under the small-sale limit.
+fn about_the_dip(plan: Plan, poor: Amount, under: Amount) -> Text {
   costs = plan.listing.costs
-  if costs.proceeds(offer) >= plan.today().waiting { return "Say yes while they're keen." }
-  limit = costs.percentage_from()
-  "But it's above your lowest price. From {spoken(limit)} the site takes its percentage, so {spoken(limit - 0.01)} would leave you more."
+  gain = exact(costs.proceeds(under) - costs.proceeds(poor))
+  "From {spoken(costs.percentage_from())} the site takes its percentage, so {spoken(under)} leaves you {gain} more than {spoken(poor)}."
+}
+
+fn about_taking_less(plan: Plan, offer: Amount, price: Amount) -> Text {
+  "{about_the_dip(plan, offer, price)} Buyers gladly pay less. Enter {spoken(price)} as their offer before you press “Sold for”."
 }
 
 fn next_step(plan: Plan, offer: Amount) -> Text {
   match (plan.advise(offer), plan.today().lowest) {
-    (:accept, _) => about_accepting(plan, offer)
+    (:accept, _) => "Say yes while they're keen."
+    (:accept_at(price), _) => about_taking_less(plan, offer, price)
     (:counter(price), _) => {
       chance = percent(plan.haggling.chance_of_yes(offer, price))
       "Going by similar sales, {chance} of buyers would come up to {spoken(price)}."
@@ -92,12 +84,27 @@ fn next_step(plan: Plan, offer: Amount) -> Text {
 fn later_step(plan: Plan, rounds: Rounds, best: Amount, offer: Amount) -> Text {
   asking = rounds.asking_price(plan.listing.price)
   match bargaining.advise(plan, rounds, offer) {
-    :accept if plan.advise(offer) is :accept => about_accepting(plan, offer)
-    :accept => "But it meets your asking price of {spoken(asking)}, and you gave your word."
-    :counter(price) => "{their_move(best, offer)}, and {her_move(asking, price)}."
+    :accept | :accept_at(_) if plan.advise(offer).is_yes() => next_step(plan, offer)
+    :accept => about_her_word(plan, asking, offer)
+    :accept_at(price) => "{about_her_word(plan, asking, offer)} {about_taking_less(plan, offer, price)}"
+    :counter(price) => {
+      moves = "{their_move(best, offer)}, and {her_move(asking, price)}."
+      counted = plan.position().counts_as(asking)
+      if counted == asking { moves } else { "{moves} {about_the_dip(plan, asking, counted)}" }
+    }
     :decline =>
       "Even your asking price of {spoken(asking)} would leave you less than {unsold(plan)}."
   }
+}
+
+// An offer can fall short of a poor asking price, and still meet what that counts as.
+fn about_her_word(plan: Plan, asking: Amount, offer: Amount) -> Text {
+  if offer >= asking {
+    return "But it meets your asking price of {spoken(asking)}, and you gave your word."
+  }
+
+  counted = plan.position().counts_as(asking)
+  "But you gave your word on {spoken(asking)}, and {spoken(counted)} leaves you more than that would."
 }
 
 fn their_move(best: Amount, offer: Amount) -> Text {

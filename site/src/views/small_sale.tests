@@ -147,47 +147,13 @@ test "the reason says why an offer in the dip is taken" {
     record(tab, "16")
   }
 
-  expect headline_for(tab, "15") == "Take it"
+  expect headline_for(tab, "15") == "Take it at $14.99"
   expect reason(tab).ends_with(
-    "less than you can expect from waiting. But it's above your lowest price. From $15 the site takes its percentage, so $14.99 would leave you more."
+    "less than you can expect from waiting. From $15 the site takes its percentage, so $14.99 leaves you $2.99 more than $15. {enter_it}"
   )
 }
 
-const ruled_out = "At $15 the site takes its percentage, and you'd keep less than you'd get if it didn't sell. So no lower price is advised, even one that would leave you enough."
-
-// $14.99 leaves her $12.04, $15 leaves her $12.00, and $15.02 leaves her $12.02.
-fn open_above_the_dip() -> BrowserTab {
-  tab = open_cheap_coat()
-  set_fee(tab)
-  tab.click("Today")
-  tab.type("If it doesn't sell, I'd get", "12.02")
-  tab
-}
-
-test "the reason says why a small sale that would leave her fallback isn't taken" {
-  tab = open_above_the_dip()
-  expect waiting_and_lowest(tab) == ["$12.02", "$15.02"]
-  expect headline_for(tab, "14.99").starts_with("Counter at")
-  expect reason(tab)
-    == "Their offer leaves you $0.02 more than you'd get if it didn't sell. {ruled_out}"
-  for offer in ["14.96", "15"] {
-    expect headline_for(tab, offer).starts_with("Counter at")
-    expect reason(tab).contains("Going by similar sales")
-  }
-
-  expect headline_for(tab, "15.02") == "Take it"
-}
-
-test "the reason doesn't say that a listed or asking price leaves too little if it's only ruled out" {
-  tab = open_above_the_dip()
-  tab.type("Their offer", "10")
-  if each(false, true) { record(tab, "14.99") } else { tab.type("Listed price", "14.99") }
-  for offer in ["10", "14.99", "15"] {
-    expect headline_for(tab, offer) == "Decline" and reason(tab).ends_with(ruled_out)
-  }
-
-  expect headline_for(tab, "15.02") == "Take it"
-}
+const enter_it = "Buyers gladly pay less. Enter $14.99 as their offer before you press “Sold for”."
 
 fn kept(tab: BrowserTab) -> List<Text> { tab.texts(css(".receipt dl > :last-child dd")) }
 
@@ -252,6 +218,66 @@ test "a first offer that's worse than waiting is taken at the price under the li
   expect waiting_and_lowest(tab)[0] == "$13.53"
   expect headline_for(tab, "16") == "Take it at $14.99"
   expect headline_for(tab, "17") == "Take it"
+}
+
+test "a yes at the lower price is in the reply and a receipt, and all else goes by the offer" {
+  tab = open_on_the_last_day("16")
+  tab.type("Their offer", "15")
+  expect tab.texts(css(".receipt h3")) == ["Their offer", "Your yes"]
+  expect receipts(tab) == ["$15.00 −$3.00 $0.00 $0.00 $12.00", "$14.99 −$1.00 $0.00 $0.00 $13.99"]
+  expect reason(tab)
+    == "Their offer leaves you $0.50 less than you'd get if it didn't sell. From $15 the site takes its percentage, so $14.99 leaves you $1.99 more than $15. {enter_it}"
+  for tone in ["Friendly", "Brief", "Firm"] {
+    tab.click(tone)
+    expect (tab.value("Message").cut_last('$').1 else "").starts_with("14.99. ")
+  }
+
+  expect tab.count(css(".tag.accept")) == 1 and tab.value("I countered at") == ""
+  expect tab.texts(css(".figure"))[0] == "$12.00" and tab.is_visible("Sold for $15")
+  expect headline_for(tab, "14.99") == "Take it"
+  tab.click("Sold for $14.99")
+  expect kept(tab) == ["$13.99"]
+}
+
+test "the ruler and the chart of the next offer count a yes at the lower price as a yes" {
+  tab = open_on_the_last_day("16")
+  expect tab.texts(css(".ruler span")).last() == "Take $13.50 or more"
+  tab.type("Try another offer", "15")
+  expect tab.has_text(css(".trial"), "at $15 you'd keep $12.00, and be told “Take it at $14.99”.")
+
+  // With this fallback $15 isn't poor, and the offers that are taken are the same ones.
+  counts = tab.texts(css(".evidence b.accept"))
+  tab.type("Small-sale fee", "2")
+  tab.type("If it doesn't sell, I'd get", "12")
+  expect headline_for(tab, "15") == "Take it" and tab.texts(css(".evidence b.accept")) == counts
+}
+
+test "coming down from a poor asking price is explained, and isn't worded as staying" {
+  tab = open_with_free_small_sales()
+  tab.type("Their offer", "13")
+  record(tab, "16")
+  expect headline_for(tab, "13") == "Counter at $14.99"
+  expect reason(tab).ends_with(
+    "They haven't moved from $13, and you come down $1.01 from $16. From $15 the site takes its percentage, so $14.99 leaves you $2.19 more than $16."
+  )
+  expect tab.value("Message").contains("let it go for $14.99.")
+  tab.click("Record counter")
+  expect headline_for(tab, "13") == "Counter at $14.99"
+  expect tab.value("Message").contains("I'm staying at $14.99.")
+}
+
+test "her word on a poor asking price holds from the price under the limit" {
+  tab = open_with_free_small_sales()
+  tab.type("Listed price", "50")
+  tab.type("Their offer", "13")
+  record(tab, "16")
+  word = "But you gave your word on $16, and $14.99 leaves you more than that would."
+  expect headline_for(tab, "14.98") == "Counter at $14.99"
+  expect headline_for(tab, "14.99") == "Take it" and reason(tab).ends_with(word)
+  expect headline_for(tab, "15") == "Take it at $14.99" and reason(tab).contains(word)
+  expect headline_for(tab, "16") == "Take it at $14.99" and reason(tab).ends_with(enter_it)
+  expect reason(tab).contains("But it meets your asking price of $16, and you gave your word.")
+  expect tab.texts(css(".ruler span")) == ["Counter under $14.99", "Take $14.99 or more"]
 }
 
 test "the largest and smallest fees and limits are all drawn" {
