@@ -9,7 +9,7 @@ pub type Advice = accept | accept_at(Amount) | counter(Amount) | decline
 pub fn Advice.is_yes(self) -> Bool { self is :accept | :accept_at(_) }
 
 // The price that she names, or else the one that she's answering.
-pub fn Advice.price(self, offer: Amount) -> Amount {
+pub spec fn Advice.price(self, offer: Amount) -> Amount {
   match self {
     :accept_at(price) | :counter(price) => price
     :accept | :decline => offer

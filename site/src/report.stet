@@ -75,8 +75,8 @@ pub fn Report.of(answers: Answers, today: Date, plan: Plan) -> Report? {
 }
 
 pub fn Report.reply(self, tone: Tone) -> Text {
-  // A plain yes or a no is to the price that the buyer offered.
-  claim @advice is :counter(_) | :accept_at(_) or replies.ends_on(result, spoken(@offer))
+  // It ends on her price if she names one, and otherwise on the one that the buyer offered.
+  claim replies.ends_on(result, spoken(@advice.price(@offer)))
 
   if @is_staying and @advice is :counter(price) { return replies.staying(@offer, price, tone) }
   replies.reply(@advice, @offer, tone)

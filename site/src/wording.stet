@@ -86,7 +86,8 @@ fn later_step(plan: Plan, rounds: Rounds, best: Amount, offer: Amount) -> Text {
   match bargaining.advise(plan, rounds, offer) {
     :accept | :accept_at(_) if plan.advise(offer).is_yes() => next_step(plan, offer)
     :accept => about_her_word(plan, asking, offer)
-    :accept_at(price) => "{about_her_word(plan, asking, offer)} {about_taking_less(plan, offer, price)}"
+    :accept_at(price) =>
+      "{about_her_word(plan, asking, offer)} {about_taking_less(plan, offer, price)}"
     :counter(price) => {
       moves = "{their_move(best, offer)}, and {her_move(asking, price)}."
       counted = plan.position().counts_as(asking)
