@@ -137,3 +137,36 @@ test "an item that's back on sale or removed doesn't count, until Undo brings ba
   expect tab.texts(css(".sale h2")) == ["Sold for $8"]
   expect takings(tab) == "1 sold, and −$0.55 kept"
 }
+
+fn open_on_the_morning_after(has_round: Bool) -> BrowserTab {
+  tab = open_page()
+  tab.click("Today")
+  if has_round { record(tab, "37") }
+  tab.close()
+  wait(24h)
+  open_tab("/")
+}
+
+test "a yes that comes after the deadline is a sale of that day" {
+  tab = open_on_the_morning_after(true)
+  expect headline(tab) == "Nearly there"
+  expect endings(tab) == ["Sold for $37", "They walked away"]
+  tab.click("Sold for $37")
+  tab.reload()
+  expect tab.texts(css(".sale hgroup > *")) == ["Sold for $37", "on January 9, 2027"]
+  expect tab.texts(css(".receipt dd")).last() == "$25.55" and tab.count(css(".wrong")) == 0
+
+  tab.click("Back on sale")
+  expect rounds_listed(tab) == "$30 $37" and tab.value("Gone by") == "2027-01-08"
+  expect headline(tab) == "Nearly there" and tab.count(css(".wrong")) == 1
+  tab.type("Postage", "abc")
+  expect endings(tab) == ["They walked away"]
+}
+
+test "a first offer can be sold after the deadline, but gets no advice or counter" {
+  tab = open_on_the_morning_after(false)
+  expect headline(tab) == "Nearly there" and not tab.is_visible("Record counter")
+  expect endings(tab) == ["Sold for $30"]
+  tab.click("Sold for $30")
+  expect takings(tab) == "1 sold, and $19.25 kept"
+}
