@@ -421,6 +421,17 @@ pub proof fn selling_adds_just_the_sale(answers: Answers, price: Price, today: D
   claim if after.sale is some(sale) { after.changed(:put_back_on_sale(sale), later) == answers }
 }
 
+// No deadline goes by and takes a sale with it. What she could sell for on one day, she can sell
+// for on any later one, with the same costs, so long as the days listed are within their limit.
+pub proof fn a_late_yes_is_still_a_sale(answers: Answers, price: Price, today: Date, later: Date) {
+  require answers.sale is none, today <= later, answers.is_valid(:days_listed, later)
+
+  spec selling = Change.make(:sell(price), answers.standing())
+  claim if answers.changed(selling, today).sale is some(sale) {
+    answers.changed(selling, later).sale == some(Sold { ..sale, day: later })
+  }
+}
+
 pub spec fn Answers.is_in_hand(self, price: Price, listed: Price) -> Bool {
   if @offer.is_blank() and @rounds.all.last() is some(last) {
     price == min(last.counter, listed)
