@@ -35,7 +35,7 @@ The ruler follows this advice. Rounds don't change the forecast, what waiting is
 
 **They walked away** ends the haggle, and files only the buyer's first offer. **Sold for** sells at the offer in hand, or at your asking price if that field is empty and there's a round. A sold item stays on the rail with its day, rounds and receipt. It gives no advice, and its answers can't be changed until you press **Back on sale**. The closet shows how many of its items sold, and the total that you kept.
 
-Whatever stops the advice also stops recording and selling, but loses no round.
+Whatever stops the advice also stops recording and selling, but loses no round. The one exception is a late yes: if a passed deadline is all that stops the advice, **Sold for** still works, with or without rounds, and the sale has today's date.
 
 ## A small-sale fee
 
@@ -90,7 +90,7 @@ About a haggle and a sale:
 - **Take back** removes just the last round, and makes its offer the one in hand.
 - Changing an answer loses no round, and rounds don't affect what waiting is worth or the lowest prices.
 - **They walked away** adds just the buyer's first offer after the earlier ones, and clears the offer and the rounds. If the advice is stopped, as when the deadline has passed, it's only proved to leave your other answers alone. What it then does to Earlier offers was only tried by hand.
-- A sale is made exactly when the advice isn't stopped and the price is the offer in hand, or your asking price if that field is empty after a round. It has that day, and your costs on that day.
+- A sale is made exactly when nothing but a passed deadline stops the advice, and the price is the offer in hand, or your asking price if that field is empty after a round. It has that day, and the costs that you typed. A sale that you could make one day can be made on any later one, up to 9,999 days listed.
 - **Nothing that you do to a sold item changes its receipt.** You can only remove the item, or press **Back on sale**, which gives it back just as it was. But [an older version of the page](#what-the-brief-left-open) can change or drop a sale when it saves.
 - **The total is exactly the sum of what the sold items' receipts say that you kept,** and the count is the number of those items.
 - Recording, taking back, walking away and selling do nothing if another tab has since saved a different offer or rounds.
@@ -141,8 +141,8 @@ Choosing the advice from the lowest prices is proved never to crash. Elsewhere t
 - The reason for a later counter measures the buyer's move from their best offer in the rounds, and yours from your asking price. If you lower the listed price below your last counter, that's the price that awaits an answer, and the one that you'd be staying at.
 - A counter at $14.99, from a poor asking price, is worded as coming down and not as staying, since the buyer hasn't heard that price before. What you can record, the price that awaits an answer and **Sold for** still go by the real asking price.
 - An offer can be taken because you gave your word while the weekly summary, which goes by the lowest prices, says that it only becomes enough later.
-- **Take back** replaces any offer in the field. **They walked away** can't be undone. Both work on rounds while the advice is stopped, and if Their offer can't be read.
-- A sold item shows its days listed as of the sale. Back on sale, they've gone on counting, and its deadline may have passed. The total counts a sale at a loss.
+- **Take back** replaces any offer in the field. **They walked away** can't be undone. Both work on rounds while the advice is stopped, and if Their offer can't be read. With no round, a passed deadline leaves only **Sold for**.
+- A sold item shows its days listed as of the sale, and no complaint about a deadline that had passed. Back on sale, they've gone on counting, and its deadline may have passed. The total counts a sale at a loss.
 - Days listed go up by themselves. A blank cost counts as nothing, except that a small-sale fee of nothing has to be typed as 0. No price is under a limit of 0. A missing price, an answer that can't be read or a deadline that has passed stops the advice until it's mended.
 - The note about offers that are left out shows whenever the listed price and Earlier offers can be read, unless the item is sold. A 0 there means that there was no offer, so the note doesn't count it.
 - Spaces around a number are ignored, including no-break and thin ones, though not zero-width ones. In Earlier offers, any of them will do after a comma. One between two digits is refused, except that an ordinary space parts two earlier offers.

@@ -200,17 +200,24 @@ fn Answers.make(edit self, move: Move, today: Date) {
     }
     :take_back => if @rounds.take_back() is some(last) { @offer = money.plain(last.offer) }
     :walk_away => self = @with_offer_filed()
-    :sell(price) => {
-      listing = @listing(today) else return
-      if @selling_price(listing.price) == some(price) {
-        @sale = Sold { day: today, price, costs: listing.costs }
-      }
-    }
+    :sell(price) => if @sale_in_hand(today) is some(sale) and sale.price == price { @sale = sale }
   }
 }
 
+// The sale that she could make today. It needs all that the advice does, except that a yes can come
+// after the deadline.
+pub fn Answers.sale_in_hand(self, today: Date) -> Sold? {
+  is_late = Date.parse(@deadline) is some(deadline) and deadline < today
+  for question in Question.all {
+    is_let_off = question == :offer or (question == :deadline and is_late)
+    if not is_let_off and not @is_valid(question, today) { return none }
+  }
+
+  Sold { day: today, price: try @selling_price(try read_price(@price)), costs: try @read_costs() }
+}
+
 // It's the offer in hand, or her asking price if that field is empty and there's a round.
-pub fn Answers.selling_price(self, listed: Price) -> Price? {
+fn Answers.selling_price(self, listed: Price) -> Price? {
   if @offer.is_blank() and not @rounds.all.is_empty() { return @rounds.asking_price(listed) }
   @offered()
 }
@@ -267,15 +274,19 @@ pub fn Answers.listing(self, today: Date) -> Listing? {
     price: try read_price(@price),
     days_listed: try read_days(@days_listed_text(today)),
     earlier_offers: try read_offers(@earlier_offers),
-    costs: Costs {
-      fee_rate: try read_rate(@fee_rate),
-      flat_fee: try read_cost(@flat_fee),
-      postage: try read_cost(@postage),
-      small_sale: if @has_small_sale() { some(try @read_small_sale()) } else { none },
-    },
+    costs: try @read_costs(),
     today,
     days_left: try read_deadline(@deadline, today),
     fallback: try read_cost(@fallback),
+  }
+}
+
+fn Answers.read_costs(self) -> Costs? {
+  Costs {
+    fee_rate: try read_rate(@fee_rate),
+    flat_fee: try read_cost(@flat_fee),
+    postage: try read_cost(@postage),
+    small_sale: if @has_small_sale() { some(try @read_small_sale()) } else { none },
   }
 }
 
@@ -287,8 +298,7 @@ fn Answers.read_small_sale(self) -> SmallSale? {
 // `read_` functions below, so that it checks them too.
 pub spec fn Answers.describe(self, listing: Listing, today: Date) -> Bool {
   deadline = Date.parse(@text(:deadline, today)) else return false
-  (days, rate) = (@text(:days_listed, today), @text(:fee_rate, today))
-  offers = @text(:earlier_offers, today)
+  (days, offers) = (@text(:days_listed, today), @text(:earlier_offers, today))
   earlier = amount_list.amounts(if offers.is_blank() { "" } else { offers }) else return false
 
   listing.kind == @kind
@@ -297,17 +307,23 @@ pub spec fn Answers.describe(self, listing: Listing, today: Date) -> Bool {
     and listing.days_listed
       == (if days.is_blank() { some(0) } else { unicode.trim(days).parse_digits(10) })
     and listing.earlier_offers == earlier.filter(offer => offer != 0)
-    and listing.costs.fee_rate == (if rate.is_blank() { some(0) } else { typed.rate(rate) })
-    and means(@text(:flat_fee, today), listing.costs.flat_fee)
-    and means(@text(:postage, today), listing.costs.postage)
-    and mean_small_sale(
-      @text(:small_sale_fee, today),
-      @text(:small_sale_under, today),
-      listing.costs.small_sale,
-    )
+    and @describe_costs(listing.costs, today)
     and means(@text(:fallback, today), listing.fallback)
     and listing.today == today
     and listing.days_left == time.days_between(today, deadline)
+}
+
+pub spec fn Answers.describe_costs(self, costs: Costs, today: Date) -> Bool {
+  rate = @text(:fee_rate, today)
+
+  costs.fee_rate == (if rate.is_blank() { some(0) } else { typed.rate(rate) })
+    and means(@text(:flat_fee, today), costs.flat_fee)
+    and means(@text(:postage, today), costs.postage)
+    and mean_small_sale(
+      @text(:small_sale_fee, today),
+      @text(:small_sale_under, today),
+      costs.small_sale,
+    )
 }
 
 // A blank cost counts as nothing.
@@ -406,14 +422,25 @@ pub proof fn taking_back_removes_the_last_round(answers: Answers, last: Round, t
   typed.plain_amounts_read_back(money.plain(last.offer), last.offer)
 }
 
-// A sale is made just when there's advice and the price is the one in hand. It has that day and her
-// costs, and changes nothing else, so Back on sale brings back the item as it was.
+// A sale is made just when the price is the one in hand, and there's advice or only a passed
+// deadline stops it. It has that day and her costs, and changes nothing else, so Back on sale
+// brings back the item as it was.
 pub proof fn selling_adds_just_the_sale(answers: Answers, price: Price, today: Date, later: Date) {
   require answers.sale is none
 
   spec after = answers.changed(:make(:sell(price), answers.standing()), today)
-  claim if answers.listing(today) is some(listing) and answers.is_in_hand(price, listing.price) {
-    after.sale == some(Sold { day: today, price, costs: listing.costs })
+  spec is_late = Date.parse(answers.deadline) is some(deadline) and deadline < today
+  spec may_sell = every question: Question {
+    question == :offer or answers.is_valid(question, today) or (question == :deadline and is_late)
+  }
+
+  claim if may_sell
+      and read_price(answers.price) is some(listed)
+      and answers.is_in_hand(price, listed) {
+    after.sale is some(sale)
+      and sale.day == today
+      and sale.price == price
+      and answers.describe_costs(sale.costs, today)
   } else {
     after == answers
   }

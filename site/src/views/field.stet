@@ -4,7 +4,9 @@ import ../desk
 // The field for a typed answer. Its hint gives way to a complaint while the answer can't be used.
 pub view Field(question: Question, before: Str = "", after: Str = "", hint: Str = "", ...input) {
   live text = desk.item.text(question, desk.day_shown)
-  live is_wrong = desk.item.is_wrong(question, desk.day_shown)
+
+  // An item can be sold after its deadline, and then there's nothing left to mend.
+  live is_wrong = not desk.is_sold and desk.item.is_wrong(question, desk.day_shown)
 
   <div class="field">
     <label for={question.name}>{question.label}</label>

@@ -8,8 +8,10 @@ import ../rounds { Rounds }
 pub view Haggle() {
   first_offer = desk.item.first_offer() else return
   has_rounds = not desk.item.rounds.all.is_empty()
+  can_walk_away = has_rounds or desk.report is not none
+  sale = desk.item.sale_in_hand(desk.today)
 
-  if not has_rounds and desk.report is none { return }
+  if not can_walk_away and sale is none { return }
 
   <section class="panel haggle">
     <header class="row">
@@ -20,12 +22,13 @@ pub view Haggle() {
     </header>
     if has_rounds { <RoundList rounds={desk.item.rounds}/> }
     <div class="row">
-      if desk.current_plan is some(plan)
-          and desk.item.selling_price(plan.listing.price) is some(price) {
+      if sale?.price is some(price) {
         <button on.click={sell(price)}>"Sold for {spoken(price)}"</button>
       }
 
-      <button on.click={walk_away(first_offer)}>"They walked away"</button>
+      if can_walk_away {
+        <button on.click={walk_away(first_offer)}>"They walked away"</button>
+      }
     </div>
   </section>
 }

@@ -67,14 +67,21 @@ test "Back on sale brings back the offer and the rounds as they were" {
   expect rounds_listed(tab) == "$30 $37" and headline(tab) == "Counter at $35"
 }
 
-test "whatever stops the advice stops recording and selling, and loses no round" {
+test "whatever stops the advice stops recording, and selling too unless it's a passed deadline" {
   tab = open_page()
   tab.click("Record counter")
   tab.type("Their offer", "32")
-  for (label, text) in [("Listed price", ""), ("Postage", "7,45"), ("Gone by", "2027-01-07")] {
+  for (label, text, can_sell) in [
+    ("Listed price", "", false),
+    ("Postage", "7,45", false),
+    ("Earlier offers", "abc", false),
+    ("Gone by", "", false),
+    ("Gone by", "2028-01-10", false),
+    ("Gone by", "2027-01-07", true),
+  ] {
     before = tab.value(label)
     tab.type(label, text)
-    expect not tab.is_visible("Record counter") and not tab.is_visible("Sold for $32")
+    expect not tab.is_visible("Record counter") and tab.is_visible("Sold for $32") == can_sell
     expect rounds_listed(tab) == "$30 $37"
     tab.type(label, before)
     expect tab.is_visible("Record counter") and tab.is_visible("Sold for $32")
