@@ -1,5 +1,5 @@
 import test_tabs { css }
-import ../pages { open_page }
+import ../pages { headline_for, open_page, record }
 
 with test_tabs
 
@@ -34,6 +34,25 @@ test "when a buyer walks away, the plan learns from their offer and waits for th
   expect tab.value("Their offer") == "" and tab.is_focused("Their offer")
   expect tab.texts(css(".figure")) == ["$22.14", "$33.21"]
   expect tab.count(css(".message")) == 0
+}
+
+test "declining her own price gets an apology, and doesn't call it low or invite another offer" {
+  tab = open_page()
+  price = each("8", "31")
+  if price == "8" {
+    tab.type("Listed price", "8")
+  } else {
+    tab.type("If it doesn't sell, I'd get", "25")
+    record(tab, "31")
+  }
+
+  expect headline_for(tab, price) == "Decline"
+  for tone in ["Friendly", "Brief", "Firm"] {
+    tab.click(tone)
+    message = tab.value("Message")
+    expect not message.contains("low") and not message.contains("another")
+    expect message.contains("sorry") and message.ends_with("can't sell it for ${price} after all.")
+  }
 }
 
 type RefusingCopier {}
