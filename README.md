@@ -19,7 +19,7 @@ It's written in Stet, whose pages are experimental. It has only been tried in Ch
 2. Those offers are scaled to your listed price. Your days listed and earlier offers adjust how often they come and how high they are (forecast.stet). An earlier offer **under a quarter of today's listed price** stays in the list, but counts for nothing. A note by Earlier offers says how many are left out, and that if they were serious your price may be too high.
 3. At the deadline, the item is worth your *fallback*, which is what you'd get if it didn't sell. Each day before that adds the chance of an offer that beats waiting (waiting.stet).
 4. A day's lowest price is the least that leaves you as much as waiting does (plan.stet). An offer that reaches it is accepted. A lower one is countered if one buyer in ten would come up to it, and is otherwise declined. Of the whole-dollar prices within that reach, and your listed price if it is too, the counter is the one with the best expected gain. If none of those is enough, it's your lowest price (advice.stet).
-5. The headline, the receipts and the reply are put together from your answers and that plan (report.stet).
+5. The headline, the receipts and the reply are put together from your answers and that plan (report.stet). If a declined offer meets your listed price or your last counter, the reply apologizes that you can't sell at that price after all. It doesn't call it low, or invite another.
 
 ## A haggle
 

@@ -31,6 +31,13 @@ pub fn staying(offer: Amount, price: Amount, tone: Tone) -> Text {
   repetition(spoken(offer), spoken(price), tone)
 }
 
+// This takes a refusal's place when the buyer has met her own price.
+pub fn apologizing(offer: Amount, tone: Tone) -> Text {
+  claim ends_on(result, spoken(offer))
+
+  apology(spoken(offer), tone)
+}
+
 // The message has that price, and no digit after it.
 pub spec fn ends_on(message: [u8], price: [u8]) -> Bool {
   end = message.find_last_where(c => c.is_digit()) else return false
@@ -86,5 +93,15 @@ fn refusal(offer: Str, tone: Tone) -> Text {
     :friendly => "Hi, and thanks for your interest! I'm afraid {offer} is lower than I can go right now, but you're very welcome to make another offer."
     :brief => "Thanks, but I'll pass at {offer}."
     :firm => "Thanks for your offer, but {offer} is too low."
+  }
+}
+
+fn apology(offer: Str, tone: Tone) -> Text {
+  claim if is_figure(offer) { ends_on(result, offer) }
+
+  match tone {
+    :friendly => "Hi, and thank you so much! I'm really sorry, but it turns out that I can't sell it for {offer} after all."
+    :brief => "I'm sorry, but I can't sell it for {offer} after all."
+    :firm => "Thanks for your offer. I'm sorry, but I can't sell it for {offer} after all."
   }
 }

@@ -19,3 +19,9 @@ test staying {
   30, 36.50, :brief    => "Thanks, but I'm staying at $36.50."
   30, 36.50, :firm     => "Thanks for your offer. I can't accept $30, and I'm staying at $36.50."
 }
+
+test apologizing {
+  8, :friendly => "Hi, and thank you so much! I'm really sorry, but it turns out that I can't sell it for $8 after all."
+  8, :brief    => "I'm sorry, but I can't sell it for $8 after all."
+  8, :firm     => "Thanks for your offer. I'm sorry, but I can't sell it for $8 after all."
+}

@@ -17,6 +17,8 @@ pub type Report {
   pub readonly advice: Advice,
   // Whether it's a counter in which she doesn't come down from her asking price.
   pub readonly is_staying: Bool,
+  // Whether she's declining an offer that meets her asking price.
+  pub readonly is_backing_out: Bool,
   pub readonly headline: Text,
   pub readonly reason: Text,
   pub readonly receipts: List<Receipt>,
@@ -36,6 +38,13 @@ pub fn Report.of(answers: Answers, today: Date, plan: Plan) -> Report? {
     report.is_staying
       == (answers.rounds.all.last() is some(last)
         and report.advice == :counter(min(last.counter, plan.listing.price)))
+  }
+
+  claim if result is some(report) {
+    report.is_backing_out
+      == (report.advice is :decline
+        and (report.offer >= plan.listing.price
+          or (answers.rounds.all.last() is some(last) and report.offer >= last.counter)))
   }
 
   // The headline says what the advice is, and the receipts are for the offer and any price of hers.
@@ -68,6 +77,7 @@ pub fn Report.of(answers: Answers, today: Date, plan: Plan) -> Report? {
     offer,
     advice,
     is_staying: not answers.rounds.all.is_empty() and advice == :counter(asking),
+    is_backing_out: advice is :decline and offer >= asking,
     headline: wording.headline(advice),
     reason: wording.reason(plan, answers.rounds, offer),
     receipts,
@@ -79,6 +89,7 @@ pub fn Report.reply(self, tone: Tone) -> Text {
   claim replies.ends_on(result, spoken(@advice.price(@offer)))
 
   if @is_staying and @advice is :counter(price) { return replies.staying(@offer, price, tone) }
+  if @is_backing_out and @advice is :decline { return replies.apologizing(@offer, tone) }
   replies.reply(@advice, @offer, tone)
 }
 
