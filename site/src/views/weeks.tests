@@ -1,7 +1,7 @@
 import test_tabs { BrowserTab, css, open_tab, wait }
 import ../clothes
 import ../helpers { date, is_near }
-import ../pages { open_page }
+import ../pages { headline_for, open_page, record }
 
 with test_tabs
 
@@ -54,6 +54,17 @@ test "it says when an offer is already enough, or never will be" {
   expect tab.has_text(css(".weeks .summary"), "$33 is already enough.")
   tab.type("Their offer", "8.60")
   expect tab.has_text(css(".weeks .summary"), "$8.60 wouldn't be enough even on the last day.")
+}
+
+fn summary(tab: BrowserTab) -> Text { tab.texts(css(".weeks .summary")).join("") }
+
+test "it says that she gave her word, if that's why an offer is taken" {
+  tab = open_page()
+  record(tab, "31")
+  expect headline_for(tab, "31") == "Take it"
+  expect summary(tab).ends_with("is 92%. $31 will do, because you gave your word.")
+  tab.type("Their offer", "33")
+  expect summary(tab).ends_with("is 92%. $33 is already enough.")
 }
 
 test "the chart draws the table's prices, on a scale from $0 to $50" {
