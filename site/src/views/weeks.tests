@@ -67,6 +67,30 @@ test "it says that she gave her word, if that's why an offer is taken" {
   expect summary(tab).ends_with("is 92%. $33 is already enough.")
 }
 
+test "the summary never disagrees with the headline about whether an offer will do today" {
+  set_time_limit(120s)
+  tab = open_page()
+  tab.type("If it doesn't sell, I'd get", each("", "20"))
+  if each(false, true) {
+    tab.type("Small-sale fee", "0")
+    tab.type("On prices under", "30")
+  }
+
+  for counter in [none, some("40"), some("31"), some("20")] {
+    if counter is some(price) {
+      tab.type("Their offer", "5")
+      record(tab, price)
+    }
+
+    for offer in ["8", "20", "29.99", "30", "31", "33", "60"] {
+      is_yes = headline_for(tab, offer).starts_with("Take it")
+      is_her_word = tab.has_text(css(".answer p"), "you gave your word")
+      expect summary(tab).ends_with("you gave your word.") == is_her_word
+      expect summary(tab).ends_with("is already enough.") == (is_yes and not is_her_word)
+    }
+  }
+}
+
 test "the chart draws the table's prices, on a scale from $0 to $50" {
   tab = open_page()
   points = (tab.attribute(css("polyline.lowest"), "points") else "").words().list()
