@@ -31,7 +31,7 @@ A first offer is advised as above. A later one gets the first of these that fits
 2. Decline if your asking price would leave less than your fallback.
 3. Counter. Come down from your asking price by as much as the offer is above the buyer's best in the rounds. That's raised to today's lowest price, rounded up to a whole dollar, and never above your asking price. If you don't come down, the reply says that you're staying at your price.
 
-The ruler follows this advice. Rounds don't change the forecast, what waiting is worth, the lowest prices or the chart of the next offer.
+The ruler follows this advice. If an offer is taken only because you gave your word, the weekly summary says that, and not when it becomes enough. Rounds don't change the forecast, what waiting is worth, the lowest prices or the chart of the next offer.
 
 **They walked away** ends the haggle, and files only the buyer's first offer. **Sold for** sells at the offer in hand, or at your asking price if that field is empty and there's a round. A sold item stays on the rail with its day, rounds and receipt. It gives no advice, and its answers can't be changed until you press **Back on sale**. The closet shows how many of its items sold, and the total that you kept.
 
@@ -140,7 +140,6 @@ Choosing the advice from the lowest prices is proved never to crash. Elsewhere t
 - **I countered at** follows the advice until you type in it. Your own price stays until the offer or the rounds change, or the advice stops, and isn't saved. It's only complained of when you record it, and may leave less than your fallback, since it's what you said and not advice.
 - The reason for a later counter measures the buyer's move from their best offer in the rounds, and yours from your asking price. If you lower the listed price below your last counter, that's the price that awaits an answer, and the one that you'd be staying at.
 - A counter at $14.99, from a poor asking price, is worded as coming down and not as staying, since the buyer hasn't heard that price before. What you can record, the price that awaits an answer and **Sold for** still go by the real asking price.
-- An offer can be taken because you gave your word while the weekly summary, which goes by the lowest prices, says that it only becomes enough later.
 - **Take back** replaces any offer in the field. **They walked away** can't be undone. Both work on rounds while the advice is stopped, and if Their offer can't be read. With no round, a passed deadline leaves only **Sold for**.
 - A sold item shows its days listed as of the sale, and no complaint about a deadline that had passed. Back on sale, they've gone on counting, and its deadline may have passed. The total counts a sale at a loss.
 - Days listed go up by themselves. A blank cost counts as nothing, except that a small-sale fee of nothing has to be typed as 0. No price is under a limit of 0. A missing price, an answer that can't be read or a deadline that has passed stops the advice until it's mended.

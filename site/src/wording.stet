@@ -84,7 +84,7 @@ fn next_step(plan: Plan, offer: Amount) -> Text {
 fn later_step(plan: Plan, rounds: Rounds, best: Amount, offer: Amount) -> Text {
   asking = rounds.asking_price(plan.listing.price)
   match bargaining.advise(plan, rounds, offer) {
-    :accept | :accept_at(_) if plan.advise(offer).is_yes() => next_step(plan, offer)
+    :accept | :accept_at(_) if not bargaining.is_taken_on_her_word(plan, rounds, offer) => next_step(plan, offer)
     :accept => about_her_word(plan, asking, offer)
     :accept_at(price) =>
       "{about_her_word(plan, asking, offer)} {about_taking_less(plan, offer, price)}"

@@ -3,8 +3,10 @@ import fields
 import locale
 import time { Date }
 import extra/data_table
+import ../bargaining
 import ../money { Amount, exact, spoken }
 import ../plan { Day, Plan }
+import ../rounds { Rounds }
 import ../wording
 import ./dates { day_in_words }
 import ./price_chart { PriceChart }
@@ -12,7 +14,7 @@ import ./price_chart { PriceChart }
 data WeekRow { when: Text, lowest: Text, waiting: Text, sold: Text, date: Date }
 WeekRow is fields.Fields
 
-pub view Weeks(plan: Plan, offer: Amount?) {
+pub view Weeks(plan: Plan, rounds: Rounds, offer: Amount?) {
   live columns = [
     data_table.column("when", "On", sortable: false),
     data_table.column("lowest", "Lowest price", sortable: false, numeric: true),
@@ -26,7 +28,7 @@ pub view Weeks(plan: Plan, offer: Amount?) {
   <section class="panel weeks">
     <h2>"Your lowest price, week by week"</h2>
     <p class="summary">
-      "{outlook(plan)} {offer.map(offered => when_it_would_do(plan, offered)) else ""}"
+      "{outlook(plan)} {offer.map(offered => when_it_would_do(plan, rounds, offered)) else ""}"
     </p>
     if has_later_prices {
       <PriceChart plan={plan} offer={offer}/>
@@ -67,7 +69,11 @@ fn outlook(plan: Plan) -> Text {
   "If you wait for a new buyer and hold to these prices, the chance that it sells in time is {chance}."
 }
 
-fn when_it_would_do(plan: Plan, offer: Amount) -> Text {
+fn when_it_would_do(plan: Plan, rounds: Rounds, offer: Amount) -> Text {
+  if bargaining.is_taken_on_her_word(plan, rounds, offer) {
+    return "{spoken(offer)} will do, because you gave your word."
+  }
+
   day = plan.first_day_for(offer)
     else return "{spoken(offer)} wouldn't be enough even on the last day."
   if day.days_ahead == 0 { return "{spoken(offer)} is already enough." }
