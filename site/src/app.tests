@@ -52,6 +52,19 @@ test "the small-sale fields fit a phone, side by side, with their hint and compl
   expect tab.attribute(each("Small-sale fee", "On prices under"), "inputmode") == "decimal"
 }
 
+const costs = ["Site's fee", "Flat fee", "Postage", "Small-sale fee", "On prices under"]
+
+test "her costs can be read whole on a narrow phone" {
+  tab = open_page()
+  for i, amount in ["13.25", "10.30", "12.95", "12.95", "99.99"] { tab.type(costs[i], amount) }
+  tab.focus("Name")
+  for width in [320, 360, 375] {
+    tab.resize(width, 740)
+    expect costs.filter(label => tab.overflows_horizontally(label)) == []
+    expect not tab.overflows_horizontally(css("html"))
+  }
+}
+
 test "on a phone, the advice stays in sight while she answers, and leads back to the tag" {
   tab = open_page()
   tab.resize(390, 800)
