@@ -52,7 +52,7 @@ test "the small-sale fields fit a phone, side by side, with their hint and compl
   expect tab.attribute(each("Small-sale fee", "On prices under"), "inputmode") == "decimal"
 }
 
-const costs = ["Site's fee", "Flat fee", "Postage", "Small-sale fee", "On prices under"]
+const costs: List<Text> = ["Site's fee", "Flat fee", "Postage", "Small-sale fee", "On prices under"]
 
 test "her costs can be read whole on a narrow phone" {
   tab = open_page()
@@ -62,6 +62,20 @@ test "her costs can be read whole on a narrow phone" {
     tab.resize(width, 740)
     expect costs.filter(label => tab.overflows_horizontally(label)) == []
     expect not tab.overflows_horizontally(css("html"))
+  }
+}
+
+test "no field cuts off an amount up to 99.99, at any width from 320 pixels" {
+  set_time_limit(120s)
+  tab = open_page()
+  labels = costs + ["Their offer", "Listed price", "If it doesn't sell, I'd get"]
+
+  // The extra digit leaves room for a device whose font is wider than this one.
+  for label in labels { tab.type(label, "099.99") }
+  tab.focus("Name")
+  for width in List.filled_by(25, i => 320 + 5 * i) + [600, 991, 992, 1440] {
+    tab.resize(width, 740)
+    expect (width, labels.filter(label => tab.overflows_horizontally(label))) == (width, [])
   }
 }
 
