@@ -7,8 +7,9 @@
 
 .fields {
   display: grid;
-  grid-auto-columns: minmax(0, 1fr);
-  grid-auto-flow: column;
+
+  /* A field goes to the next row before it's too narrow to show 99.99. */
+  grid-template-columns: repeat(auto-fit, minmax(min(7rem, 100%), 1fr));
   gap: 0.6rem;
 }
 
