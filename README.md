@@ -57,26 +57,24 @@ These hold for any answers that the page takes. They're about what the page work
 - **Drawing, saving and the buttons.** So no proof says that what you see, or what comes back after a reload, is what was worked out.
 - **What waiting is worth,** apart from the bounds below. The advice is proved to follow from that figure, but the figure isn't proved to be right.
 
-These four are proved all the way from the text that you type to the headline, the receipts and the reply:
+These are proved all the way from the text that you type to the headline, the receipts and the reply:
 
 - **Proceeds are exact to the cent.** A receipt has the flat fee and the postage that you typed, each by its own name, and its lines add up. The site's fee is just the small-sale fee if the price is under its limit, and otherwise just the percentage. A percentage is rounded to the nearest cent, and half a cent goes to the site.
-- **A counteroffer is above the buyer's offer, and no higher than the listed price or your last counter to them.** It's the price in the headline, the price on the second receipt, and the last figure in the reply, in every tone. In a yes or a no, the last figure is the buyer's offer.
+- **A counteroffer is above the buyer's offer, and no higher than the listed price or your last counter to them.** It's the price in the headline, the price on the second receipt, and the last figure in the reply, in every tone. In a plain yes or a no, the last figure is the buyer's offer.
+- **Take it at** names the price a cent under the small-sale limit, in the headline, on the second receipt and as the reply's last figure. That's below the offer, and leaves you more.
 - **A higher offer never turns accepting into declining,** or into countering, with everything else unchanged. Nor does it turn countering into declining. That holds in a haggle too.
-- You're never told to accept or ask for a price that loses money, or leaves less than your fallback. That holds in a haggle too, even where you gave your word.
-
-Two more have exceptions, because [a small-sale fee](#a-small-sale-fee) can make a higher price leave you less:
-
-- Your full price is accepted if it leaves at least your fallback, unless that fee rules it out. Then it's declined, even if selling would beat your fallback.
-- A counter leaves you more than the offer would, unless that fee rules the offer out, or you're staying at your price. In those cases **you can be told to counter at a price that leaves you less,** so compare the two receipts. REVIEWS.md has examples.
+- You're never told to sell at or ask for a price that loses money, or leaves less than your fallback. That holds in a haggle too, even where you gave your word. With **Take it at**, it's the lower price that does so, and the offer itself may not.
+- A counter never leaves you less than the offer would.
+- An offer of your full price or more is accepted whenever it leaves your fallback.
 
 About a buyer's first offer, and the lowest prices:
 
-- With no small-sale fee, an offer is accepted exactly when it leaves you as much as waiting. With one, it's accepted exactly when it, or a lower price, does so and isn't ruled out.
+- With no small-sale fee, an offer is accepted exactly when it leaves you as much as waiting. With one, it's accepted exactly when it, or a lower price, does so. The price that you're told to take or ask for always does so itself.
 - If there's a lowest price today, offers from that price up are accepted and no others. No counter is below it.
-- The counter is chosen as step 4 of [How it decides](#how-it-decides) says. A price is *within reach* if at least one in ten of the made-up buyers came up that far. An offer is declined only if every price within reach, up to the listed one, is worse than waiting or ruled out.
+- The counter is chosen as step 4 of [How it decides](#how-it-decides) says. A price is *within reach* if at least one in ten of the made-up buyers came up that far. An offer is declined only if every price within reach, up to the listed one, is worse than waiting.
 - As worked out today, the lowest price never rises from one day to the next, and never leaves less than your fallback. The weeks are every seventh day from today, and the last day. An offer "becomes enough" on the first day whose lowest price it reaches.
-- Adding an earlier offer under a quarter of the listed price changes nothing in the forecast, what waiting is worth, the lowest prices or the advice, in a haggle too.
-- Waiting is worth at least your fallback, and no more than the better of that and a sale at full price. On the last day it's worth just your fallback.
+- Adding an earlier offer under a quarter of the listed price changes nothing in the forecast, what waiting is worth, the lowest prices or the advice, in a haggle too. The note's count is just the number that are left out.
+- Waiting is worth at least your fallback, and no more than the better of that and the most that a price up to the listed one leaves. On the last day it's worth just your fallback.
 
 About the ruler:
 
@@ -85,7 +83,8 @@ About the ruler:
 
 About a haggle and a sale:
 
-- A later offer is advised by just the three rules in [A haggle](#a-haggle), with the exceptions for a small-sale fee's dip. A higher one never gets a higher counter.
+- A later offer is advised by just the three rules in [A haggle](#a-haggle), as [a small-sale fee](#a-small-sale-fee) changes them. A higher one never gets a higher counter.
+- With or without rounds, you're never told to take or ask for a poor price. Entering the price from **Take it at** as the offer gets a plain **Take it**.
 - A counter is recorded exactly when there's advice on an offer, and the counter is above that offer and no higher than your asking price. That adds one round and clears the offer.
 - **Take back** removes just the last round, and makes its offer the one in hand.
 - Changing an answer loses no round, and rounds don't affect what waiting is worth or the lowest prices.
@@ -117,13 +116,14 @@ Choosing the advice from the lowest prices is proved never to crash. Elsewhere t
 ### Only tested
 
 - The made-up sales, the forecast, how far each buyer came up, and the chances that are shown. They're compared with small cases worked by hand.
-- What waiting is worth, within those bounds. It's compared with a plain model, and with 20,000 simulated sellers. That it leaves out offers that are ruled out is tested with one listing.
+- What waiting is worth, within those bounds. It's compared with a plain model, and with 20,000 simulated sellers. That small sales can lift it above what your full price leaves is tested with one listing.
 - That the largest and smallest answers get a plan, and don't cause a panic.
 - That a percentage fee or a date is accepted at all, and so are the other ways of typing an amount, such as "30.". Spaces around a number are tried in every field, with six kinds of space.
-- The reason under the headline, with its figures, and the notices. Also the words of a reply, so that it says yes when the headline does, and that you're staying when you are. The notice for a browser that refuses to copy is tested with a stand-in for the clipboard.
+- The reason under the headline, with its figures, the weekly summary, the note about offers that are left out, and the notices. Also the words of a reply, so that it says yes when the headline does, that you're staying when you are, and that you're sorry when you decline your own price. The notice for a browser that refuses to copy is tested with a stand-in for the clipboard.
 - All that's drawn, and what joins the controls to the rules: which item a change goes to, which sales a plan is made from, saving, the Undo button, following the date, which price the ruler tries and when a trial ends, scrolling past the ruler, and two tabs at once. Page tests read back the example's figures, tables and charts against a separate calculation, and hold the page to the three rules for a made-up listing of each kind.
 - That the small-sale fields are saved, are passed to a new item, and are blank in an older closet, whose sales read as they did.
 - What joins a haggle to the page: what **I countered at** holds and complains of, which price is said to await an answer, which buttons show, and that a sold item shows no advice. Also that rounds and sales are saved and read back, and that an older closet opens.
+- That the fields for amounts show up to 99.99 whole, at 29 widths from 320 pixels up.
 - That a trial's line is in a region that screen readers announce. It hasn't been tried with one.
 - That the closet is saved where it outlasts a killed browser. Killing one was only tried by hand.
 

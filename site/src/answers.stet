@@ -435,7 +435,8 @@ pub proof fn selling_adds_just_the_sale(answers: Answers, price: Price, today: D
   }
 
   claim if may_sell
-      and read_price(answers.price) is some(listed)
+      and typed.amount(answers.price) is some(listed)
+      and listed > 0
       and answers.is_in_hand(price, listed) {
     after.sale is some(sale)
       and sale.day == today

@@ -298,3 +298,13 @@ test "the largest and smallest fees and limits are all drawn" {
     expect [".ruler", ".price-chart", ".bars"].all(part => tab.count(css(part)) == 1)
   }
 }
+
+test "the largest poor offer is taken at a cent less" {
+  tab = open_cheap_coat()
+  tab.type("Listed price", "100,000")
+  tab.type("Gone by", "2028-01-08")
+  tab.type("If it doesn't sell, I'd get", "99,999.99")
+  set_fee(tab, fee: "0", under: "100,000")
+  expect headline_for(tab, "100,000") == "Take it at $99,999.99"
+  expect kept(tab) == ["$80,000.00", "$99,999.99"]
+}
