@@ -45,7 +45,7 @@ On a price below **On prices under**, the site takes the **Small-sale fee** in p
 
 - A first offer is accepted just when it, or some lower price, leaves as much as waiting.
 - An accepted offer that's poor gets **Take it at $14.99**, since buyers gladly pay less. That's a yes, and not a counter, even if the item is listed for less. The reply says yes at that price, and a second receipt shows it. **Sold for** and the figures still go by the offer that you typed, so enter $14.99 as the offer first.
-- In a haggle's three rules, a poor asking price counts as $14.99, and so does a poor offer when asking whether it leaves your fallback. A later counter that would land in the dip goes up to the next whole dollar that's as good as waiting, or to your asking price.
+- In a haggle's three rules, a poor asking price counts as $14.99, and so does a poor offer when asking whether it leaves your fallback. A later counter that would be worse than waiting goes up to the next whole dollar that's as good as waiting, or to your asking price.
 - Waiting can be worth more than your full price leaves. It counts a future offer at what that offer leaves, so a poor one is counted as one that you'd pass on.
 
 ## The rules that it keeps
@@ -63,7 +63,7 @@ These are proved all the way from the text that you type to the headline, the re
 - **A counteroffer is above the buyer's offer, and no higher than the listed price or your last counter to them.** It's the price in the headline, the price on the second receipt, and the last figure in the reply, in every tone. In a plain yes or a no, the last figure is the buyer's offer.
 - **Take it at** names the price a cent under the small-sale limit, in the headline, on the second receipt and as the reply's last figure. That's below the offer, and leaves you more.
 - **A higher offer never turns accepting into declining,** or into countering, with everything else unchanged. Nor does it turn countering into declining. That holds in a haggle too.
-- You're never told to sell at or ask for a price that loses money, or leaves less than your fallback. That holds in a haggle too, even where you gave your word. With **Take it at**, it's the lower price that does so, and the offer itself may not.
+- You're never told to sell at or ask for a price that loses money, or leaves less than your fallback. That holds in a haggle too, even where you gave your word. With **Take it at**, that's a promise about the lower price, and the offer itself may leave less.
 - A counter never leaves you less than the offer would.
 - An offer of your full price or more is accepted whenever it leaves your fallback.
 
@@ -89,7 +89,7 @@ About a haggle and a sale:
 - **Take back** removes just the last round, and makes its offer the one in hand.
 - Changing an answer loses no round, and rounds don't affect what waiting is worth or the lowest prices.
 - **They walked away** adds just the buyer's first offer after the earlier ones, and clears the offer and the rounds. If the advice is stopped, as when the deadline has passed, it's only proved to leave your other answers alone. What it then does to Earlier offers was only tried by hand.
-- A sale is made exactly when nothing but a passed deadline stops the advice, and the price is the offer in hand, or your asking price if that field is empty after a round. It has that day, and the costs that you typed. A sale that you could make one day can be made on any later one, up to 9,999 days listed.
+- A sale is made exactly when nothing but a passed deadline stops the advice, and the price is the offer in hand, or your asking price if that field is empty after a round. It has that day, and the costs that you typed. A sale that you could make one day can be made with the same answers on any later one, up to 9,999 days listed.
 - **Nothing that you do to a sold item changes its receipt.** You can only remove the item, or press **Back on sale**, which gives it back just as it was. But [an older version of the page](#what-the-brief-left-open) can change or drop a sale when it saves.
 - **The total is exactly the sum of what the sold items' receipts say that you kept,** and the count is the number of those items.
 - Recording, taking back, walking away and selling do nothing if another tab has since saved a different offer or rounds.
@@ -139,6 +139,7 @@ Choosing the advice from the lowest prices is proved never to crash. Elsewhere t
 - The ruler holds a trial of its own, by whole dollars from $1 to the listed price, and needs no offer. A line under it gives the price, what you'd keep and the headline, and the real offer stays marked. Everything else is about the offer that you typed. A trial is never saved, and ends when you press **End trial**, change an answer, record or take back a round, file the offer, sell, open another item or reload.
 - **I countered at** follows the advice until you type in it. Your own price stays until the offer or the rounds change, or the advice stops, and isn't saved. It's only complained of when you record it, and may leave less than your fallback, since it's what you said and not advice.
 - The reason for a later counter measures the buyer's move from their best offer in the rounds, and yours from your asking price. If you lower the listed price below your last counter, that's the price that awaits an answer, and the one that you'd be staying at.
+- The ruler's colors, the chart of the next offer and the weekly summary count **Take it at** as a yes, so the summary calls that offer enough.
 - A counter at $14.99, from a poor asking price, is worded as coming down and not as staying, since the buyer hasn't heard that price before. What you can record, the price that awaits an answer and **Sold for** still go by the real asking price.
 - **Take back** replaces any offer in the field. **They walked away** can't be undone. Both work on rounds while the advice is stopped, and if Their offer can't be read. With no round, a passed deadline leaves only **Sold for**.
 - A sold item shows its days listed as of the sale, and no complaint about a deadline that had passed. Back on sale, they've gone on counting, and its deadline may have passed. The total counts a sale at a loss.

@@ -83,8 +83,9 @@ fn next_step(plan: Plan, offer: Amount) -> Text {
 // The made-up sales only say how far buyers come up from a first offer, so no chance is quoted.
 fn later_step(plan: Plan, rounds: Rounds, best: Amount, offer: Amount) -> Text {
   asking = rounds.asking_price(plan.listing.price)
+  is_her_word = bargaining.is_taken_on_her_word(plan, rounds, offer)
   match bargaining.advise(plan, rounds, offer) {
-    :accept | :accept_at(_) if not bargaining.is_taken_on_her_word(plan, rounds, offer) => next_step(plan, offer)
+    :accept | :accept_at(_) if not is_her_word => next_step(plan, offer)
     :accept => about_her_word(plan, asking, offer)
     :accept_at(price) =>
       "{about_her_word(plan, asking, offer)} {about_taking_less(plan, offer, price)}"
