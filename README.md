@@ -151,6 +151,13 @@ Choosing the advice from the lowest prices is proved never to crash. Elsewhere t
 - A closet that the page's first version saved is carried on. Its old copy stays in the browser as it was, and is what that version would show after a rollback. A version from before haggles drops every round and sale when it saves, and one from before small-sale fees drops those, from sales too, which changes their receipts. So reload any tab that still has one open.
 - No chance is shown as 100%.
 
+## Limits
+
+- **Undo** of a removal lasts about ten seconds, and not through a reload.
+- A better condition can, rarely, get a slightly lower price.
+- Cutting the listed price in the middle of a haggle can offer a sale below the buyer's own bid. If you counter $30 at $37 and then list the item at $25, the button says **Sold for $25**.
+- One damaged item sets the whole saved closet aside. The page warns you until your next change, and shows the example or an older copy. The damaged text stays in the browser, but the page can't bring it back.
+
 ## Stet's parts
 
 It uses the starter's look, data_table, tabs, toasts, tooltips and icons. Earlier offers are a plain field and not combobox's MultiSelect, since there are no options to choose from, and the same amount can come twice. The rounds are a numbered list of sentences and not a data_table, since there's nothing to sort or filter. Removing an item has Undo in place of a dialog. The charts are drawn by hand, as this copy of Stet has no part for them.
