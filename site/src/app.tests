@@ -130,7 +130,7 @@ test "two weeks later, the same offer is worth taking" {
   wait(24h * 14)
   later = open_tab("/")
   expect later.value("Days listed") == "26"
-  expect later.texts(css(".answer h2")) == ["Take it"]
+  expect headline(later) == "Take it"
   expect later.texts(css(".figure")) == ["$19.25", "$17.00", "$27.50", "59%"]
 }
 
@@ -142,7 +142,7 @@ test "the largest and smallest answers are all drawn" {
   tab.type("Their offer", price)
   tab.type("Days listed", "9999")
   tab.type("Gone by", "2028-01-08")
-  expect tab.texts(css(".answer h2")) == ["Take it"]
+  expect headline(tab) == "Take it"
   expect [".ruler", ".receipt", ".price-chart", ".bars"].all(part => tab.count(css(part)) == 1)
 
   tab.type("Their offer", "")

@@ -1,4 +1,4 @@
-import ./helpers { cheap_coat, coat, date, rounds_of }
+import ./helpers { cheap_coat, coat, rounds_of }
 import ./listing { Listing }
 import ./sales
 

@@ -1,6 +1,8 @@
 // How haggles and sales are saved, and shared between tabs.
 import test_tabs { BrowserTab, css }
-import ./pages { change_unheard, headline, open_page, record, rounds_listed, sell_the_coat }
+import ./pages {
+  change_unheard, headline, open_page, record, rounds_listed, sell_the_coat, takings,
+}
 
 with test_tabs
 
@@ -26,7 +28,7 @@ test "a closet from before there were haggles opens, and can have one" {
   expect rounds_listed(tab) == "" and tab.count(css(".takings, .alert")) == 0
   sell_the_coat(tab)
   tab.reload()
-  expect tab.texts(css(".takings")) == ["1 sold, and $23.75 kept"]
+  expect takings(tab) == "1 sold, and $23.75 kept"
 }
 
 test "a sale's cents and its fee come back exactly" {
@@ -93,7 +95,7 @@ test "a tab that missed a sale can't change the item" {
   before = saved(tab)
   if each(false, true) { tab.type("Postage", "1") } else { tab.click("They walked away") }
   expect saved(tab) == before and tab.value("Postage") == "7.45"
-  expect tab.texts(css(".takings")) == ["1 sold, and $19.25 kept"]
+  expect takings(tab) == "1 sold, and $19.25 kept"
 }
 
 test "a tab that's out of date doesn't undo a later sale" {

@@ -7,7 +7,7 @@ import ./costs { Costs, SmallSale }
 import ./helpers { date }
 import ./listing { DaysLeft, Listing }
 import ./money { Usd }
-import ./pages { open_page }
+import ./pages { headline_for, open_page }
 
 with test_tabs
 
@@ -76,17 +76,16 @@ fn try_offers(typed: Typed) -> List<Text> {
   var headlines = List<Text>()
   for percent in [10, 40, 55, 70, 85, 100, 120] {
     offered = max(1, typed.price * percent / 100)
-    tab.type("Their offer", in_dollars(offered))
-    headline = tab.texts(css(".answer h2"))[0]
-    expect figures(tab, ".receipt:first-child dd") == receipt(typed, offered)
-    expect figures(tab, ".figure")[..2] == [kept(typed, offered), waiting]
-    expect (headline == "Take it") == (kept(typed, offered) >= waiting)
+    headline = headline_for(tab, in_dollars(offered))
+    expect figures(tab, ".receipt:first-child dd") == expected_receipt(typed, offered)
+    expect figures(tab, ".figure")[..2] == [expected_proceeds(typed, offered), waiting]
+    expect (headline == "Take it") == (expected_proceeds(typed, offered) >= waiting)
     if headline == "Decline" { expect headlines.all(lower => lower == "Decline") }
 
     if headline.strip_prefix("Counter at ") is some(asked) {
       expect offered < cents(asked) <= typed.price
-      expect kept(typed, cents(asked)) >= waiting >= typed.fallback
-      expect figures(tab, ".receipt:last-child dd") == receipt(typed, cents(asked))
+      expect expected_proceeds(typed, cents(asked)) >= waiting >= typed.fallback
+      expect figures(tab, ".receipt:last-child dd") == expected_receipt(typed, cents(asked))
       expect tab.value("Message") == "Thanks! Could you do {asked}?"
     } else {
       expect tab.count(css(".receipt")) == 1
@@ -137,17 +136,22 @@ fn listing_of(typed: Typed) -> Listing {
   }
 }
 
-fn receipt(typed: Typed, price: Int) -> List<Int> {
+fn expected_receipt(typed: Typed, price: Int) -> List<Int> {
+  fee = expected_fee(typed, price)
+  [price, -fee, -typed.flat_fee, -typed.postage, expected_proceeds(typed, price)]
+}
+
+fn expected_fee(typed: Typed, price: Int) -> Int {
   share = price * typed.rate
-  fee = match typed.small_sale {
+  match typed.small_sale {
     some((small_fee, under)) if price < under => small_fee
     else => share / 10_000 + if share % 10_000 >= 5000 { 1 } else { 0 }
   }
-
-  [price, -fee, -typed.flat_fee, -typed.postage, price - fee - typed.flat_fee - typed.postage]
 }
 
-fn kept(typed: Typed, price: Int) -> Int { receipt(typed, price)[4] }
+fn expected_proceeds(typed: Typed, price: Int) -> Int {
+  price - expected_fee(typed, price) - typed.flat_fee - typed.postage
+}
 
 fn in_dollars(hundredths: Int) -> Text { "{hundredths / 100}.{(hundredths % 100).zero_pad(2)}" }
 

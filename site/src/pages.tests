@@ -1,4 +1,4 @@
-// Helpers for the page tests.
+// Helpers that the page tests share: opening the page, reading it, and common steps.
 import clock { FakeClock }
 import test_tabs { BrowserTab, css, open_blank_tab }
 import ./helpers { date }
@@ -16,6 +16,28 @@ pub fn open_page(zone: Str? = none, at: Duration = 12h, browser: Str = "tab") ->
 
 pub fn headline(tab: BrowserTab) -> Text { tab.texts(css(".answer h2")).join("") }
 
+pub fn reason(tab: BrowserTab) -> Text { tab.texts(css(".answer p")).join("") }
+
+pub fn waiting_and_lowest(tab: BrowserTab) -> List<Text> { tab.texts(css(".figure"))[1..3] }
+
+// The amounts on each receipt, as in "$30.00 −$3.00 −$0.30 −$7.45 $19.25".
+pub fn receipts(tab: BrowserTab) -> List<Text> {
+  tab.texts(css(".receipt dd")).chunks(5).map(lines => lines.join(" "))
+}
+
+pub fn kept_on_receipts(tab: BrowserTab) -> List<Text> {
+  tab.texts(css(".receipt dl > :last-child dd"))
+}
+
+// The offer and the counter of each round that's listed, as in "$30 $37, $32 $35".
+pub fn rounds_listed(tab: BrowserTab) -> Text {
+  tab.texts(css(".rounds b")).chunks(2).map(pair => pair.join(" ")).join(", ")
+}
+
+pub fn summary(tab: BrowserTab) -> Text { tab.texts(css(".weeks .summary")).join("") }
+
+pub fn takings(tab: BrowserTab) -> Text { tab.texts(css(".takings")).join("") }
+
 pub fn headline_for(tab: BrowserTab, offer: Str) -> Text {
   tab.type("Their offer", offer)
   headline(tab)
@@ -24,11 +46,6 @@ pub fn headline_for(tab: BrowserTab, offer: Str) -> Text {
 pub fn record(tab: BrowserTab, counter: Str) {
   tab.type("I countered at", counter)
   tab.click("Record counter")
-}
-
-// The offer and the counter of each round that's listed, as in "$30 $37, $32 $35".
-pub fn rounds_listed(tab: BrowserTab) -> Text {
-  tab.texts(css(".rounds b")).chunks(2).map(pair => pair.join(" ")).join(", ")
 }
 
 // She counters $30 at $37, and $32 at $35, and the buyer agrees.

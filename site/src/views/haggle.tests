@@ -1,9 +1,9 @@
 import test_tabs { BrowserTab, css }
-import ../pages { headline, headline_for, open_page, record, rounds_listed }
+import ../pages {
+  headline, headline_for, kept_on_receipts, open_page, reason, record, rounds_listed,
+}
 
 with test_tabs
-
-fn reason(tab: BrowserTab) -> Text { tab.texts(css(".answer p")).join("") }
 
 test "a recorded counter outlasts a reload, and the next offer is advised from it" {
   tab = open_page()
@@ -17,7 +17,7 @@ test "a recorded counter outlasts a reload, and the next offer is advised from i
   expect tab.texts(css(".rail small")) == ["$37 awaits an answer"]
 
   expect headline_for(tab, "32") == "Counter at $35"
-  expect tab.texts(css(".receipt dl > :last-child dd")) == ["$21.05", "$23.75"]
+  expect kept_on_receipts(tab) == ["$21.05", "$23.75"]
   expect tab.value("Message").ends_with("let it go for $35. Would that work for you?")
   expect tab.texts(css(".figure"))[1..3] == ["$21.27", "$32.24"]
   expect tab.value("Earlier offers") == "28"

@@ -1,9 +1,7 @@
 import test_tabs { BrowserTab, css }
-import ../pages { headline_for, open_page }
+import ../pages { headline_for, open_page, waiting_and_lowest }
 
 with test_tabs
-
-fn waiting_and_lowest(tab: BrowserTab) -> List<Text> { tab.texts(css(".figure"))[1..3] }
 
 fn note(tab: BrowserTab) -> Text { tab.texts(css(".jokes small")).join("") }
 

@@ -1,7 +1,7 @@
 import test_tabs { css, open_tab, wait }
 import ../calendar { Calendar }
 import ../helpers { date }
-import ../pages { open_page }
+import ../pages { headline, open_page }
 
 with test_tabs
 
@@ -53,7 +53,7 @@ test "today is her own day, and not the one in Greenwich" {
 test "a field that holds only a no-break space counts as blank" {
   tab = open_page()
   tab.type("Earlier offers", "\u{a0}")
-  expect tab.has_text(css(".answer h2"), "Counter at")
+  expect headline(tab).starts_with("Counter at")
   tab.click("They walked away")
   expect tab.value("Earlier offers") == "30"
 }
@@ -99,7 +99,7 @@ test "a number that's pasted with no-break spaces around it is read" {
   }
 
   expect tab.texts(css(".wrong")) == []
-  expect tab.texts(css(".answer h2")) == ["Counter at $37"]
+  expect headline(tab) == "Counter at $37"
   expect tab.texts(css(".figure"))[1] == "$21.27"
   tab.type("Earlier offers", "28,\u{a0}25")
   expect tab.texts(css(".figure"))[2] == "$32.32"

@@ -1,5 +1,5 @@
 import test_tabs { BrowserTab, TabStorageArea, becomes_true, css, open_tab, wait }
-import ../pages { open_page, record }
+import ../pages { headline, open_page, record }
 
 with test_tabs
 
@@ -7,8 +7,8 @@ const ruler = "Try another offer"
 
 fn trial(tab: BrowserTab) -> Text { tab.texts(css(".ruler [role=status] p")).join("") }
 
-fn line(price: Str, kept: Str, headline: Str) -> Text {
-  "Trial: at {price} you'd keep {kept}, and be told “{headline}”."
+fn line(price: Str, kept: Str, advice: Str) -> Text {
+  "Trial: at {price} you'd keep {kept}, and be told “{advice}”."
 }
 
 // These three are for a ruler that ends at $50.
@@ -44,9 +44,9 @@ test "the ruler's labels and colors change where the advice does" {
   expect is_at(tab, ".pin", 30.0)
 
   tab.type("Their offer", "23.88")
-  expect tab.texts(css(".answer h2")) == ["Decline"]
+  expect headline(tab) == "Decline"
   tab.type("Their offer", "23.89")
-  expect tab.texts(css(".answer h2")) == ["Counter at $32.24"]
+  expect headline(tab) == "Counter at $32.24"
 }
 
 test "dragging the pin tries another offer, until the page is reloaded" {
@@ -57,7 +57,7 @@ test "dragging the pin tries another offer, until the page is reloaded" {
   expect is_at(tab, ".pin", 40.0) and is_at(tab, ".real-offer", 30.0)
   expect tab.texts(css(".real-offer")) == ["Their offer, $30"]
   expect tab.value("Their offer") == "30"
-  expect tab.texts(css(".answer h2")) == ["Counter at $37"]
+  expect headline(tab) == "Counter at $37"
   expect tab.texts(css(".figure"))[0] == "$19.25"
   expect tab.value("Message") == reply and reply.contains("let it go for $37.")
 
@@ -112,7 +112,7 @@ test "a trial needs no offer, and ends when she opens another item" {
   tab.type("Their offer", "")
   drag_to(tab, 20.0)
   expect trial(tab) == line("$20", "$10.25", "Decline")
-  expect tab.texts(css(".answer h2")) == ["Got an offer?"]
+  expect headline(tab) == "Got an offer?"
   expect not tab.is_visible("Copy reply") and not tab.is_visible("They walked away")
   expect tab.count(css(".real-offer")) == 0
 
@@ -173,8 +173,7 @@ test "a trial changes nothing else, and says what typing that offer would" {
     expect the_rest(tab) == before
 
     tab.type("Their offer", "{dollars}")
-    expect tried
-      == line("${dollars}", tab.texts(css(".figure"))[0], tab.texts(css(".answer h2"))[0])
+    expect tried == line("${dollars}", tab.texts(css(".figure"))[0], headline(tab))
     expect trial(tab) == ""
   }
 }

@@ -1,5 +1,8 @@
 import test_tabs { BrowserTab, css, open_tab, wait }
-import ../pages { headline, headline_for, open_page, record, rounds_listed, sell_the_coat }
+import ../pages {
+  headline, headline_for, kept_on_receipts, open_page, record, rounds_listed, sell_the_coat,
+  takings,
+}
 
 with test_tabs
 
@@ -96,8 +99,6 @@ test "an item that's added from a sold one has no sale and no rounds" {
   expect rounds_listed(tab) == "" and tab.is_focused("Name")
 }
 
-fn takings(tab: BrowserTab) -> Text { tab.texts(css(".takings")).join("") }
-
 fn sell_both(tab: BrowserTab) {
   sell_the_coat(tab)
   tab.click("Add item")
@@ -117,7 +118,7 @@ test "the closet adds up what she kept, and it reads the same past the deadline"
   wait(24h * 66)
   later = open_tab("/")
   expect takings(later) == "2 sold, and $23.20 kept"
-  expect later.texts(css(".receipt dd")).last() == "$23.75"
+  expect kept_on_receipts(later) == ["$23.75"]
   later.click(css(".title", text: "Scarf"))
   expect later.texts(css(".sale hgroup > *")) == ["Sold for $8", "on January 8, 2027"]
   expect later.texts(css(".receipt dd")) == ["$8.00", "−$0.80", "−$0.30", "−$7.45", "−$0.55"]
@@ -161,7 +162,7 @@ test "a yes that comes after the deadline is a sale of that day" {
   tab.click("Sold for $37")
   tab.reload()
   expect tab.texts(css(".sale hgroup > *")) == ["Sold for $37", "on January 9, 2027"]
-  expect tab.texts(css(".receipt dd")).last() == "$25.55" and tab.count(css(".wrong")) == 0
+  expect kept_on_receipts(tab) == ["$25.55"] and tab.count(css(".wrong")) == 0
 
   tab.click("Back on sale")
   expect rounds_listed(tab) == "$30 $37" and tab.value("Gone by") == "2027-01-08"

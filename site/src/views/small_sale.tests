@@ -1,5 +1,8 @@
 import test_tabs { BrowserTab, css }
-import ../pages { headline, headline_for, open_page, record }
+import ../pages {
+  headline, headline_for, kept_on_receipts, open_page, reason, receipts, record, takings,
+  waiting_and_lowest,
+}
 
 with test_tabs
 
@@ -19,12 +22,6 @@ fn set_fee(tab: BrowserTab, fee: Str = "2.95", under: Str = "15") {
 fn fee_fields(tab: BrowserTab) -> List<Text> {
   [tab.value("Small-sale fee"), tab.value("On prices under")]
 }
-
-fn receipts(tab: BrowserTab) -> List<Text> {
-  tab.texts(css(".receipt dd")).chunks(5).map(lines => lines.join(" "))
-}
-
-fn waiting_and_lowest(tab: BrowserTab) -> List<Text> { tab.texts(css(".figure"))[1..3] }
 
 test "both fields start blank, and then there's only the percentage" {
   tab = open_cheap_coat()
@@ -86,7 +83,7 @@ test "a haggle and its sale allow for the fee, which is saved and passed to the 
   tab.click("Sold for $12")
   tab.reload()
   expect receipts(tab) == ["$12.00 −$2.95 $0.00 $0.00 $9.05"]
-  expect tab.texts(css(".takings")) == ["1 sold, and $9.05 kept"]
+  expect takings(tab) == "1 sold, and $9.05 kept"
   expect tab.is_disabled("Small-sale fee") and tab.is_disabled("On prices under")
   tab.click("Add item")
   expect fee_fields(tab) == ["2.95", "15"]
@@ -132,10 +129,8 @@ test "an older closet opens with both fields blank, and its sale as it was" {
   tab.reload()
   expect fee_fields(tab) == ["", ""]
   expect receipts(tab) == ["$12.00 −$1.20 −$0.30 −$7.45 $3.05"]
-  expect tab.texts(css(".takings")) == ["1 sold, and $3.05 kept"]
+  expect takings(tab) == "1 sold, and $3.05 kept"
 }
-
-fn reason(tab: BrowserTab) -> Text { tab.texts(css(".answer p")).join("") }
 
 test "the reason says why an offer in the dip is taken" {
   tab = open_cheap_coat()
@@ -155,8 +150,6 @@ test "the reason says why an offer in the dip is taken" {
 
 const enter_it = "Buyers gladly pay less. Enter $14.99 as their offer before you press “Sold for”."
 
-fn kept(tab: BrowserTab) -> List<Text> { tab.texts(css(".receipt dl > :last-child dd")) }
-
 // $14 leaves her $13, $14.99 leaves her $13.99, $15 leaves her $12, and $15.62 her fallback.
 fn open_on_the_last_day(listed: Str) -> BrowserTab {
   tab = open_cheap_coat()
@@ -172,9 +165,10 @@ test "a small sale that leaves her fallback is taken, though the dip above it do
   expect headline_for(tab, "14") == "Take it"
   expect waiting_and_lowest(tab) == ["$12.50", "$13.50"]
   expect headline_for(tab, "13") == "Counter at $14"
-  expect headline_for(tab, "15") == "Take it at $14.99" and kept(tab) == ["$12.00", "$13.99"]
+  expect headline_for(tab, "15") == "Take it at $14.99"
+    and kept_on_receipts(tab) == ["$12.00", "$13.99"]
   expect headline_for(tab, "15.61") == "Take it at $14.99"
-  expect headline_for(tab, each("15.62", "16")) == "Take it" and kept(tab).size == 1
+  expect headline_for(tab, each("15.62", "16")) == "Take it" and kept_on_receipts(tab).size == 1
 }
 
 test "a full price under the dip is taken, and so is every higher offer" {
@@ -194,7 +188,7 @@ test "small sales count toward waiting, whatever the dip leaves" {
   set_fee(tab)
   tab.type("If it doesn't sell, I'd get", "")
   expect waiting_and_lowest(tab) == ["$8.33", "$11.28"]
-  expect headline_for(tab, "15") == "Take it" and kept(tab) == ["$12.00"]
+  expect headline_for(tab, "15") == "Take it" and kept_on_receipts(tab) == ["$12.00"]
 }
 
 fn open_with_free_small_sales() -> BrowserTab {
@@ -208,7 +202,8 @@ test "she doesn't stay at an asking price that leaves less than their offer" {
   tab = open_with_free_small_sales()
   tab.type("Their offer", "13")
   record(tab, "15")
-  expect headline_for(tab, "13") == "Counter at $14.99" and kept(tab) == ["$13.00", "$14.99"]
+  expect headline_for(tab, "13") == "Counter at $14.99"
+    and kept_on_receipts(tab) == ["$13.00", "$14.99"]
   expect headline_for(tab, "14") == "Take it"
   expect headline_for(tab, "15") == "Take it at $14.99"
 }
@@ -236,7 +231,7 @@ test "a yes at the lower price is in the reply and a receipt, and all else goes 
   expect tab.texts(css(".figure"))[0] == "$12.00" and tab.is_visible("Sold for $15")
   expect headline_for(tab, "14.99") == "Take it"
   tab.click("Sold for $14.99")
-  expect kept(tab) == ["$13.99"]
+  expect kept_on_receipts(tab) == ["$13.99"]
 }
 
 test "the ruler and the chart of the next offer count a yes at the lower price as a yes" {
@@ -306,5 +301,5 @@ test "the largest poor offer is taken at a cent less" {
   tab.type("If it doesn't sell, I'd get", "99,999.99")
   set_fee(tab, fee: "0", under: "100,000")
   expect headline_for(tab, "100,000") == "Take it at $99,999.99"
-  expect kept(tab) == ["$80,000.00", "$99,999.99"]
+  expect kept_on_receipts(tab) == ["$80,000.00", "$99,999.99"]
 }

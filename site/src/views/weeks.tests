@@ -1,7 +1,7 @@
 import test_tabs { BrowserTab, css, open_tab, wait }
 import ../clothes
 import ../helpers { date, is_near }
-import ../pages { headline_for, open_page, record }
+import ../pages { headline_for, open_page, reason, record, summary }
 
 with test_tabs
 
@@ -22,7 +22,7 @@ test "the table has every week, and the last day" {
     "Feb 26 | $10.66 | $1.84 | 91%",
     "Feb 28, last day | $8.61 | $0.00 | 92%",
   ]
-  expect tab.has_text(css(".weeks .summary"), "is 92%. $30 becomes enough on Jan 19.")
+  expect summary(tab).contains("is 92%. $30 becomes enough on Jan 19.")
 }
 
 const warning = "These prices are today's estimates. They'll be lower if no offer comes, so check this page again when one does."
@@ -51,12 +51,10 @@ test "after four quiet weeks, the lowest price is below the table's $24.40, as i
 test "it says when an offer is already enough, or never will be" {
   tab = open_page()
   tab.type("Their offer", "33")
-  expect tab.has_text(css(".weeks .summary"), "$33 is already enough.")
+  expect summary(tab).contains("$33 is already enough.")
   tab.type("Their offer", "8.60")
-  expect tab.has_text(css(".weeks .summary"), "$8.60 wouldn't be enough even on the last day.")
+  expect summary(tab).contains("$8.60 wouldn't be enough even on the last day.")
 }
-
-fn summary(tab: BrowserTab) -> Text { tab.texts(css(".weeks .summary")).join("") }
 
 test "it says that she gave her word, if that's why an offer is taken" {
   tab = open_page()
@@ -84,7 +82,7 @@ test "the summary never disagrees with the headline about whether an offer will 
 
     for offer in ["8", "20", "29.99", "30", "31", "33", "60"] {
       is_yes = headline_for(tab, offer).starts_with("Take it")
-      is_her_word = tab.has_text(css(".answer p"), "you gave your word")
+      is_her_word = reason(tab).contains("you gave your word")
       expect summary(tab).ends_with("you gave your word.") == is_her_word
       expect summary(tab).ends_with("is already enough.") == (is_yes and not is_her_word)
     }
@@ -142,7 +140,7 @@ test "a day next year isn't written as if it were today" {
   tab = open_page()
   tab.type("Gone by", "2028-01-08")
   tab.type("Their offer", "8.61")
-  expect tab.has_text(css(".weeks .summary"), "$8.61 becomes enough on Jan 8, 2028.")
+  expect summary(tab).contains("$8.61 becomes enough on Jan 8, 2028.")
   expect tab.texts(css(".note")).last() == "a higher offer by Jan 8, 2028"
 }
 
@@ -154,7 +152,7 @@ test "the first and last days that she can choose each get a name of their own" 
     tab.type("Gone by", "{clothes.after(date("2027-01-08"), ahead)}")
     name = tab.texts(css(".note"))[3].replace("a higher offer by ", "")
     expect not names.has(name)
-    expect tab.has_text(css(".weeks .summary"), "becomes enough on {name}.")
+    expect summary(tab).contains("becomes enough on {name}.")
     names.add(name)
   }
 }
