@@ -1,5 +1,5 @@
 import test_tabs { BrowserTab, becomes_true, css, open_tab, wait }
-import ./pages { headline, open_page, record }
+import ./pages { figures, headline, open_page, record }
 
 with test_tabs
 
@@ -131,7 +131,12 @@ test "two weeks later, the same offer is worth taking" {
   later = open_tab("/")
   expect later.value("Days listed") == "26"
   expect headline(later) == "Take it"
-  expect later.texts(css(".figure")) == ["$19.25", "$17.00", "$27.50", "59%"]
+  expect figures(later) == [
+    "Take it now: $19.25",
+    "Waiting is worth: $17.00",
+    "Lowest price today: $27.50",
+    "Chance of better: 59%",
+  ]
 }
 
 test "the largest and smallest answers are all drawn" {

@@ -7,7 +7,7 @@ import ./costs { Costs, SmallSale }
 import ./helpers { date }
 import ./listing { DaysLeft, Listing }
 import ./money { Usd }
-import ./pages { headline_for, open_page }
+import ./pages { figure, headline_for, open_page }
 
 with test_tabs
 
@@ -77,15 +77,16 @@ fn try_offers(typed: Typed) -> List<Text> {
   for percent in [10, 40, 55, 70, 85, 100, 120] {
     offered = max(1, typed.price * percent / 100)
     headline = headline_for(tab, in_dollars(offered))
-    expect figures(tab, ".receipt:first-child dd") == expected_receipt(typed, offered)
-    expect figures(tab, ".figure")[..2] == [expected_proceeds(typed, offered), waiting]
+    expect amounts_in(tab, ".receipt:first-child dd") == expected_receipt(typed, offered)
+    expect cents(figure(tab, "Take it now")) == expected_proceeds(typed, offered)
+    expect cents(figure(tab, "Waiting is worth")) == waiting
     expect (headline == "Take it") == (expected_proceeds(typed, offered) >= waiting)
     if headline == "Decline" { expect headlines.all(lower => lower == "Decline") }
 
     if headline.strip_prefix("Counter at ") is some(asked) {
       expect offered < cents(asked) <= typed.price
       expect expected_proceeds(typed, cents(asked)) >= waiting >= typed.fallback
-      expect figures(tab, ".receipt:last-child dd") == expected_receipt(typed, cents(asked))
+      expect amounts_in(tab, ".receipt:last-child dd") == expected_receipt(typed, cents(asked))
       expect tab.value("Message") == "Thanks! Could you do {asked}?"
     } else {
       expect tab.count(css(".receipt")) == 1
@@ -155,9 +156,8 @@ fn expected_proceeds(typed: Typed, price: Int) -> Int {
 
 fn in_dollars(hundredths: Int) -> Text { "{hundredths / 100}.{(hundredths % 100).zero_pad(2)}" }
 
-// It leaves out what isn't money, such as a chance.
-fn figures(tab: BrowserTab, selector: Str) -> List<Int> {
-  tab.texts(css(selector)).filter(text => text.has('$')).map(text => cents(text))
+fn amounts_in(tab: BrowserTab, selector: Str) -> List<Int> {
+  tab.texts(css(selector)).map(text => cents(text))
 }
 
 fn cents(shown: Str) -> Int {

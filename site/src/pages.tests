@@ -18,7 +18,27 @@ pub fn headline(tab: BrowserTab) -> Text { tab.texts(css(".answer h2")).join("")
 
 pub fn reason(tab: BrowserTab) -> Text { tab.texts(css(".answer p")).join("") }
 
-pub fn waiting_and_lowest(tab: BrowserTab) -> List<Text> { tab.texts(css(".figure"))[1..3] }
+// All the figures under the ruler, each as in "Waiting is worth: $21.27".
+pub fn figures(tab: BrowserTab) -> List<Text> {
+  tab.texts(css("#advice dt, .figure")).chunks(2).map(pair => pair.join(": "))
+}
+
+pub fn figure(tab: BrowserTab, name: Str) -> Text {
+  tab.texts(css(".figure"))[place_of_figure(tab, name)]
+}
+
+pub fn note_under(tab: BrowserTab, name: Str) -> Text {
+  tab.texts(css(".note"))[place_of_figure(tab, name)]
+}
+
+fn place_of_figure(tab: BrowserTab, name: Str) -> Size {
+  tab.texts(css("#advice dt")).find_where(shown => shown == name)
+    else panic("there's no figure of that name")
+}
+
+pub fn waiting_and_lowest(tab: BrowserTab) -> List<Text> {
+  [figure(tab, "Waiting is worth"), figure(tab, "Lowest price today")]
+}
 
 // The amounts on each receipt, as in "$30.00 −$3.00 −$0.30 −$7.45 $19.25".
 pub fn receipts(tab: BrowserTab) -> List<Text> {

@@ -1,6 +1,7 @@
 import test_tabs { BrowserTab, css }
 import ../pages {
-  headline, headline_for, kept_on_receipts, open_page, reason, record, rounds_listed,
+  figure, headline, headline_for, kept_on_receipts, open_page, reason, record, rounds_listed,
+  waiting_and_lowest,
 }
 
 with test_tabs
@@ -19,7 +20,7 @@ test "a recorded counter outlasts a reload, and the next offer is advised from i
   expect headline_for(tab, "32") == "Counter at $35"
   expect kept_on_receipts(tab) == ["$21.05", "$23.75"]
   expect tab.value("Message").ends_with("let it go for $35. Would that work for you?")
-  expect tab.texts(css(".figure"))[1..3] == ["$21.27", "$32.24"]
+  expect waiting_and_lowest(tab) == ["$21.27", "$32.24"]
   expect tab.value("Earlier offers") == "28"
   expect tab.texts(css(".rail small")) == ["$32 offered"]
 }
@@ -100,7 +101,7 @@ test "she keeps her word, unless that leaves less than her fallback" {
   expect headline_for(tab, "30.50") == "Counter at $31"
   expect headline_for(tab, "31") == "Take it"
   expect reason(tab).ends_with("But it meets your asking price of $31, and you gave your word.")
-  expect tab.texts(css(".figure"))[2] == "$32.24"
+  expect figure(tab, "Lowest price today") == "$32.24"
   tab.type("Their offer", "32.24")
   expect reason(tab).ends_with("Say yes while they're keen.")
   tab.type("If it doesn't sell, I'd get", "25")
@@ -150,7 +151,7 @@ test "when a buyer walks away, only their first offer is filed, and the next sta
   expect rounds_listed(tab) == "" and tab.value("Their offer") == ""
   expect tab.value("Earlier offers") == "28, 30"
   expect tab.is_visible("Added $30 to your earlier offers.")
-  expect tab.texts(css(".figure"))[1] == "$33.21"
+  expect figure(tab, "Lowest price today") == "$33.21"
   expect headline_for(tab, "32") == "Counter at $40"
 }
 

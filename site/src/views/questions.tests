@@ -1,7 +1,7 @@
 import test_tabs { css, open_tab, wait }
 import ../calendar { Calendar }
 import ../helpers { date }
-import ../pages { headline, open_page }
+import ../pages { figure, headline, open_page }
 
 with test_tabs
 
@@ -100,9 +100,9 @@ test "a number that's pasted with no-break spaces around it is read" {
 
   expect tab.texts(css(".wrong")) == []
   expect headline(tab) == "Counter at $37"
-  expect tab.texts(css(".figure"))[1] == "$21.27"
+  expect figure(tab, "Waiting is worth") == "$21.27"
   tab.type("Earlier offers", "28,\u{a0}25")
-  expect tab.texts(css(".figure"))[2] == "$32.32"
+  expect figure(tab, "Lowest price today") == "$32.32"
 }
 
 test "a no-break space between two digits gets a complaint" {

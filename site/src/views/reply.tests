@@ -1,5 +1,5 @@
 import test_tabs { css }
-import ../pages { headline_for, open_page, record }
+import ../pages { figures, headline_for, open_page, record }
 
 with test_tabs
 
@@ -32,7 +32,7 @@ test "when a buyer walks away, the plan learns from their offer and waits for th
   tab.click("They walked away")
   expect tab.value("Earlier offers") == "28, 30"
   expect tab.value("Their offer") == "" and tab.is_focused("Their offer")
-  expect tab.texts(css(".figure")) == ["$22.14", "$33.21"]
+  expect figures(tab) == ["Waiting is worth: $22.14", "Lowest price today: $33.21"]
   expect tab.count(css(".message")) == 0
 }
 

@@ -1,5 +1,5 @@
 import test_tabs { BrowserTab, TabStorageArea, becomes_true, css, open_tab, wait }
-import ../pages { headline, open_page, record }
+import ../pages { figure, headline, open_page, record }
 
 with test_tabs
 
@@ -58,7 +58,7 @@ test "dragging the pin tries another offer, until the page is reloaded" {
   expect tab.texts(css(".real-offer")) == ["Their offer, $30"]
   expect tab.value("Their offer") == "30"
   expect headline(tab) == "Counter at $37"
-  expect tab.texts(css(".figure"))[0] == "$19.25"
+  expect figure(tab, "Take it now") == "$19.25"
   expect tab.value("Message") == reply and reply.contains("let it go for $37.")
 
   tab.press_in(ruler, "left")
@@ -72,7 +72,7 @@ test "the offer that's filed is the buyer's, and not one that she tried" {
   drag_to(tab, 40.0)
   tab.click("They walked away")
   expect tab.value("Earlier offers") == "28, 30"
-  expect tab.texts(css(".figure"))[1] == "$33.21"
+  expect figure(tab, "Lowest price today") == "$33.21"
   expect trial(tab) == ""
 }
 
@@ -173,7 +173,7 @@ test "a trial changes nothing else, and says what typing that offer would" {
     expect the_rest(tab) == before
 
     tab.type("Their offer", "{dollars}")
-    expect tried == line("${dollars}", tab.texts(css(".figure"))[0], headline(tab))
+    expect tried == line("${dollars}", figure(tab, "Take it now"), headline(tab))
     expect trial(tab) == ""
   }
 }

@@ -1,6 +1,6 @@
 import test_tabs { BrowserTab, css }
 import ../pages {
-  headline, headline_for, kept_on_receipts, open_page, reason, receipts, record, takings,
+  figure, headline, headline_for, kept_on_receipts, open_page, reason, receipts, record, takings,
   waiting_and_lowest,
 }
 
@@ -210,7 +210,7 @@ test "she doesn't stay at an asking price that leaves less than their offer" {
 
 test "a first offer that's worse than waiting is taken at the price under the limit" {
   tab = open_with_free_small_sales()
-  expect waiting_and_lowest(tab)[0] == "$13.53"
+  expect figure(tab, "Waiting is worth") == "$13.53"
   expect headline_for(tab, "16") == "Take it at $14.99"
   expect headline_for(tab, "17") == "Take it"
 }
@@ -228,7 +228,7 @@ test "a yes at the lower price is in the reply and a receipt, and all else goes 
   }
 
   expect tab.count(css(".tag.accept")) == 1 and tab.value("I countered at") == ""
-  expect tab.texts(css(".figure"))[0] == "$12.00" and tab.is_visible("Sold for $15")
+  expect figure(tab, "Take it now") == "$12.00" and tab.is_visible("Sold for $15")
   expect headline_for(tab, "14.99") == "Take it"
   tab.click("Sold for $14.99")
   expect kept_on_receipts(tab) == ["$13.99"]

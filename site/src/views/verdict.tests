@@ -1,7 +1,7 @@
 // The figures for the example coat, here and in the other page tests, were worked out from the
 // made-up sales by a separate calculation.
 import test_tabs { BrowserTab, css }
-import ../pages { open_page }
+import ../pages { figure, figures, open_page }
 
 with test_tabs
 
@@ -13,7 +13,12 @@ test "thirty dollars for a fifty-dollar coat gets a counter" {
     "Counter at $37",
     "Their offer leaves you $2.02 less than you can expect from waiting. Going by similar sales, 28% of buyers would come up to $37.",
   ]
-  expect tab.texts(css(".figure")) == ["$19.25", "$21.27", "$32.24", "82%"]
+  expect figures(tab) == [
+    "Take it now: $19.25",
+    "Waiting is worth: $21.27",
+    "Lowest price today: $32.24",
+    "Chance of better: 82%",
+  ]
 }
 
 test "the lowest price that's shown is accepted, and a cent less isn't" {
@@ -46,7 +51,12 @@ test "on the last day an offer only has to beat the fallback" {
     "Decline",
     "Their offer leaves you $20.75 less than you'd get if it didn't sell. Not even your full price would make up for that.",
   ]
-  expect tab.texts(css(".figure")) == ["$19.25", "$40.00", "None", "0%"]
+  expect figures(tab) == [
+    "Take it now: $19.25",
+    "Waiting is worth: $40.00",
+    "Lowest price today: None",
+    "Chance of better: 0%",
+  ]
 }
 
 test "no old advice is left showing while an answer is missing or wrong" {
@@ -55,14 +65,14 @@ test "no old advice is left showing while an answer is missing or wrong" {
   tab.type("Gone by", "2027-01-07")
   expect answer(tab)
     == ["Nearly there", "Fill in or correct “Listed price” and “Gone by” to get advice."]
-  expect tab.count(css(".figure")) == 0
+  expect figures(tab) == []
 }
 
 test "without an offer there's still a lowest price" {
   tab = open_page()
   tab.type("Their offer", each("", "0", "thirty"))
   expect answer(tab)[0] == "Got an offer?"
-  expect tab.texts(css(".figure")) == ["$21.27", "$32.24"]
+  expect figures(tab) == ["Waiting is worth: $21.27", "Lowest price today: $32.24"]
 }
 
 test "a better offer isn't promised, however busy the listing" {
@@ -72,5 +82,5 @@ test "a better offer isn't promised, however busy the listing" {
   tab.type("Days listed", "2")
   tab.paste("Earlier offers", " 30".repeat(9))
   tab.type("Their offer", "10")
-  expect tab.texts(css(".figure")).last() == "over 99%"
+  expect figure(tab, "Chance of better") == "over 99%"
 }

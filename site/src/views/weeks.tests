@@ -1,7 +1,7 @@
 import test_tabs { BrowserTab, css, open_tab, wait }
 import ../clothes
 import ../helpers { date, is_near }
-import ../pages { headline_for, open_page, reason, record, summary }
+import ../pages { headline_for, note_under, open_page, reason, record, summary }
 
 with test_tabs
 
@@ -141,7 +141,7 @@ test "a day next year isn't written as if it were today" {
   tab.type("Gone by", "2028-01-08")
   tab.type("Their offer", "8.61")
   expect summary(tab).contains("$8.61 becomes enough on Jan 8, 2028.")
-  expect tab.texts(css(".note")).last() == "a higher offer by Jan 8, 2028"
+  expect note_under(tab, "Chance of better") == "a higher offer by Jan 8, 2028"
 }
 
 test "the first and last days that she can choose each get a name of their own" {
@@ -150,7 +150,7 @@ test "the first and last days that she can choose each get a name of their own" 
   var names = Set<Text>()
   for ahead in [1, 2, 363, 364, 365, 366] {
     tab.type("Gone by", "{clothes.after(date("2027-01-08"), ahead)}")
-    name = tab.texts(css(".note"))[3].replace("a higher offer by ", "")
+    name = note_under(tab, "Chance of better").replace("a higher offer by ", "")
     expect not names.has(name)
     expect summary(tab).contains("becomes enough on {name}.")
     names.add(name)
