@@ -9,7 +9,7 @@ fn typed_coat() -> Answers {
     fee_rate: "10",
     flat_fee: ".30",
     postage: "7.45",
-    deadline: "2027-02-26",
+    deadline: "2027-02-28",
   }
 }
 
@@ -29,12 +29,12 @@ test "each answer goes to its place in the listing" {
 
 test "a week later it has been listed a week longer, and has a week less" {
   today = date("2027-01-15")
-  expect typed_coat().listing(today) == Listing { ..coat(), today, days_listed: 19, days_left: 42 }
+  expect typed_coat().listing(today) == Listing { ..coat(), today, days_listed: 19, days_left: 44 }
 }
 
 test "the deadline is from today to a year ahead" {
-  expect typed_coat().missing(date("2027-02-26")) == []
-  expect typed_coat().missing(date("2027-02-27")) == [:deadline]
+  expect typed_coat().missing(date("2027-02-28")) == []
+  expect typed_coat().missing(date("2027-03-01")) == [:deadline]
   expect Answers { ..typed_coat(), deadline: "2028-01-08" }.missing(date("2027-01-08")) == []
   far = Answers { ..typed_coat(), deadline: each("2028-01-10", "9999-12-31", "0002-01-01", "") }
   expect far.missing(date("2027-01-08")) == [:deadline]

@@ -1,8 +1,6 @@
 // How haggles and sales are saved, and shared between tabs.
 import test_tabs { BrowserTab, css }
-import ./pages {
-  change_unheard, headline, open_page, record, rounds_listed, sell_the_coat, takings,
-}
+import ./pages { change_unheard, headline, open_page, record, rounds_listed, sell_the_coat, takings }
 
 with test_tabs
 

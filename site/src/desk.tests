@@ -4,7 +4,7 @@
 import random
 import test_tabs { BrowserTab, css }
 import ./costs { Costs, SmallSale }
-import ./helpers { date }
+import ./helpers { date, plan_for }
 import ./listing { DaysLeft, Listing }
 import ./money { Usd }
 import ./pages { figure, headline_for, open_page }
@@ -71,7 +71,7 @@ fn try_offers(typed: Typed) -> List<Text> {
   tab.click(css(".title", text: "Middle"))
   enter_all(tab, typed)
 
-  plan = Plan.of(listing_of(typed), sales.similar_sales(typed.kind, typed.condition))
+  plan = plan_for(listing_of(typed))
   waiting = plan.today().waiting.units
   var headlines = List<Text>()
   for percent in [10, 40, 55, 70, 85, 100, 120] {

@@ -2,13 +2,15 @@ import time { Date }
 import ./costs { Costs, SmallSale }
 import ./listing { Listing, Price }
 import ./money { Amount }
+import ./plan { Plan }
 import ./rounds { Rounds }
+import ./sales
 
 pub fn date(text: Str) -> Date { Date.parse(text) else panic("that isn't a date") }
 
 pub fn is_near(a: F64, b: F64) -> Bool { (a - b).abs() < 1e-9 }
 
-// The coat from the brief.
+// The page's example coat on January 8, 2027. Its lowest price that day is $32.24.
 pub fn coat() -> Listing {
   Listing {
     kind: :coat,
@@ -18,7 +20,7 @@ pub fn coat() -> Listing {
     earlier_offers: [28],
     costs: Costs { fee_rate: 10, flat_fee: 0.30, postage: 7.45 },
     today: date("2027-01-08"),
-    days_left: 49,
+    days_left: 51,
     fallback: 0,
   }
 }
@@ -26,7 +28,11 @@ pub fn coat() -> Listing {
 // The same coat on a site that takes 20%, or `fee` on a price under $15.
 pub fn cheap_coat(fee: Amount = 2.95) -> Listing {
   costs = Costs { fee_rate: 20, small_sale: SmallSale { fee, under: 15 } }
-  Listing { ..coat(), price: 18, earlier_offers: [], costs, days_left: 51 }
+  Listing { ..coat(), price: 18, earlier_offers: [], costs }
+}
+
+pub fn plan_for(listing: Listing) -> Plan {
+  Plan.of(listing, sales.similar_sales(listing.kind, listing.condition))
 }
 
 // Each pair is an offer and her counter to it.

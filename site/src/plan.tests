@@ -1,11 +1,7 @@
 import ./clothes { Condition, Kind }
 import ./costs { Costs }
-import ./helpers { cheap_coat, coat, date, is_near }
+import ./helpers { cheap_coat, coat, date, is_near, plan_for }
 import ./sales { Bid }
-
-fn plan_for(listing: Listing) -> Plan {
-  Plan.of(listing, sales.similar_sales(listing.kind, listing.condition))
-}
 
 fn worth(listing: Listing) -> money.Usd { plan_for(listing).today().waiting }
 

@@ -1,6 +1,5 @@
-import ./helpers { date, rounds_of }
+import ./helpers { date, plan_for, rounds_of }
 import ./money { Usd }
-import ./sales
 
 test "a refusal apologizes just if the offer meets her listed price or last counter" {
   today = date("2027-01-08")
@@ -14,7 +13,7 @@ test "a refusal apologizes just if the offer meets her listed price or last coun
   }
 
   listing = answers.listing(today) else panic("there's no advice")
-  plan = Plan.of(listing, sales.similar_sales(:coat, :good))
+  plan = plan_for(listing)
   short_by = each(0, 1)
   for cents in 50..=6000 by 50 {
     offer: Price = Usd.units(cents - short_by)

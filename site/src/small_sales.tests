@@ -3,12 +3,11 @@
 import ./advice { Advice }
 import ./bargaining
 import ./costs { Costs, SmallSale }
-import ./helpers { coat, rounds_of }
+import ./helpers { coat, plan_for, rounds_of }
 import ./listing { Listing }
 import ./money { Percent, Usd }
 import ./plan { Plan }
 import ./rounds { Rounds }
-import ./sales
 
 // It's above the listed price and the small-sale limit of each listing here.
 const top = 3100
@@ -42,8 +41,7 @@ fn Model.plan(self) -> Plan {
   }
 
   (price, fallback) = (Usd.units(@listed), Usd.units(@fallback))
-  listed = Listing { ..coat(), price, earlier_offers: [], costs, fallback }
-  Plan.of(listed, sales.similar_sales(:coat, :good))
+  plan_for(Listing { ..coat(), price, earlier_offers: [], costs, fallback })
 }
 
 table rank(advice: Advice) -> Int {
