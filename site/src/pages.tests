@@ -58,6 +58,17 @@ pub fn summary(tab: BrowserTab) -> Text { tab.texts(css(".weeks .summary")).join
 
 pub fn takings(tab: BrowserTab) -> Text { tab.texts(css(".takings")).join("") }
 
+pub fn titles(tab: BrowserTab) -> List<Text> { tab.texts(css(".rail .title")) }
+
+pub fn small_sale_fields(tab: BrowserTab) -> List<Text> {
+  [tab.value("Small-sale fee"), tab.value("On prices under")]
+}
+
+pub fn add_item(tab: BrowserTab, name: Str) {
+  tab.click("Add item")
+  tab.type("Name", name)
+}
+
 pub fn headline_for(tab: BrowserTab, offer: Str) -> Text {
   tab.type("Their offer", offer)
   headline(tab)

@@ -1,5 +1,8 @@
 import test_tabs { BrowserTab, css }
-import ../pages { figure, headline, headline_for, kept_on_receipts, open_page, reason, record, rounds_listed, waiting_and_lowest }
+import ../pages {
+  figure, headline, headline_for, kept_on_receipts, open_page, reason, record, rounds_listed,
+  waiting_and_lowest,
+}
 
 with test_tabs
 

@@ -1,5 +1,8 @@
 import test_tabs { BrowserTab, css, open_tab, wait }
-import ../pages { headline, headline_for, kept_on_receipts, open_page, record, rounds_listed, sell_the_coat, takings }
+import ../pages {
+  headline, headline_for, kept_on_receipts, open_page, record, rounds_listed, sell_the_coat,
+  takings,
+}
 
 with test_tabs
 

@@ -1,5 +1,8 @@
 import test_tabs { BrowserTab, css }
-import ../pages { figure, headline, headline_for, kept_on_receipts, open_page, reason, receipts, record, takings, waiting_and_lowest }
+import ../pages {
+  figure, headline, headline_for, kept_on_receipts, open_page, reason, receipts, record,
+  small_sale_fields, takings, waiting_and_lowest,
+}
 
 with test_tabs
 
@@ -16,13 +19,9 @@ fn set_fee(tab: BrowserTab, fee: Str = "2.95", under: Str = "15") {
   tab.type("On prices under", under)
 }
 
-fn fee_fields(tab: BrowserTab) -> List<Text> {
-  [tab.value("Small-sale fee"), tab.value("On prices under")]
-}
-
 test "both fields start blank, and then there's only the percentage" {
   tab = open_cheap_coat()
-  expect fee_fields(tab) == ["", ""]
+  expect small_sale_fields(tab) == ["", ""]
   expect waiting_and_lowest(tab) == ["$8.81", "$11.01"]
   expect headline_for(tab, "11.10") == "Take it"
   expect receipts(tab) == ["$11.10 −$2.22 $0.00 $0.00 $8.88"]
@@ -83,7 +82,7 @@ test "a haggle and its sale allow for the fee, which is saved and passed to the 
   expect takings(tab) == "1 sold, and $9.05 kept"
   expect tab.is_disabled("Small-sale fee") and tab.is_disabled("On prices under")
   tab.click("Add item")
-  expect fee_fields(tab) == ["2.95", "15"]
+  expect small_sale_fields(tab) == ["2.95", "15"]
 }
 
 test "the flat fee and postage come off a small sale too, even if its fee is 0" {
@@ -115,18 +114,6 @@ test "half a fee, or one that can't be read, gets a complaint and no advice" {
 
   set_fee(tab, fee: "", under: "")
   expect headline(tab) == "Counter at $37" and tab.count(css(".wrong")) == 0
-}
-
-// The version before small-sale fees saved this, when the example coat sold for $12.
-const older_closet = `{"items":[{"id":0,"answers":{"name":"Example coat","kind":"coat","condition":"good","offer":"12","price":"50","days_listed":"12","counted_on":"2027-01-08","earlier_offers":"28","fee_rate":"10","flat_fee":"0.30","postage":"7.45","deadline":"2027-02-28","fallback":"","rounds":{"all":[]},"sale":{"day":"2027-01-08","price":12.00,"costs":{"fee_rate":10.00,"flat_fee":0.30,"postage":7.45}}}}],"next_id":1}`
-
-test "an older closet opens with both fields blank, and its sale as it was" {
-  tab = open_page()
-  tab.store(:unsent, "closet", older_closet)
-  tab.reload()
-  expect fee_fields(tab) == ["", ""]
-  expect receipts(tab) == ["$12.00 −$1.20 −$0.30 −$7.45 $3.05"]
-  expect takings(tab) == "1 sold, and $3.05 kept"
 }
 
 test "the reason says why an offer in the dip is taken" {

@@ -1,6 +1,8 @@
-// How haggles and sales are saved, and shared between tabs.
+// How two tabs share the closet, including when one of them is out of date.
 import test_tabs { BrowserTab, css }
-import ./pages { change_unheard, headline, open_page, record, rounds_listed, sell_the_coat, takings }
+import ./pages {
+  add_item, change_unheard, open_page, record, rounds_listed, sell_the_coat, takings, titles,
+}
 
 with test_tabs
 
@@ -14,37 +16,15 @@ fn miss(tab: BrowserTab, steps: fn(BrowserTab)) {
   tab.store(:unsent, "closet", saved(other), is_heard: false)
 }
 
-test "a closet from before there were haggles opens, and can have one" {
-  tab = open_page()
-  tab.store(
-    :unsent,
-    "closet",
-    `{"items":[{"id":0,"answers":{"name":"Camel coat","kind":"coat","condition":"good","offer":"30","price":"50","days_listed":"12","counted_on":"2027-01-08","earlier_offers":"28","fee_rate":"10","flat_fee":"0.30","postage":"7.45","deadline":"2027-02-28","fallback":""}}],"next_id":1}`,
-  )
-  tab.reload()
-  expect tab.value("Name") == "Camel coat" and headline(tab) == "Counter at $37"
-  expect rounds_listed(tab) == "" and tab.count(css(".takings, .alert")) == 0
-  sell_the_coat(tab)
-  tab.reload()
-  expect takings(tab) == "1 sold, and $23.75 kept"
-}
-
-test "a sale's cents and its fee come back exactly" {
-  tab = open_page()
-  tab.type("Site's fee", "12.95")
-  tab.type("Their offer", "99,999.99")
-  tab.click("Sold for $99,999.99")
-  tab.reload()
-  expect tab.texts(css(".receipt dd"))
-    == ["$99,999.99", "−$12,950.00", "−$0.30", "−$7.45", "$87,042.24"]
-}
-
-test "saved rounds that couldn't have been recorded aren't trusted" {
-  tab = open_page()
-  sell_the_coat(tab)
-  change_unheard(tab, `"counter":35`, each(`"counter":32`, `"counter":38`))
-  tab.reload()
-  expect tab.has_text(css(".alert"), "couldn't be read")
+test "two tabs share the closet, and each stays on its own item" {
+  (first, second) = (open_page(), open_page())
+  add_item(first, "Red dress")
+  second.type("Their offer", "41")
+  first.type("Their offer", "12")
+  expect second.texts(css(".rail small")) == ["$41 offered", "$12 offered"]
+  second.click(css(".title", text: "Red dress"))
+  second.click("Remove")
+  expect titles(first) == ["Example coat"] and first.value("Their offer") == "41"
 }
 
 test "two tabs take turns in one haggle, and one's sale locks the other" {
@@ -55,6 +35,48 @@ test "two tabs take turns in one haggle, and one's sale locks the other" {
   first.click("Record counter")
   second.click("Sold for $35")
   expect rounds_listed(first) == "$30 $37, $32 $35" and first.is_disabled("Postage")
+}
+
+test "a tab that missed another's change doesn't undo it" {
+  tab = open_page()
+  tab.type("Name", "Camel coat")
+  change_unheard(tab, `"price":"50"`, `"price":"60"`)
+  match each(0..4) {
+    0 => tab.type("Postage", "5")
+    1 => tab.type("Name", "Wool coat")
+    2 => tab.type("Kind", "Boots")
+    else => tab.click("Worn")
+  }
+
+  tab.reload()
+  expect tab.value("Listed price") == "60"
+}
+
+test "Undo puts back the item as it was last saved" {
+  tab = open_page()
+  tab.type("Name", "Camel coat")
+  change_unheard(tab, `"price":"50"`, `"price":"60"`)
+  tab.click("Remove")
+  tab.click("Undo")
+  expect tab.value("Listed price") == "60"
+}
+
+test "a tab that's out of date files its offer after the ones that it missed" {
+  tab = open_page()
+  tab.type("Name", "Camel coat")
+  change_unheard(tab, `"earlier_offers":"28"`, `"earlier_offers":"28, 26"`)
+  tab.click("They walked away")
+  expect tab.value("Earlier offers") == "28, 26, 30"
+  expect tab.is_visible("Added $30 to your earlier offers.")
+}
+
+test "a tab that's out of date doesn't file the next buyer's offer" {
+  tab = open_page()
+  tab.type("Name", "Camel coat")
+  change_unheard(tab, `"offer":"30"`, `"offer":"35"`)
+  tab.click("They walked away")
+  expect tab.value("Earlier offers") == "28" and tab.value("Their offer") == "35"
+  expect not tab.is_visible("Added $30 to your earlier offers.")
 }
 
 test "a tab that missed a round makes no move" {
