@@ -1,5 +1,5 @@
 import test_tabs { BrowserTab, css }
-import ../pages { headline_for, open_page, waiting_and_lowest }
+import ../pages { headline_for, open_page, record, waiting_and_lowest }
 
 with test_tabs
 
@@ -20,6 +20,16 @@ test "a joke offer stays in the list, and counts for nothing" {
   expect tab.has_text(css(".evidence"), "It has had 1 earlier offer in 12 days")
   expect note(tab)
     == "1 offer is left out, for being under a quarter of your listed price. If it was serious, your price may be too high."
+}
+
+test "a buyer who opened with a joke counts for nothing, however far they came up" {
+  tab = open_page()
+  tab.type("Their offer", "10")
+  record(tab, "40")
+  expect headline_for(tab, "30") == "Counter at $33"
+  tab.click("They walked away")
+  expect tab.value("Earlier offers") == "28, 10" and note(tab).starts_with("1 offer is left out")
+  expect waiting_and_lowest(tab) == ["$21.27", "$32.24"]
 }
 
 test "an offer of just a quarter of the listed price counts" {

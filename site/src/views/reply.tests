@@ -1,5 +1,5 @@
 import test_tabs { css }
-import ../pages { figures, headline_for, open_page, record }
+import ../pages { figures, headline_for, open_page, reason, record }
 
 with test_tabs
 
@@ -53,6 +53,19 @@ test "declining her own price gets an apology, and doesn't call it low or invite
     expect not message.contains("low") and not message.contains("another")
     expect message.contains("sorry") and message.ends_with("can't sell it for ${price} after all.")
   }
+}
+
+test "if her asking price would lose money, only an offer that meets it gets an apology" {
+  tab = open_page()
+  tab.type("Their offer", "5")
+  record(tab, "8")
+  why = "Even your asking price of $8 would leave you less than giving it away."
+  expect headline_for(tab, "6") == "Decline" and reason(tab).ends_with(why)
+  expect tab.value("Message").ends_with("you're very welcome to make another offer.")
+  expect headline_for(tab, "8") == "Decline" and reason(tab).ends_with(why)
+  expect tab.value("Message")
+    .ends_with("sorry, but it turns out that I can't sell it for $8 after all.")
+  expect tab.texts(css(".ruler span")) == ["Decline under $8.61", "Take $8.61 or more"]
 }
 
 type RefusingCopier {}

@@ -1,7 +1,7 @@
 import test_tabs { BrowserTab, css, open_tab, wait }
 import ../pages {
   headline, headline_for, kept_on_receipts, open_page, record, rounds_listed, sell_the_coat,
-  takings,
+  takings, waiting_and_lowest,
 }
 
 with test_tabs
@@ -57,6 +57,16 @@ test "she can sell at the offer in hand whatever the advice, or else at her aski
     tab.type("Their offer", offer)
     expect endings(tab) == ["They walked away"]
   }
+}
+
+test "cutting the listed price in a haggle offers a sale at that price, even below their bid" {
+  tab = open_page()
+  record(tab, "37")
+  tab.type("Listed price", "25")
+  expect headline(tab) == "Waiting for an answer to $25"
+  expect tab.texts(css(".rounds li")) == ["They offered $30, and you asked $37."]
+  tab.click("Sold for $25")
+  expect kept_on_receipts(tab) == ["$14.75"]
 }
 
 test "Back on sale brings back the offer and the rounds as they were" {
@@ -177,4 +187,21 @@ test "a first offer can be sold after the deadline, but gets no advice or counte
   expect endings(tab) == ["Sold for $30"]
   tab.click("Sold for $30")
   expect takings(tab) == "1 sold, and $19.25 kept"
+}
+
+test "a buyer who walks away after the deadline still has their first offer filed" {
+  tab = open_on_the_morning_after(true)
+  tab.click("They walked away")
+  expect tab.value("Earlier offers") == "28, 30"
+  expect tab.value("Their offer") == "" and rounds_listed(tab) == ""
+  tab.type("Gone by", "2027-02-28")
+  expect waiting_and_lowest(tab) == ["$21.88", "$32.92"]
+}
+
+test "taking back the only round after the deadline leaves just Sold for" {
+  tab = open_on_the_morning_after(true)
+  tab.click("Take back")
+  expect tab.value("Their offer") == "30" and rounds_listed(tab) == ""
+  expect tab.value("Earlier offers") == "28" and headline(tab) == "Nearly there"
+  expect tab.texts(css(".haggle button")) == ["Sold for $30"]
 }

@@ -1,7 +1,7 @@
 import test_tabs { BrowserTab, css }
 import ../pages {
   figure, headline, headline_for, kept_on_receipts, open_page, reason, receipts, record,
-  small_sale_fields, takings, waiting_and_lowest,
+  rounds_listed, small_sale_fields, takings, waiting_and_lowest,
 }
 
 with test_tabs
@@ -218,6 +218,15 @@ test "a yes at the lower price is in the reply and a receipt, and all else goes 
   expect kept_on_receipts(tab) == ["$13.99"]
 }
 
+test "a phone shows a yes at the lower price as a yes, and she can still sell at the offer" {
+  tab = open_on_the_last_day("16")
+  tab.type("Their offer", "15")
+  tab.resize(390, 800)
+  expect tab.texts(css(".advice-link.accept")) == ["Take it at $14.99"]
+  tab.click("Sold for $15")
+  expect kept_on_receipts(tab) == ["$12.00"] and takings(tab) == "1 sold, and $12.00 kept"
+}
+
 test "the ruler and the chart of the next offer count a yes at the lower price as a yes" {
   tab = open_on_the_last_day("16")
   expect tab.texts(css(".ruler span")).last() == "Take $13.50 or more"
@@ -243,6 +252,18 @@ test "coming down from a poor asking price is explained, and isn't worded as sta
   tab.click("Record counter")
   expect headline_for(tab, "13") == "Counter at $14.99"
   expect tab.value("Message").contains("I'm staying at $14.99.")
+}
+
+test "a poor asking price is still the one that she waits on, can record and sells at" {
+  tab = open_with_free_small_sales()
+  tab.type("Their offer", "13")
+  record(tab, "16")
+  expect headline(tab) == "Waiting for an answer to $16" and tab.is_visible("Sold for $16")
+  expect headline_for(tab, "13") == "Counter at $14.99"
+  record(tab, "16")
+  expect rounds_listed(tab) == "$13 $16, $13 $16"
+  tab.click("Sold for $16")
+  expect kept_on_receipts(tab) == ["$12.80"]
 }
 
 test "her word on a poor asking price holds from the price under the limit" {

@@ -56,6 +56,22 @@ test "it says when an offer is already enough, or never will be" {
   expect summary(tab).contains("$8.60 wouldn't be enough even on the last day.")
 }
 
+test "it says when no price is worth taking, and when there's no day left to wait" {
+  tab = open_page()
+  expect tab.count(css(".ruler")) == 1
+  tab.type("If it doesn't sell, I'd get", "40")
+  expect summary(tab)
+    == "No price up to the listed one is worth taking. $30 wouldn't be enough even on the last day."
+  expect tab.count(css(".ruler")) == 0
+
+  tab.type("If it doesn't sell, I'd get", "")
+  tab.click("Today")
+  expect summary(tab)
+    == "Today is your last day, so there's nothing to wait for. $30 is already enough."
+  expect tab.texts(css(".evidence li p")).last()
+    == "At the deadline it's worth $0.00. That's today, so waiting adds nothing."
+}
+
 test "it says that she gave her word, if that's why an offer is taken" {
   tab = open_page()
   record(tab, "31")
