@@ -12,14 +12,16 @@ pub fn Answers.standing(self) -> Standing { Standing { offer: @offered(), rounds
 
 fn Answers.make(edit self, move: Move, today: Date) {
   match move {
-    :record_counter(counter) => {
-      (some(offer), some(listing)) = (@offered(), @listing(today)) else return
-      if @rounds.record(offer, counter, listing.price) { @offer = "" }
-    }
-    :take_back => if @rounds.take_back() is some(last) { @offer = money.plain(last.offer) }
+    :record_counter(counter) => @record_counter(counter, today)
+    :take_back => @take_back()
     :walk_away => self = @with_offer_filed()
-    :sell(price) => if @sale_in_hand(today) is some(sale) and sale.price == price { @sale = sale }
+    :sell(price) => @sell(price, today)
   }
+}
+
+fn Answers.record_counter(edit self, counter: Amount, today: Date) {
+  (some(offer), some(listing)) = (@offered(), @listing(today)) else return
+  if @rounds.record(offer, counter, listing.price) { @offer = "" }
 }
 
 // A counter is recorded just when there's advice, and it's above the offer and no higher than the
@@ -43,7 +45,14 @@ pub proof fn recording_adds_just_that_round(answers: Answers, counter: Amount, t
 pub fn Answers.awaiting(self) -> Price? {
   last = try @rounds.all.last()
   if @offered() is not none { return none }
-  @rounds.asking_price(read_price(@price) else last.counter)
+
+  // The rail shows this even while the listed price can't be read, and so can't lower her counter.
+  listed = read_price(@price) else return last.counter
+  @rounds.asking_price(listed)
+}
+
+fn Answers.take_back(edit self) {
+  if @rounds.take_back() is some(last) { @offer = money.plain(last.offer) }
 }
 
 // Taking back removes just the last round, and its offer is the one in hand again.
@@ -92,16 +101,29 @@ pub proof fn filing_adds_just_that_offer(answers: Answers, offer: Price, listing
   prove read_offers(filed.earlier_offers) == some(listing.earlier_offers + [offer])
 }
 
-// The sale that she could make today. It needs all that the advice does, except that a yes can come
-// after the deadline.
+// `price` is the one on the button that she pressed, which another tab may have changed since.
+fn Answers.sell(edit self, price: Price, today: Date) {
+  if @sale_in_hand(today) is some(sale) and sale.price == price { @sale = sale }
+}
+
+// The sale that she could make today.
 pub fn Answers.sale_in_hand(self, today: Date) -> Sold? {
-  is_late = Date.parse(@deadline) is some(deadline) and deadline < today
-  for question in Question.all {
-    is_let_off = question == :offer or (question == :deadline and is_late)
-    if not is_let_off and not @is_valid(question, today) { return none }
+  price = try @selling_price(try read_price(@price))
+  if not @can_sell(today) { return none }
+  Sold { day: today, price, costs: try @read_costs() }
+}
+
+// A sale needs all that the advice does, except that a yes can come after the deadline.
+fn Answers.can_sell(self, today: Date) -> Bool {
+  claim result == every question: Question {
+    question == :offer or @is_valid(question, today) or (question == :deadline and @is_late(today))
   }
 
-  Sold { day: today, price: try @selling_price(try read_price(@price)), costs: try @read_costs() }
+  @missing(today).all(question => question == :deadline and @is_late(today))
+}
+
+fn Answers.is_late(self, today: Date) -> Bool {
+  Date.parse(@deadline) is some(deadline) and deadline < today
 }
 
 // It's the offer in hand, or her asking price if that field is empty and there's a round.
@@ -135,6 +157,11 @@ pub proof fn selling_adds_just_the_sale(answers: Answers, price: Price, today: D
   }
 
   claim if after.sale is some(sale) { after.changed(:put_back_on_sale(sale), later) == answers }
+
+  prove may_sell == answers.can_sell(today)
+  prove if may_sell {
+    answers.read_costs() is some(costs) and answers.describe_costs(costs, today)
+  }
 }
 
 pub spec fn Answers.is_in_hand(self, price: Price, listed: Price) -> Bool {
