@@ -1,4 +1,4 @@
-// A message for the buyer. It's given nothing but the offer and the advice, so it can't let slip
+// A message for the buyer. It's given nothing but the offer and her response, so it can't let slip
 // her deadline.
 import json { Json }
 import ./advice { Advice }
@@ -12,30 +12,38 @@ pub table Tone | label: Str {
 
 pub Tone is Json
 
-pub fn reply(advice: Advice, offer: Amount, tone: Tone) -> Text {
-  // It ends on her price if she names one, and otherwise on the buyer's.
-  claim ends_on(result, spoken(advice.price(offer)))
+// What she tells the buyer. `stay_at` is a counter in which she doesn't come down from her asking
+// price, and `back_out` declines an offer that meets it.
+pub type Response =
+  | accept
+  | accept_at(Amount)
+  | counter(Amount)
+  | stay_at(Amount)
+  | decline
+  | back_out
 
-  match advice {
-    :accept => acceptance(spoken(offer), tone)
-    :accept_at(price) => acceptance_for_less(spoken(offer), spoken(price), tone)
-    :counter(price) => counteroffer(spoken(offer), spoken(price), tone)
-    :decline => refusal(spoken(offer), tone)
+// The advice that it follows.
+pub fn Response.advice(self) -> Advice {
+  match self {
+    :accept => :accept
+    :accept_at(price) => :accept_at(price)
+    :counter(price) | :stay_at(price) => :counter(price)
+    :decline | :back_out => :decline
   }
 }
 
-// This takes a counter's place when she isn't coming down.
-pub fn staying(offer: Amount, price: Amount, tone: Tone) -> Text {
-  claim ends_on(result, spoken(price))
+pub fn reply(response: Response, offer: Amount, tone: Tone) -> Text {
+  // It ends on her price if she names one, and otherwise on the buyer's.
+  claim ends_on(result, spoken(response.advice().price(offer)))
 
-  repetition(spoken(offer), spoken(price), tone)
-}
-
-// This takes a refusal's place when the buyer has met her own price.
-pub fn apologizing(offer: Amount, tone: Tone) -> Text {
-  claim ends_on(result, spoken(offer))
-
-  apology(spoken(offer), tone)
+  match response {
+    :accept => acceptance(spoken(offer), tone)
+    :accept_at(price) => acceptance_for_less(spoken(offer), spoken(price), tone)
+    :counter(price) => counteroffer(spoken(offer), spoken(price), tone)
+    :stay_at(price) => repetition(spoken(offer), spoken(price), tone)
+    :decline => refusal(spoken(offer), tone)
+    :back_out => apology(spoken(offer), tone)
+  }
 }
 
 // The message has that price, and no digit after it.

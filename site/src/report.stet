@@ -8,17 +8,14 @@ import ./listing { Listing, Price }
 import ./money { Amount, FeeRate, spoken }
 import ./plan { Plan }
 import ./receipt { Receipt }
-import ./replies { Tone }
+import ./replies { Response, Tone }
+import ./rounds { Rounds }
 import ./typed
 import ./wording
 
 pub type Report {
   pub readonly offer: Price,
-  pub readonly advice: Advice,
-  // Whether it's a counter in which she doesn't come down from her asking price.
-  pub readonly is_staying: Bool,
-  // Whether she's declining an offer that meets her asking price.
-  pub readonly is_backing_out: Bool,
+  pub readonly response: Response,
   pub readonly headline: Text,
   pub readonly reason: Text,
   pub readonly receipts: List<Receipt>,
@@ -31,33 +28,33 @@ pub fn Report.of(answers: Answers, today: Date, plan: Plan) -> Report? {
   claim (result is none) == (answers.offered() is none)
   claim if result is some(report) {
     answers.offered() == some(report.offer)
-      and report.advice == bargaining.advise(plan, answers.rounds, report.offer)
+      and report.advice() == bargaining.advise(plan, answers.rounds, report.offer)
   }
 
   claim if result is some(report) {
-    report.is_staying
+    (report.response is :stay_at(_))
       == (answers.rounds.all.last() is some(last)
-        and report.advice == :counter(min(last.counter, plan.listing.price)))
+        and report.advice() == :counter(min(last.counter, plan.listing.price)))
   }
 
   claim if result is some(report) {
-    report.is_backing_out
-      == (report.advice is :decline
+    (report.response is :back_out)
+      == (report.advice() is :decline
         and (report.offer >= plan.listing.price
           or (answers.rounds.all.last() is some(last) and report.offer >= last.counter)))
   }
 
   // The headline says what the advice is, and the receipts are for the offer and any price of hers.
-  claim if result is some(report) { wording.says(report.headline, report.advice) }
+  claim if result is some(report) { wording.says(report.headline, report.advice()) }
   claim if result is some(report) {
-    report.receipts.size == (if report.advice is :counter(_) | :accept_at(_) { 2 } else { 1 })
+    report.receipts.size == (if report.advice() is :counter(_) | :accept_at(_) { 2 } else { 1 })
       and report.receipts[0].title == "Their offer"
       and report.receipts[0].itemizes(plan.listing.costs, report.offer)
-      and (if report.advice is :accept_at(price) {
+      and (if report.advice() is :accept_at(price) {
         report.receipts[1].title == "Your yes"
           and report.receipts[1].itemizes(plan.listing.costs, price)
       })
-      and if report.advice is :counter(price) {
+      and if report.advice() is :counter(price) {
         report.receipts[1].title == "Your counter"
           and report.receipts[1].itemizes(plan.listing.costs, price)
       }
@@ -65,7 +62,6 @@ pub fn Report.of(answers: Answers, today: Date, plan: Plan) -> Report? {
 
   offer = try answers.offered()
   advice = bargaining.advise(plan, answers.rounds, offer)
-  asking = answers.rounds.asking_price(plan.listing.price)
   var receipts: List<Receipt> = [Receipt.of("Their offer", plan.listing.costs, offer)]
   match advice {
     :accept_at(price) => receipts.push(Receipt.of("Your yes", plan.listing.costs, price))
@@ -75,22 +71,32 @@ pub fn Report.of(answers: Answers, today: Date, plan: Plan) -> Report? {
 
   Report {
     offer,
-    advice,
-    is_staying: not answers.rounds.all.is_empty() and advice == :counter(asking),
-    is_backing_out: advice is :decline and offer >= asking,
+    response: response_to(offer, advice, answers.rounds, plan.listing.price),
     headline: wording.headline(advice),
     reason: wording.reason(plan, answers.rounds, offer),
     receipts,
   }
 }
 
+fn response_to(offer: Price, advice: Advice, rounds: Rounds, listed: Price) -> Response {
+  asking = rounds.asking_price(listed)
+  match advice {
+    :accept => :accept
+    :accept_at(price) => :accept_at(price)
+    :counter(price) if price == asking and not rounds.all.is_empty() => :stay_at(price)
+    :counter(price) => :counter(price)
+    :decline if offer >= asking => :back_out
+    :decline => :decline
+  }
+}
+
+pub fn Report.advice(self) -> Advice { @response.advice() }
+
 pub fn Report.reply(self, tone: Tone) -> Text {
   // It ends on her price if she names one, and otherwise on the one that the buyer offered.
-  claim replies.ends_on(result, spoken(@advice.price(@offer)))
+  claim replies.ends_on(result, spoken(@advice().price(@offer)))
 
-  if @is_staying and @advice is :counter(price) { return replies.staying(@offer, price, tone) }
-  if @is_backing_out and @advice is :decline { return replies.apologizing(@offer, tone) }
-  replies.reply(@advice, @offer, tone)
+  replies.reply(@response, @offer, tone)
 }
 
 // Proceeds are exact to the cent, after the fees and postage that she typed.
@@ -101,7 +107,7 @@ pub proof fn receipts_have_her_costs(answers: Answers, today: Date, plan: Plan, 
   claim every receipt in report.receipts { has_her_costs(receipt, answers) }
 
   itemized_with_her_costs(answers, plan.listing, report.receipts[0], report.offer)
-  if report.advice is :counter(price) | :accept_at(price) {
+  if report.advice() is :counter(price) | :accept_at(price) {
     itemized_with_her_costs(answers, plan.listing, report.receipts[1], price)
   }
 }
@@ -155,8 +161,8 @@ pub proof fn a_counter_is_between_her_prices(
   require Report.of(answers, today, plan) == some(report)
   claim report.headline == "Take it"
     or report.headline == "Decline"
-    or report.advice is :counter(_) | :accept_at(_)
-  claim if report.advice is :counter(price) {
+    or report.advice() is :counter(_) | :accept_at(_)
+  claim if report.advice() is :counter(price) {
     typed.amount(answers.offer) is some(offer)
       and typed.amount(answers.price) is some(listed)
       and offer < price <= listed
@@ -178,7 +184,7 @@ pub proof fn a_lower_price_leaves_her_more(
 ) {
   require answers.listing(today) == some(plan.listing)
   require Report.of(answers, today, plan) == some(report)
-  claim if report.advice is :accept_at(price) {
+  claim if report.advice() is :accept_at(price) {
     typed.amount(answers.small_sale_under) is some(under)
       and price.units + 1 == under.units <= report.offer.units
       and report.headline == "Take it at " + spoken(price)
@@ -200,7 +206,7 @@ pub proof fn she_never_refuses_good_money(
   require Report.of(answers, today, plan) == some(report)
 
   spec kept = report.receipts[0].lines[4].amount
-  claim if report.advice is :counter(_) { report.receipts[1].lines[4].amount >= kept }
+  claim if report.advice() is :counter(_) { report.receipts[1].lines[4].amount >= kept }
   claim means(answers.fallback, plan.listing.fallback)
   claim if typed.amount(answers.price) is some(listed)
       and report.offer >= listed

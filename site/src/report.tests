@@ -22,7 +22,7 @@ test "a refusal apologizes just if the offer meets her listed price or last coun
     is_her_price = offer >= listed or (counters.last() is some(last) and offer >= last)
     for tone in Tone.all {
       reply = report.reply(tone)
-      expect reply.contains("sorry") == (report.advice is :decline and is_her_price)
+      expect reply.contains("sorry") == (report.advice() is :decline and is_her_price)
       if is_her_price {
         expect not reply.contains("low") and not reply.contains("another")
       }

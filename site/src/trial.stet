@@ -40,7 +40,7 @@ pub proof fn a_trial_is_what_typing_would_give(
   claim if Report.of(retyped, today, plan) returns some(report)
       and Trial.of(plan, answers.rounds, price) returns trial {
     trial.price == report.offer
-      and trial.advice == report.advice
+      and trial.advice == report.advice()
       and trial.headline == report.headline
       and trial.proceeds == report.receipts[0].lines[4].amount
   }

@@ -10,7 +10,7 @@ pub view CounterForm(report: Report, listed: Price) {
   var own_text: Text? = none
   var was_refused = false
 
-  live advised = if report.advice is :counter(price) { money.plain(price) } else { "" }
+  live advised = if report.advice() is :counter(price) { money.plain(price) } else { "" }
   live text = @own_text else @advised
   live complaint = if @was_refused { complaint_about(@text, report.offer, listed) } else { none }
 

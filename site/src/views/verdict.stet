@@ -12,7 +12,7 @@ import ./ruler { Ruler }
 
 pub view Verdict() {
   <section id="advice" class="panel" aria-label="The advice">
-    <div class="tag {chart.color_class(desk.report?.advice)}">
+    <div class="tag {chart.color_class(desk.report?.advice())}">
       <div class="offer">
         <MoneyField
           question={:offer}
@@ -33,7 +33,7 @@ pub view AdviceLink() {
   if desk.current_plan is none { return }
 
   <button
-    class="advice-link {chart.color_class(desk.report?.advice)}"
+    class="advice-link {chart.color_class(desk.report?.advice())}"
     on.click={Window.scroll_to("advice")}
   >
     {desk.report?.headline else desk.item.awaiting().map(wording.awaiting) else "Enter an offer"}
