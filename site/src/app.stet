@@ -61,7 +61,7 @@ view OpenItem() {
     </div>
     <div class="asking"><Questions/><AdviceLink/></div>
     if desk.current_plan is some(plan) {
-      <Weeks plan={plan} rounds={desk.item.rounds} offer={desk.offer}/>
+      <Weeks plan={plan} report={desk.report}/>
       <div class="working"><Evidence plan={plan} similar={desk.similar}/></div>
     }
   </div>

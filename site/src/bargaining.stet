@@ -62,13 +62,17 @@ pub fn advise(plan: Plan, rounds: Rounds, offer: Amount) -> Advice {
   :counter(position.rounded_up(max(matched, lowest), asking))
 }
 
-// The offer is taken, though it wouldn't be from a new buyer.
-pub fn is_taken_on_her_word(plan: Plan, rounds: Rounds, offer: Amount) -> Bool {
+// The offer got a yes, though it wouldn't from a new buyer.
+pub fn is_taken_on_her_word(plan: Plan, offer: Amount, advice: Advice) -> Bool {
   // Any other offer is taken just if today is the first day on which it's enough.
-  claim advise(plan, rounds, offer).is_yes()
-    == (result or (plan.first_day_for(offer) is some(first) and first.days_ahead == 0))
+  claim every rounds: Rounds {
+    if advice == advise(plan, rounds, offer) {
+      advice.is_yes()
+        == (result or (plan.first_day_for(offer) is some(first) and first.days_ahead == 0))
+    }
+  }
 
-  advise(plan, rounds, offer).is_yes() and not plan.advise(offer).is_yes()
+  advice.is_yes() and not plan.is_enough_today(offer)
 }
 
 fn leaves_her_fallback(plan: Plan, price: Amount) -> Bool {

@@ -114,6 +114,13 @@ pub fn Plan.position(self) -> Position {
 // Offers below this are declined.
 pub fn Plan.lowest_to_counter(self) -> Amount? { @haggling.lowest_opening(try @today().lowest) }
 
+// Whether she'd accept this much from a new buyer.
+pub fn Plan.is_enough_today(self, offer: Amount) -> Bool {
+  claim result == @advise(offer).is_yes()
+
+  @listing.costs.can_leave(@today().waiting, offer)
+}
+
 // The first day on which she'd accept this much.
 pub fn Plan.first_day_for(self, offer: Amount) -> Day? {
   claim if result is some(first) { @days.has(first) }

@@ -73,7 +73,7 @@ pub fn Report.of(answers: Answers, today: Date, plan: Plan) -> Report? {
     offer,
     response: response_to(offer, advice, answers.rounds, plan.listing.price),
     headline: wording.headline(advice),
-    reason: wording.reason(plan, answers.rounds, offer),
+    reason: wording.reason(plan, answers.rounds, offer, advice),
     receipts,
   }
 }

@@ -27,7 +27,8 @@ pub spec fn says(text: [u8], advice: Advice) -> Bool {
 
 pub fn awaiting(price: Amount) -> Text { "Waiting for an answer to {spoken(price)}" }
 
-pub fn reason(plan: Plan, rounds: Rounds, offer: Amount) -> Text {
+// Why the offer got that advice.
+pub fn reason(plan: Plan, rounds: Rounds, offer: Amount, advice: Advice) -> Text {
   margin = plan.listing.costs.proceeds(offer) - plan.today().waiting
   comparison = if margin == 0 {
     "Their offer leaves you just as much as {alternative(plan)}."
@@ -36,8 +37,8 @@ pub fn reason(plan: Plan, rounds: Rounds, offer: Amount) -> Text {
   }
 
   step = match rounds.best_offer() {
-    some(best) => later_step(plan, rounds, best, offer)
-    none => next_step(plan, offer)
+    some(best) => about_a_later_offer(plan, rounds, best, offer, advice)
+    none => about_a_first_offer(plan, offer, advice)
   }
 
   "{comparison} {step}"
@@ -67,8 +68,8 @@ fn about_taking_less(plan: Plan, offer: Amount, price: Amount) -> Text {
   "{about_the_dip(plan, offer, price)} Buyers gladly pay less. Enter {spoken(price)} as their offer before you press “Sold for”."
 }
 
-fn next_step(plan: Plan, offer: Amount) -> Text {
-  match (plan.advise(offer), plan.today().lowest) {
+fn about_a_first_offer(plan: Plan, offer: Amount, advice: Advice) -> Text {
+  match (advice, plan.today().lowest) {
     (:accept, _) => "Say yes while they're keen."
     (:accept_at(price), _) => about_taking_less(plan, offer, price)
     (:counter(price), _) => {
@@ -81,11 +82,17 @@ fn next_step(plan: Plan, offer: Amount) -> Text {
 }
 
 // The made-up sales only say how far buyers come up from a first offer, so no chance is quoted.
-fn later_step(plan: Plan, rounds: Rounds, best: Amount, offer: Amount) -> Text {
+fn about_a_later_offer(
+  plan: Plan,
+  rounds: Rounds,
+  best: Amount,
+  offer: Amount,
+  advice: Advice,
+) -> Text {
   asking = rounds.asking_price(plan.listing.price)
-  is_her_word = bargaining.is_taken_on_her_word(plan, rounds, offer)
-  match bargaining.advise(plan, rounds, offer) {
-    :accept | :accept_at(_) if not is_her_word => next_step(plan, offer)
+  is_her_word = bargaining.is_taken_on_her_word(plan, offer, advice)
+  match advice {
+    :accept | :accept_at(_) if not is_her_word => about_a_first_offer(plan, offer, advice)
     :accept => about_her_word(plan, asking, offer)
     :accept_at(price) =>
       "{about_her_word(plan, asking, offer)} {about_taking_less(plan, offer, price)}"

@@ -4,9 +4,9 @@ import locale
 import time { Date }
 import extra/data_table
 import ../bargaining
-import ../money { Amount, exact, spoken }
+import ../money { exact, spoken }
 import ../plan { Day, Plan }
-import ../rounds { Rounds }
+import ../report { Report }
 import ../wording
 import ./dates { day_in_words }
 import ./price_chart { PriceChart }
@@ -14,7 +14,7 @@ import ./price_chart { PriceChart }
 data WeekRow { when: Text, lowest: Text, waiting: Text, sold: Text, date: Date }
 WeekRow is fields.Fields
 
-pub view Weeks(plan: Plan, rounds: Rounds, offer: Amount?) {
+pub view Weeks(plan: Plan, report: Report?) {
   live columns = [
     data_table.column("when", "On", sortable: false),
     data_table.column("lowest", "Lowest price", sortable: false, numeric: true),
@@ -27,11 +27,9 @@ pub view Weeks(plan: Plan, rounds: Rounds, offer: Amount?) {
 
   <section class="panel weeks">
     <h2>"Your lowest price, week by week"</h2>
-    <p class="summary">
-      "{outlook(plan)} {offer.map(offered => when_it_would_do(plan, rounds, offered)) else ""}"
-    </p>
+    <p class="summary">"{outlook(plan)} {report.map(it => when_it_would_do(plan, it)) else ""}"</p>
     if has_later_prices {
-      <PriceChart plan={plan} offer={offer}/>
+      <PriceChart plan={plan} offer={report?.offer}/>
       <p class="caution">
         "These prices are today's estimates. They'll be lower if no offer comes, so check this page "
         "again when one does."
@@ -69,8 +67,9 @@ fn outlook(plan: Plan) -> Text {
   "If you wait for a new buyer and hold to these prices, the chance that it sells in time is {chance}."
 }
 
-fn when_it_would_do(plan: Plan, rounds: Rounds, offer: Amount) -> Text {
-  if bargaining.is_taken_on_her_word(plan, rounds, offer) {
+fn when_it_would_do(plan: Plan, report: Report) -> Text {
+  offer = report.offer
+  if bargaining.is_taken_on_her_word(plan, offer, report.advice()) {
     return "{spoken(offer)} will do, because you gave your word."
   }
 
