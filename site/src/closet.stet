@@ -56,10 +56,10 @@ fn cents_kept(item: Item) -> Int {
   sale.costs.proceeds(sale.price).units
 }
 
-// The cents on the last line of a sold item's receipt.
+// The cents that a sold item's receipt says she kept.
 pub spec fn kept_by_its_receipt(item: Item) -> Int {
   sale = item.answers.sale else return 0
-  sale.receipt().lines[4].amount.units
+  sale.receipt().kept().units
 }
 
 // Hangs an item at that place, or at the end if there are fewer items now. It returns the new id.

@@ -4,11 +4,18 @@ import ./money { Amount, Usd }
 
 pub data Line { name: Text, amount: Usd }
 
+// Its lines are drawn just as they are here.
 pub type Receipt { pub readonly title: Text, pub readonly lines: List<Line> }
-  // The last line is the sum of the others.
-  claim @lines.size == 5
-  claim @lines[0].amount + @lines[1].amount + @lines[2].amount + @lines[3].amount
-    == @lines[4].amount
+  // It begins with the price, and ends with what she keeps, which is the sum of the other lines.
+  claim @lines is [price, fee, flat_fee, postage, kept]
+    and price.name == "Price"
+    and kept.name == "You keep"
+    and kept.amount == price.amount + fee.amount + flat_fee.amount + postage.amount
+
+// Claims read a receipt by these two, so that they're about the very lines that are drawn.
+pub spec fn Receipt.price(self) -> Usd { @lines[0].amount }
+
+pub spec fn Receipt.kept(self) -> Usd { @lines[@lines.size - 1].amount }
 
 pub fn Receipt.of(title: Str, costs: Costs, price: Amount) -> Receipt {
   claim result.title == title and result.itemizes(costs, price)

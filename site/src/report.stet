@@ -18,8 +18,15 @@ pub type Report {
   pub readonly response: Response,
   pub readonly headline: Text,
   pub readonly reason: Text,
+  // The offer's receipt comes first. If she names a price of her own, its receipt follows.
   pub readonly receipts: List<Receipt>,
 }
+  claim not @receipts.is_empty()
+
+pub spec fn Report.their_receipt(self) -> Receipt { @receipts[0] }
+
+// It's for the price that she names, and is the same as theirs if she names none.
+pub spec fn Report.her_receipt(self) -> Receipt { @receipts[@receipts.size - 1] }
 
 // A plan is slow to make and doesn't depend on the offer, so the caller keeps one. No proof can see
 // that it's the one for these answers, so the `require` checks that on every call.
@@ -48,16 +55,11 @@ pub fn Report.of(answers: Answers, today: Date, plan: Plan) -> Report? {
   claim if result is some(report) { wording.says(report.headline, report.advice()) }
   claim if result is some(report) {
     report.receipts.size == (if report.advice() is :counter(_) | :accept_at(_) { 2 } else { 1 })
-      and report.receipts[0].title == "Their offer"
-      and report.receipts[0].itemizes(plan.listing.costs, report.offer)
-      and (if report.advice() is :accept_at(price) {
-        report.receipts[1].title == "Your yes"
-          and report.receipts[1].itemizes(plan.listing.costs, price)
-      })
-      and if report.advice() is :counter(price) {
-        report.receipts[1].title == "Your counter"
-          and report.receipts[1].itemizes(plan.listing.costs, price)
-      }
+      and report.their_receipt().title == "Their offer"
+      and report.their_receipt().itemizes(plan.listing.costs, report.offer)
+      and report.her_receipt().itemizes(plan.listing.costs, report.advice().price(report.offer))
+      and (if report.advice() is :accept_at(_) { report.her_receipt().title == "Your yes" })
+      and (if report.advice() is :counter(_) { report.her_receipt().title == "Your counter" })
   }
 
   offer = try answers.offered()
@@ -103,12 +105,12 @@ pub fn Report.reply(self, tone: Tone) -> Text {
 pub proof fn receipts_have_her_costs(answers: Answers, today: Date, plan: Plan, report: Report) {
   require answers.listing(today) == some(plan.listing)
   require Report.of(answers, today, plan) == some(report)
-  claim typed.amount(answers.offer) is some(offer) and report.receipts[0].lines[0].amount == offer
+  claim typed.amount(answers.offer) is some(offer) and report.their_receipt().price() == offer
   claim every receipt in report.receipts { has_her_costs(receipt, answers) }
 
-  itemized_with_her_costs(answers, plan.listing, report.receipts[0], report.offer)
+  itemized_with_her_costs(answers, plan.listing, report.their_receipt(), report.offer)
   if report.advice() is :counter(price) | :accept_at(price) {
-    itemized_with_her_costs(answers, plan.listing, report.receipts[1], price)
+    itemized_with_her_costs(answers, plan.listing, report.her_receipt(), price)
   }
 }
 
@@ -168,7 +170,7 @@ pub proof fn a_counter_is_between_her_prices(
       and offer < price <= listed
       and (if answers.rounds.all.last() is some(last) { price <= last.counter })
       and report.headline == "Counter at " + spoken(price)
-      and report.receipts[1].lines[0].amount == price
+      and report.her_receipt().price() == price
       and replies.ends_on(report.reply(tone), spoken(price))
   }
 }
@@ -188,8 +190,8 @@ pub proof fn a_lower_price_leaves_her_more(
     typed.amount(answers.small_sale_under) is some(under)
       and price.units + 1 == under.units <= report.offer.units
       and report.headline == "Take it at " + spoken(price)
-      and report.receipts[1].lines[0].amount == price
-      and report.receipts[1].lines[4].amount > report.receipts[0].lines[4].amount
+      and report.her_receipt().price() == price
+      and report.her_receipt().kept() > report.their_receipt().kept()
       and replies.ends_on(report.reply(tone), spoken(price))
   }
 }
@@ -205,8 +207,8 @@ pub proof fn she_never_refuses_good_money(
   require answers.listing(today) == some(plan.listing)
   require Report.of(answers, today, plan) == some(report)
 
-  spec kept = report.receipts[0].lines[4].amount
-  claim if report.advice() is :counter(_) { report.receipts[1].lines[4].amount >= kept }
+  spec kept = report.their_receipt().kept()
+  claim if report.advice() is :counter(_) { report.her_receipt().kept() >= kept }
   claim means(answers.fallback, plan.listing.fallback)
   claim if typed.amount(answers.price) is some(listed)
       and report.offer >= listed
@@ -251,6 +253,6 @@ pub proof fn she_never_keeps_less_than_her_fallback(
   require Report.of(answers, today, plan) == some(report)
   claim if report.headline != "Decline" {
     means(answers.fallback, plan.listing.fallback)
-      and report.receipts[report.receipts.size - 1].lines[4].amount >= plan.listing.fallback >= 0
+      and report.her_receipt().kept() >= plan.listing.fallback >= 0
   }
 }

@@ -42,6 +42,6 @@ pub proof fn a_trial_is_what_typing_would_give(
     trial.price == report.offer
       and trial.advice == report.advice()
       and trial.headline == report.headline
-      and trial.proceeds == report.receipts[0].lines[4].amount
+      and trial.proceeds == report.their_receipt().kept()
   }
 }
