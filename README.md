@@ -15,7 +15,7 @@ It's written in Stet, whose pages are experimental. It has only been tried in Ch
 
 **The sales are made up,** so the odds show the method and aren't market data. The files named here are in site/src/, where desk.stet has the state and views/ has what's drawn.
 
-1. There are 60 sales for each kind and condition, with every offer that they drew (sales.stet). A listing gets less notice out of season, and as it ages (clothes.stet).
+1. There are 60 sales for each kind and condition, with every offer that they drew (made_up_sales.stet). A listing gets less notice out of season, and as it ages (clothes.stet).
 2. Those offers are scaled to your listed price. Your days listed and earlier offers adjust how often they come and how high they are (forecast.stet). An earlier offer **under a quarter of today's listed price** stays in the list, but counts for nothing. A note by Earlier offers says how many are left out, and that if they were serious your price may be too high.
 3. At the deadline, the item is worth your *fallback*, which is what you'd get if it didn't sell. Each day before that adds the chance of an offer that beats waiting (waiting.stet).
 4. A day's lowest price is the least that leaves you as much as waiting does (plan.stet). An offer that reaches it is accepted. A lower one is countered if one buyer in ten would come up to it, and is otherwise declined. Of the whole-dollar prices within that reach, and your listed price if it is too, the counter is the one with the best expected gain. If none of those is enough, it's your lowest price (advice.stet).

@@ -1,6 +1,6 @@
 // Whether to accept an offer, counter it or decline it.
 import ./costs { Costs, more_never_pays_less }
-import ./haggling { Haggling, Stretch }
+import ./buyers { Buyers, Stretch }
 import ./money { Amount, Usd }
 
 // `accept_at` is a yes to a poor offer, at a lower price that leaves her more.
@@ -17,7 +17,7 @@ pub spec fn Advice.price(self, offer: Amount) -> Amount {
 }
 
 // All that an offer is weighed against. `waiting` is what she can expect to clear if she passes.
-pub data Position { listed: Amount, costs: Costs, waiting: Amount, haggling: Haggling }
+pub data Position { listed: Amount, costs: Costs, waiting: Amount, buyers: Buyers }
 
 // The lowest price that's as good as waiting, or none if there's none up to the listed price.
 pub fn Position.lowest_price(self) -> Amount? { @costs.lowest_price(@waiting, @listed) }
@@ -57,10 +57,10 @@ pub fn Position.advise(self, offer: Amount) -> Advice {
   claim result is :decline or @would_do(result.price(offer))
 
   // A counter is within the buyer's reach, and they're only turned away if no such price would do.
-  claim if result is :counter(price) { price * 100 <= offer * @haggling.reach }
+  claim if result is :counter(price) { price * 100 <= offer * @buyers.reach }
   claim if result is :decline {
     every price: Amount {
-      if price <= @listed and price * 100 <= offer * @haggling.reach { not @would_do(price) }
+      if price <= @listed and price * 100 <= offer * @buyers.reach { not @would_do(price) }
     }
   }
 
@@ -78,7 +78,7 @@ pub fn Position.advise(self, offer: Amount) -> Advice {
 
   if @costs.can_leave(@waiting, offer) { return @yes_to(offer) }
   lowest = @lowest_price() else return :decline
-  if offer < @haggling.lowest_opening(lowest) { return :decline }
+  if offer < @buyers.lowest_opening(lowest) { return :decline }
   :counter(@best_counter(offer, lowest))
 }
 
@@ -91,12 +91,12 @@ pub spec fn Position.is_round(self, price: Amount) -> Bool {
 }
 
 pub spec fn Position.could_ask(self, offer: Amount, price: Amount) -> Bool {
-  price <= @listed and price * 100 <= offer * @haggling.reach and @would_do(price)
+  price <= @listed and price * 100 <= offer * @buyers.reach and @would_do(price)
 }
 
 // The cents by which a counter would have beaten waiting, added up over the buyers who'd agree.
 pub spec fn Position.gain(self, offer: Amount, price: Amount) -> Int {
-  agreeing = @haggling.stretches.count(stretch => would_pay(offer, stretch, price))
+  agreeing = @buyers.stretches.count(stretch => would_pay(offer, stretch, price))
   agreeing * (@costs.proceeds(price).units - @waiting.units)
 }
 
@@ -116,7 +116,7 @@ fn Position.best_counter(self, offer: Amount, lowest: Amount) -> Amount {
   }
 
   var best = @rounded_up(lowest, @listed)
-  if not @would_do(best) or not @haggling.is_within_reach(offer, best) { return lowest }
+  if not @would_do(best) or not @buyers.is_within_reach(offer, best) { return lowest }
 
   candidates = @candidates(offer)
   for at, price in candidates {
@@ -125,7 +125,7 @@ fn Position.best_counter(self, offer: Amount, lowest: Amount) -> Amount {
       if @could_ask(offer, tried) { @gain(offer, tried) <= @gain(offer, best) }
     }
 
-    if price < lowest or not @haggling.is_within_reach(offer, price) { continue }
+    if price < lowest or not @buyers.is_within_reach(offer, price) { continue }
     if @total_gain(offer, price) > @total_gain(offer, best) { best = price }
   }
 
@@ -163,15 +163,15 @@ fn Position.candidates(self, offer: Amount) -> List<Amount> {
     }
   } by {
     // The least keen buyer who'd pay `other` stops at a price that all of those buyers would pay.
-    agreeing = @haggling.stretches.filter(stretch => would_pay(offer, stretch, other))
+    agreeing = @buyers.stretches.filter(stretch => would_pay(offer, stretch, other))
     if other != @listed and agreeing.min() is some(least) {
       stop = @stopping_price(offer, least)
       price = if other < @costs.percentage_from() <= stop { @last_small_dollar() } else { stop }
       prove other <= price <= stop
       more_never_pays_less(@costs, other, price)
-      prove @haggling.stretches.has(least) and @could_ask(offer, price)
+      prove @buyers.stretches.has(least) and @could_ask(offer, price)
       count_same(
-        @haggling.stretches,
+        @buyers.stretches,
         stretch => would_pay(offer, stretch, other),
         stretch => would_pay(offer, stretch, price),
       )
@@ -179,7 +179,7 @@ fn Position.candidates(self, offer: Amount) -> List<Amount> {
     }
   }
 
-  stops = @haggling.stretches.map(stretch => @stopping_price(offer, stretch))
+  stops = @buyers.stretches.map(stretch => @stopping_price(offer, stretch))
   stops + [@listed, @last_small_dollar()]
 }
 
@@ -190,12 +190,12 @@ fn Position.last_small_dollar(self) -> Amount {
 
 // The last whole dollar within reach that a buyer with this stretch would pay, or the listed price.
 fn Position.stopping_price(self, offer: Amount, stretch: Stretch) -> Amount {
-  min(Usd(offer.units * min(stretch, @haggling.reach) / 10_000), @listed)
+  min(Usd(offer.units * min(stretch, @buyers.reach) / 10_000), @listed)
 }
 
 // It's the expected gain times the number of buyers, which keeps it exact.
 fn Position.total_gain(self, offer: Amount, counter: Amount) -> i128 {
   claim result == @gain(offer, counter)
 
-  i128((@costs.proceeds(counter) - @waiting).units) * i128(@haggling.willing(offer, counter))
+  i128((@costs.proceeds(counter) - @waiting).units) * i128(@buyers.willing(offer, counter))
 }

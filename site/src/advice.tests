@@ -6,7 +6,7 @@ fn position() -> Position {
     listed: 50,
     costs: Costs { fee_rate: 10, postage: 5 },
     waiting: 31,
-    haggling: Haggling { stretches: [100, 120, 120, 125], reach: 125 },
+    buyers: Buyers { stretches: [100, 120, 120, 125], reach: 125 },
   }
 }
 
@@ -23,8 +23,8 @@ test "a counter weighs what it gains against who would agree" {
 }
 
 test "a counter doesn't chase the rare buyer who'd come up further" {
-  haggling = Haggling { stretches: [100, 125, 150], reach: 125 }
-  expect Position { ..position(), haggling }.advise(32) == :counter(40)
+  buyers = Buyers { stretches: [100, 125, 150], reach: 125 }
+  expect Position { ..position(), buyers }.advise(32) == :counter(40)
 }
 
 test "a counter stops at the listed price" {
@@ -56,7 +56,7 @@ test "with no round price within reach, the counter is her lowest price" {
 // $14.99 leaves her all of it, $15 leaves her $12, and $16 leaves her $12.80.
 fn free_under_15(waiting: Amount) -> Position {
   costs = Costs { fee_rate: 20, small_sale: SmallSale { fee: 0, under: 15 } }
-  Position { listed: 18, costs, waiting, haggling: Haggling { stretches: [150], reach: 150 } }
+  Position { listed: 18, costs, waiting, buyers: Buyers { stretches: [150], reach: 150 } }
 }
 
 test "a counter stays under the small-sale limit if that leaves her more" {

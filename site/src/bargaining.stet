@@ -4,7 +4,7 @@ import ./listing { Listing }
 import ./money { Amount }
 import ./plan { Plan }
 import ./rounds { Rounds }
-import ./sales { Sale }
+import ./made_up_sales { MadeUpSale }
 
 pub fn advise(plan: Plan, rounds: Rounds, offer: Amount) -> Advice {
   claim never panics
@@ -173,7 +173,7 @@ pub proof fn a_joke_offer_counts_for_nothing(
   joked: Listing,
   joke: Amount,
   at: Size,
-  similar: [Sale],
+  similar: [MadeUpSale],
 ) {
   require joke.units * 4 < listing.price.units, at <= listing.earlier_offers.size
   require joked == Listing { ..listing, earlier_offers: joked.earlier_offers }

@@ -7,7 +7,7 @@ import ./closet { Closet }
 import ./clothes { Condition, Kind }
 import ./plan { Plan }
 import ./report { Report }
-import ./sales
+import ./made_up_sales
 import ./sold { Sold }
 
 pub var today = Calendar.today()
@@ -32,7 +32,7 @@ pub live is_sold = @item.sale is not none
 // A sold item's answers are shown as they were on the day that it sold.
 pub live day_shown = @item.sale?.day else @today
 
-pub live similar = sales.similar_sales(@kind, @condition)
+pub live similar = made_up_sales.similar_to(@kind, @condition)
 pub live current_plan = @listing.map(it => Plan.of(it, @similar))
 pub live offer = @item.offered()
 

@@ -2,7 +2,7 @@
 // drawn so far.
 import ./listing { Listing }
 import ./money { Amount, Usd }
-import ./sales { Sale }
+import ./made_up_sales { MadeUpSale }
 
 // Chances are whole numbers out of this, so that the sums which use them can be proved.
 pub const certain = 10_000
@@ -23,7 +23,7 @@ pub data Forecast {
 // The similar sales count for as much as this many of the listing's own offers.
 const weight_of_sales = 4.0
 
-pub fn Forecast.of(listing: Listing, similar: [Sale]) -> Forecast {
+pub fn Forecast.of(listing: Listing, similar: [MadeUpSale]) -> Forecast {
   kind = listing.kind
   shares = similar.flat_map(sale => sale.bids.map(bid => F64(bid.opening) / F64(sale.listed)))
   usual_rate =

@@ -1,9 +1,9 @@
 import ./helpers { coat, date, is_near }
-import ./sales { Bid }
+import ./made_up_sales { Bid }
 
 // These drew one offer a day while they were new, of 40% and 80% of the price.
-fn two_sales() -> List<Sale> {
-  [8, 16].map(opening => Sale {
+fn two_sales() -> List<MadeUpSale> {
+  [8, 16].map(opening => MadeUpSale {
     listed: 20,
     listed_on: date("2025-01-01"),
     days: 1,
@@ -43,7 +43,7 @@ test "nobody is expected to pay over the price, whatever was offered before" {
 
 test "a coat's chances halve as February ends" {
   late = Listing { ..coat(), today: date("2027-02-27"), days_left: 2 }
-  chances = Forecast.of(late, sales.similar_sales(:coat, :good)).chances
+  chances = Forecast.of(late, made_up_sales.similar_to(:coat, :good)).chances
   expect 48 <= chances[1] * 100 / chances[0] <= 52
 }
 

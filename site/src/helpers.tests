@@ -4,7 +4,7 @@ import ./listing { Listing, Price }
 import ./money { Amount }
 import ./plan { Plan }
 import ./rounds { Rounds }
-import ./sales
+import ./made_up_sales
 
 pub fn date(text: Str) -> Date { Date.parse(text) else panic("that isn't a date") }
 
@@ -32,7 +32,7 @@ pub fn cheap_coat(fee: Amount = 2.95) -> Listing {
 }
 
 pub fn plan_for(listing: Listing) -> Plan {
-  Plan.of(listing, sales.similar_sales(listing.kind, listing.condition))
+  Plan.of(listing, made_up_sales.similar_to(listing.kind, listing.condition))
 }
 
 // Each pair is an offer and her counter to it.

@@ -2,10 +2,10 @@
 import time { Date }
 import ./advice { Advice, Position }
 import ./forecast { Forecast }
-import ./haggling { Haggling }
+import ./buyers { Buyers }
 import ./listing { Listing }
 import ./money { Amount }
-import ./sales { Sale }
+import ./made_up_sales { MadeUpSale }
 import ./waiting
 
 pub data Day {
@@ -20,7 +20,7 @@ pub data Day {
 pub type Plan {
   pub readonly listing: Listing,
   pub readonly forecast: Forecast,
-  pub readonly haggling: Haggling,
+  pub readonly buyers: Buyers,
   // These run from today to the deadline.
   pub readonly days: List<Day>,
 }
@@ -33,16 +33,16 @@ pub type Plan {
   claim every day in @days { day.waiting == @listing.fallback or day.lowest is not none }
   claim every i in 1..@days.size { @days[i - 1].waiting >= @days[i].waiting }
 
-pub fn Plan.of(listing: Listing, similar: [Sale]) -> Plan {
+pub fn Plan.of(listing: Listing, similar: [MadeUpSale]) -> Plan {
   claim result.listing == listing
-  claim result.haggling == Haggling.of(similar)
+  claim result.buyers == Buyers.of(similar)
   claim every i, day in result.days { listing.today.plus_days(i) == some(day.date) }
 
   expected = Forecast.of(listing, similar)
   takes = expected.offers.map(offer => listing.costs.proceeds(offer))
   worths = waiting.worth_by_day(takes, expected.chances, listing.fallback)
   days = List.filled_by(worths.size, i => plan_day(listing, i, worths[i]))
-  Plan { listing, forecast: expected, haggling: Haggling.of(similar), days }
+  Plan { listing, forecast: expected, buyers: Buyers.of(similar), days }
 }
 
 fn plan_day(listing: Listing, days_ahead: Int, worth: Amount) -> Day {
@@ -94,7 +94,7 @@ pub fn Plan.advise(self, offer: Amount) -> Advice {
     listed: @listing.price,
     costs: @listing.costs,
     waiting: @days[0].waiting,
-    haggling: @haggling,
+    buyers: @buyers,
   }
 
   claim result == own.advise(offer)
@@ -107,12 +107,12 @@ pub fn Plan.position(self) -> Position {
     listed: @listing.price,
     costs: @listing.costs,
     waiting: @today().waiting,
-    haggling: @haggling,
+    buyers: @buyers,
   }
 }
 
 // Offers below this are declined.
-pub fn Plan.lowest_to_counter(self) -> Amount? { @haggling.lowest_opening(try @today().lowest) }
+pub fn Plan.lowest_to_counter(self) -> Amount? { @buyers.lowest_opening(try @today().lowest) }
 
 // Whether she'd accept this much from a new buyer.
 pub fn Plan.is_enough_today(self, offer: Amount) -> Bool {

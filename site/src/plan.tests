@@ -1,7 +1,7 @@
 import ./clothes { Condition, Kind }
 import ./costs { Costs }
 import ./helpers { cheap_coat, coat, date, is_near, plan_for }
-import ./sales { Bid }
+import ./made_up_sales { Bid }
 
 fn worth(listing: Listing) -> money.Usd { plan_for(listing).today().waiting }
 
@@ -9,9 +9,9 @@ test "two days, worked by hand" {
   // Offers of $20 and $40 leave her $10.25 and $28.25. One comes tomorrow with a chance of 0.626,
   // and the next day with 0.6201.
   bids = [Bid { opening: 8, top: 10 }, Bid { opening: 16, top: 18 }]
-  sale = Sale { listed: 20, listed_on: date("2025-01-01"), days: 1, bids: [], sold_for: 18 }
+  sale = MadeUpSale { listed: 20, listed_on: date("2025-01-01"), days: 1, bids: [], sold_for: 18 }
   jeans = Listing { ..coat(), kind: :jeans, days_listed: 0, earlier_offers: [], days_left: 2 }
-  plan = Plan.of(jeans, bids.map(bid => Sale { ..sale, bids: [bid] }))
+  plan = Plan.of(jeans, bids.map(bid => MadeUpSale { ..sale, bids: [bid] }))
 
   // 0.6201 × 19.25 is 11.937, and 11.937 + 0.313 × (28.25 − 11.937) is 17.043.
   expect plan.days.map(day => day.waiting) == [17.04, 11.94, 0]

@@ -4,7 +4,7 @@ import ./bargaining
 import ./money { Amount, exact, spoken }
 import ./plan { Day, Plan }
 import ./rounds { Rounds }
-import ./sales { Sale }
+import ./made_up_sales { MadeUpSale }
 
 pub fn headline(advice: Advice) -> Text {
   claim says(result, advice)
@@ -73,7 +73,7 @@ fn about_a_first_offer(plan: Plan, offer: Amount, advice: Advice) -> Text {
     (:accept, _) => "Say yes while they're keen."
     (:accept_at(price), _) => about_taking_less(plan, offer, price)
     (:counter(price), _) => {
-      chance = percent(plan.haggling.chance_of_yes(offer, price))
+      chance = percent(plan.buyers.chance_of_yes(offer, price))
       "Going by similar sales, {chance} of buyers would come up to {spoken(price)}."
     }
     (:decline, some(lowest)) => "You need {exact(lowest)} today, and few buyers come up that far."
@@ -127,7 +127,7 @@ fn her_move(asking: Amount, price: Amount) -> Text {
   "you come down {spoken(asking - price)} from {spoken(asking)}"
 }
 
-pub fn about_sales(plan: Plan, similar: [Sale]) -> Text {
+pub fn about_sales(plan: Plan, similar: [MadeUpSale]) -> Text {
   sort = "{plan.listing.kind.plural}, all {plan.listing.condition.phrase}"
   "{similar.size} made-up sales of {sort}, drew {plan.forecast.offers.size} offers between them."
 }

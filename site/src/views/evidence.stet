@@ -6,10 +6,10 @@ import extra/data_table
 import ../chart
 import ../money { spoken }
 import ../plan { Plan }
-import ../sales { Sale }
+import ../made_up_sales { MadeUpSale }
 import ../wording
 
-pub view Evidence(plan: Plan, similar: List<Sale>) {
+pub view Evidence(plan: Plan, similar: List<MadeUpSale>) {
   <section class="panel evidence">
     <h2>"How this was worked out"</h2>
     <ol>
@@ -60,12 +60,12 @@ view LikelyOffers(plan: Plan) {
 data SaleRow { number: Int, listed_on: Date, listed: Int, days: Int, offers: Int, sold_for: Int }
 SaleRow is fields.Fields
 
-fn SaleRow.of(number: Int, sale: Sale) -> SaleRow {
-  Sale { listed_on, listed, days, bids, sold_for } = sale
+fn SaleRow.of(number: Int, sale: MadeUpSale) -> SaleRow {
+  MadeUpSale { listed_on, listed, days, bids, sold_for } = sale
   SaleRow { number, listed_on, listed, days, offers: bids.size, sold_for }
 }
 
-view SalesTable(similar: List<Sale>) {
+view SalesTable(similar: List<MadeUpSale>) {
   var query = data_table.Query { page_size: 10 }
 
   live columns = [

@@ -1,5 +1,5 @@
 test "every made-up sale could have happened" {
-  sales = similar_sales(each(Kind.all), each(Condition.all))
+  sales = similar_to(each(Kind.all), each(Condition.all))
   expect sales.size == 60
   for sale in sales {
     expect sale.bids.last()?.top == sale.sold_for
@@ -10,17 +10,16 @@ test "every made-up sale could have happened" {
 
 test "clothes in better condition sell for more" {
   kind = each(Kind.all)
-  takings =
-    Condition.all.map(condition => similar_sales(kind, condition).sum(sale => sale.sold_for))
+  takings = Condition.all.map(condition => similar_to(kind, condition).sum(sale => sale.sold_for))
   for i in 1..takings.size { expect takings[i - 1] > takings[i] }
 }
 
 test "coats sell faster when they're listed in the fall than in the spring" {
-  sales = similar_sales(:coat, :good)
+  sales = similar_to(:coat, :good)
   expect mean_days(sales, 9, 11) * 2 < mean_days(sales, 3, 5)
 }
 
-fn mean_days(sales: [Sale], first_month: Int, last_month: Int) -> Int {
+fn mean_days(sales: [MadeUpSale], first_month: Int, last_month: Int) -> Int {
   chosen = sales.filter(sale => first_month <= sale.listed_on.month <= last_month)
   chosen.sum(sale => sale.days) / chosen.size
 }

@@ -1,10 +1,12 @@
 import ./helpers { date }
-import ./sales { Bid }
+import ./made_up_sales { Bid }
 
 // Ten buyers opened at $20, and came up by $0 to $9. Another offered the full price.
-fn ten_buyers() -> Haggling {
+fn ten_buyers() -> Buyers {
   bids = List.filled_by(10, i => Bid { opening: 20, top: 29 - i }) + [Bid { opening: 40, top: 40 }]
-  Haggling.of([Sale { listed: 40, listed_on: date("2025-01-01"), days: 30, bids, sold_for: 40 }])
+  Buyers.of([
+    MadeUpSale { listed: 40, listed_on: date("2025-01-01"), days: 30, bids, sold_for: 40 },
+  ])
 }
 
 test "the reach is how far one buyer in ten came up" {

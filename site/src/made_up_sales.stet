@@ -8,13 +8,13 @@ import ./clothes { Condition, Kind, after }
 pub data Bid { opening: Int, top: Int }
 
 // The last bid is the one that bought it, at its top price.
-pub data Sale { listed: Int, listed_on: Date, days: Int, bids: List<Bid>, sold_for: Int }
+pub data MadeUpSale { listed: Int, listed_on: Date, days: Int, bids: List<Bid>, sold_for: Int }
 
 const sales_of_each_sort = 60
 const first_listing_day = Date { year: 2025, month: 1, day: 1 }
 
 // Each sale has the same luck in every condition, so that only the wear makes a difference.
-pub fn similar_sales(kind: Kind, condition: Condition) -> List<Sale> {
+pub fn similar_to(kind: Kind, condition: Condition) -> List<MadeUpSale> {
   List.filled_by(sales_of_each_sort, number => {
     var rng = random.stream(Int(kind), number)
     make_sale(edit rng, kind, condition)
@@ -45,7 +45,7 @@ table usual_opening(condition: Condition) -> F64 {
   :worn     => 0.56
 }
 
-fn make_sale(edit rng: Rng, kind: Kind, condition: Condition) -> Sale {
+fn make_sale(edit rng: Rng, kind: Kind, condition: Condition) -> MadeUpSale {
   listed = usual_price(kind) * rng.between(60, 150) / 100
   listed_on = after(first_listing_day, rng.below(365))
   var bids = List<Bid>(), days = 0
@@ -60,7 +60,7 @@ fn make_sale(edit rng: Rng, kind: Kind, condition: Condition) -> Sale {
     bid = Bid { opening: dollars(opening, listed), top: dollars(opening * stretch, listed) }
     bids.push(bid)
     if keenness * stretch >= pickiness(days) {
-      return Sale { listed, listed_on, days, bids, sold_for: bid.top }
+      return MadeUpSale { listed, listed_on, days, bids, sold_for: bid.top }
     }
   }
 }
