@@ -11,7 +11,7 @@ import ./costs { Costs, SmallSale }
 import ./listing { DaysLeft, DaysListed, Listing, Price, is_joke }
 import ./money { Amount, FeeRate, Usd }
 import ./rounds { Round, Rounds }
-import ./sold { Sold }
+import ./sale { Sale }
 import ./typed
 
 part answers/reading, answers/moves
@@ -34,7 +34,7 @@ pub data Answers {
   deadline: Text = "",
   fallback: Text = "",
   rounds: Rounds = Rounds(),
-  sale: Sold? = none,
+  sale: Sale? = none,
 }
 
 pub Answers is Json
@@ -141,7 +141,7 @@ pub type Change =
   | set_kind(Kind)
   | set_condition(Condition)
   | make(Move, seen: Standing)
-  | put_back_on_sale(Sold)
+  | put_back_on_sale(Sale)
 
 pub fn Answers.changed(self, change: Change, today: Date) -> Answers {
   // Nothing changes a sold item, or its receipt. Back on sale only takes away the sale that she

@@ -8,7 +8,7 @@ import ./clothes { Condition, Kind }
 import ./plan { Plan }
 import ./report { Report }
 import ./made_up_sales
-import ./sold { Sold }
+import ./sale { Sale }
 
 pub var today = Calendar.today()
 
@@ -67,7 +67,7 @@ pub fn set_condition(chosen: Condition) { _ = save(:set_condition(chosen)) }
 // It returns false if the move is refused, or another tab has taken the haggle further.
 pub fn make(move: Move) -> Bool { save(:make(move, @item.standing())) }
 
-pub fn put_back_on_sale(sale: Sold) { _ = save(:put_back_on_sale(sale)) }
+pub fn put_back_on_sale(sale: Sale) { _ = save(:put_back_on_sale(sale)) }
 
 fn save(change: Change) -> Bool {
   (id, day) = (@open.id, @today)

@@ -107,10 +107,10 @@ fn Answers.sell(edit self, price: Price, today: Date) {
 }
 
 // The sale that she could make today.
-pub fn Answers.sale_in_hand(self, today: Date) -> Sold? {
+pub fn Answers.sale_in_hand(self, today: Date) -> Sale? {
   price = try @selling_price(try read_price(@price))
   if not @can_sell(today) { return none }
-  Sold { day: today, price, costs: try @read_costs() }
+  Sale { day: today, price, costs: try @read_costs() }
 }
 
 // A sale needs all that the advice does, except that a yes can come after the deadline.
@@ -179,6 +179,6 @@ pub proof fn a_late_yes_is_still_a_sale(answers: Answers, price: Price, today: D
 
   spec selling = Change.make(:sell(price), answers.standing())
   claim if answers.changed(selling, today).sale is some(sale) {
-    answers.changed(selling, later).sale == some(Sold { ..sale, day: later })
+    answers.changed(selling, later).sale == some(Sale { ..sale, day: later })
   }
 }

@@ -2,10 +2,10 @@
 import locale
 import ../desk
 import ../money { spoken }
-import ../sold { Sold }
+import ../sale { Sale }
 import ./haggle { RoundList }
 
-pub view SaleSummary(sale: Sold) {
+pub view SaleSummary(sale: Sale) {
   <section class="panel sale">
     <hgroup>
       <h2 id="sale" tabindex="-1">"Sold for {spoken(sale.price)}"</h2>
@@ -16,7 +16,7 @@ pub view SaleSummary(sale: Sold) {
   </section>
 }
 
-fn put_back_on_sale(sale: Sold) {
+fn put_back_on_sale(sale: Sale) {
   desk.put_back_on_sale(sale)
   Window.focus("offer")
 }

@@ -6,10 +6,10 @@ import ./listing { Price }
 import ./receipt { Receipt }
 
 // It has its own copy of the costs, so its receipt rests on none of her answers, nor on the date.
-pub data Sold { day: Date, price: Price, costs: Costs }
-pub Sold is Json
+pub data Sale { day: Date, price: Price, costs: Costs }
+pub Sale is Json
 
-pub fn Sold.receipt(self) -> Receipt {
+pub fn Sale.receipt(self) -> Receipt {
   claim result.itemizes(@costs, @price)
 
   Receipt.of("Your sale", @costs, @price)
