@@ -10,8 +10,9 @@ pub fn advise(plan: Plan, rounds: Rounds, offer: Amount) -> Advice {
   claim never panics
   claim terminates
   claim if rounds.all.is_empty() { result == plan.advise(offer) }
+  spec asking = rounds.asking_price(plan.listing.price)
   claim if rounds.best_offer() is some(best) {
-    follows_the_rules(plan, rounds.asking_price(plan.listing.price), best, offer, result)
+    follows_the_rules(plan, asking, best, offer, result)
   }
 
   // She never asks for less than she's offered, or for more than she has asked before.
@@ -25,8 +26,7 @@ pub fn advise(plan: Plan, rounds: Rounds, offer: Amount) -> Advice {
   spec costs = plan.listing.costs
   claim if result is :counter(price) { costs.proceeds(price) >= costs.proceeds(offer) }
   claim if result is :counter(price) and costs.proceeds(price) == costs.proceeds(offer) {
-    not rounds.all.is_empty()
-      and price == plan.position().counts_as(rounds.asking_price(plan.listing.price))
+    not rounds.all.is_empty() and price == plan.position().counts_as(asking)
   }
 
   // She's never told to turn down a full price that leaves her fallback, or any offer that leaves
@@ -48,18 +48,23 @@ pub fn advise(plan: Plan, rounds: Rounds, offer: Amount) -> Advice {
 
   best = rounds.best_offer() else return plan.advise(offer)
   position = plan.position()
-  asking = position.counts_as(rounds.asking_price(plan.listing.price))
-  if offer >= asking and leaves_her_fallback(plan, position.counts_as(offer)) {
+  counted = counted_asking_price(plan, rounds)
+  if offer >= counted and leaves_her_fallback(plan, position.counts_as(offer)) {
     return position.yes_to(offer)
   }
 
   // With no lowest price, no price up to the listed one leaves her fallback.
   lowest = plan.today().lowest else return :decline
   if offer >= lowest { return position.yes_to(offer) }
-  if not leaves_her_fallback(plan, asking) { return :decline }
+  if not leaves_her_fallback(plan, counted) { return :decline }
 
-  matched = asking - max(offer - best, 0)
-  :counter(position.rounded_up(max(matched, lowest), asking))
+  matched = counted - max(offer - best, 0)
+  :counter(position.rounded_up(max(matched, lowest), counted))
+}
+
+// What her asking price counts as in a haggle's rules. It's only different if that price is poor.
+pub fn counted_asking_price(plan: Plan, rounds: Rounds) -> Amount {
+  plan.position().counts_as(rounds.asking_price(plan.listing.price))
 }
 
 // The offer got a yes, though it wouldn't from a new buyer.
@@ -82,28 +87,28 @@ fn leaves_her_fallback(plan: Plan, price: Amount) -> Bool {
 // The three rules for a later offer, of which the first that fits applies.
 pub spec fn follows_the_rules(
   plan: Plan,
-  asked: Amount,
+  asking: Amount,
   best: Amount,
   offer: Amount,
   advice: Advice,
 ) -> Bool {
   (costs, fallback, lowest) = (plan.listing.costs, plan.listing.fallback, plan.days[0].lowest)
-  (asking, taken) = (plan.position().counts_as(asked), plan.position().counts_as(offer))
+  (counted, taken) = (plan.position().counts_as(asking), plan.position().counts_as(offer))
   is_yes = if taken == offer { advice is :accept } else { advice == :accept_at(taken) }
   if lowest is some(least) and offer >= least { return is_yes }
-  if offer >= asking and costs.proceeds(taken) >= fallback { return is_yes }
-  if costs.proceeds(asking) < fallback { return advice is :decline }
+  if offer >= counted and costs.proceeds(taken) >= fallback { return is_yes }
+  if costs.proceeds(counted) < fallback { return advice is :decline }
 
   least = lowest else return false
-  come_down = if offer > best { asking.units - (offer.units - best.units) } else { asking.units }
+  come_down = if offer > best { counted.units - (offer.units - best.units) } else { counted.units }
   rounded_up = (max(come_down, least.units) + 99) / 100 * 100
   :counter(price) = advice else return false
-  if costs.small_sale is none { return price.units == min(rounded_up, asking.units) }
+  if costs.small_sale is none { return price.units == min(rounded_up, counted.units) }
 
   // It goes on up past any whole dollar that's in the dip, and so is worse than waiting.
   waiting = plan.days[0].waiting
-  min(rounded_up, asking.units) <= price.units <= asking.units
-    and (price == asking or (price.units % 100 == 0 and costs.proceeds(price) >= waiting))
+  min(rounded_up, counted.units) <= price.units <= counted.units
+    and (price == counted or (price.units % 100 == 0 and costs.proceeds(price) >= waiting))
     and every passed: Amount {
       if rounded_up <= passed.units < price.units and passed.units % 100 == 0 {
         costs.proceeds(passed) < waiting
@@ -132,9 +137,9 @@ pub fn zones(plan: Plan, rounds: Rounds) -> Zones? {
     return Zones { counter_from: try plan.lowest_to_counter(), accept_from: lowest }
   }
 
-  asking = plan.position().counts_as(rounds.asking_price(plan.listing.price))
-  if leaves_her_fallback(plan, asking) {
-    return Zones { counter_from: 0, accept_from: min(asking, lowest) }
+  counted = counted_asking_price(plan, rounds)
+  if leaves_her_fallback(plan, counted) {
+    return Zones { counter_from: 0, accept_from: min(counted, lowest) }
   }
 
   break_even = try plan.listing.lowest_price(plan.listing.fallback)

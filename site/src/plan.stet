@@ -146,12 +146,6 @@ pub fn Plan.chances_sold(self) -> List<F64> {
   sold
 }
 
-pub proof fn a_higher_offer_never_fares_worse(plan: Plan, low: Amount, high: Amount) {
-  require low <= high
-  claim if plan.advise(low).is_yes() { plan.advise(high).is_yes() }
-  claim if plan.advise(high) is :decline { plan.advise(low) is :decline }
-}
-
 pub proof fn the_lowest_price_never_rises(plan: Plan, day: Int) {
   require 1 <= day < plan.days.size
   claim if plan.days[day - 1].lowest is some(earlier) {

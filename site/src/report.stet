@@ -177,7 +177,7 @@ pub proof fn a_counter_is_between_her_prices(
 
 // A yes at another price is at a cent under the limit that she typed, which is below the offer.
 // It's the same price in the headline, on the receipt and in the reply, and it leaves her more.
-pub proof fn a_lower_price_leaves_her_more(
+pub proof fn a_yes_at_another_price_leaves_her_more(
   answers: Answers,
   today: Date,
   plan: Plan,

@@ -24,13 +24,13 @@ fn Model.counted(self, price: Int, waiting: Int) -> Int {
   if is_poor { @under - 1 } else { price }
 }
 
-// The first whole dollar from `price` that's as good as waiting, and at most her asking price.
-fn Model.rounded_up(self, price: Int, asking: Int, waiting: Int) -> Int {
-  for dollar in price.ceil_div(100) * 100..asking by 100 {
+// The first whole dollar from `price` that's as good as waiting, and at most `ceiling`.
+fn Model.rounded_up(self, price: Int, ceiling: Int, waiting: Int) -> Int {
+  for dollar in price.ceil_div(100) * 100..ceiling by 100 {
     if @kept(dollar) >= waiting { return dollar }
   }
 
-  asking
+  ceiling
 }
 
 fn Model.plan(self) -> Plan {
@@ -70,7 +70,8 @@ test "the advice follows the model, and keeps its promises, on each side of the 
   expect plan.today().lowest?.units == lowest
 
   for rounds in [Rounds(), rounds_of([(9, 14)]), rounds_of([(9, 15)]), rounds_of([(8, 18)])] {
-    asking = model.counted(rounds.asking_price(plan.listing.price).units, waiting)
+    asking = rounds.asking_price(plan.listing.price).units
+    counted = model.counted(asking, waiting)
     var before = 0
     for offer in 800..=top {
       advice = bargaining.advise(plan, rounds, Usd.units(offer))
@@ -82,7 +83,7 @@ test "the advice follows the model, and keeps its promises, on each side of the 
         enough is some(least) and offer >= least
       } else {
         (lowest is some(least) and offer >= least)
-          or (offer >= asking and model.kept(taken) >= model.fallback)
+          or (offer >= counted and model.kept(taken) >= model.fallback)
       }
 
       expect (advice == :accept) == (is_yes and taken == offer)
@@ -94,17 +95,17 @@ test "the advice follows the model, and keeps its promises, on each side of the 
 
       expect offer < model.listed or model.kept(offer) < model.fallback
       if rounds.best_offer() is some(best) {
-        expect (advice == :decline) == (model.kept(asking) < model.fallback)
+        expect (advice == :decline) == (model.kept(counted) < model.fallback)
         if advice is :counter(price) and lowest is some(least) {
-          matched = asking - max(offer - best.units, 0)
-          expect price.units == model.rounded_up(max(matched, least), asking, waiting)
+          matched = counted - max(offer - best.units, 0)
+          expect price.units == model.rounded_up(max(matched, least), counted, waiting)
         }
       }
 
       :counter(price) = advice else continue
-      expect offer < price.units <= rounds.asking_price(plan.listing.price).units
+      expect offer < price.units <= asking
       expect model.kept(price.units) >= max(model.kept(offer), model.fallback)
-      expect model.kept(price.units) >= waiting or price.units == asking
+      expect model.kept(price.units) >= waiting or price.units == counted
     }
   }
 }

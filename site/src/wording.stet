@@ -90,15 +90,15 @@ fn about_a_later_offer(
   advice: Advice,
 ) -> Text {
   asking = rounds.asking_price(plan.listing.price)
+  counted = bargaining.counted_asking_price(plan, rounds)
   is_her_word = bargaining.is_taken_on_her_word(plan, offer, advice)
   match advice {
     :accept | :accept_at(_) if not is_her_word => about_a_first_offer(plan, offer, advice)
-    :accept => about_her_word(plan, asking, offer)
+    :accept => about_her_word(asking, counted, offer)
     :accept_at(price) =>
-      "{about_her_word(plan, asking, offer)} {about_taking_less(plan, offer, price)}"
+      "{about_her_word(asking, counted, offer)} {about_taking_less(plan, offer, price)}"
     :counter(price) => {
       moves = "{their_move(best, offer)}, and {her_move(asking, price)}."
-      counted = plan.position().counts_as(asking)
       if counted == asking { moves } else { "{moves} {about_the_dip(plan, asking, counted)}" }
     }
     :decline =>
@@ -107,12 +107,11 @@ fn about_a_later_offer(
 }
 
 // An offer can fall short of a poor asking price, and still meet what that counts as.
-fn about_her_word(plan: Plan, asking: Amount, offer: Amount) -> Text {
+fn about_her_word(asking: Amount, counted: Amount, offer: Amount) -> Text {
   if offer >= asking {
     return "But it meets your asking price of {spoken(asking)}, and you gave your word."
   }
 
-  counted = plan.position().counts_as(asking)
   "But you gave your word on {spoken(asking)}, and {spoken(counted)} leaves you more than that would."
 }
 
