@@ -1,7 +1,19 @@
 import test_tabs { BrowserTab, becomes_true, css, open_tab, wait }
-import ./pages { figures, headline, open_page, record }
+import ./pages { figure, figures, headline, headline_for, open_page, record, waiting_and_lowest }
 
 with test_tabs
+
+test "README.md's example gives the same figures in any season" {
+  tab = open_page(day: each("2027-01-08", "2027-03-01", "2027-07-20", "2027-12-31", "2028-02-29"))
+  tab.click("Add item")
+  tab.type("Kind", "Jeans")
+  tab.type("Listed price", "50")
+  tab.click("6 weeks")
+  expect headline_for(tab, "30") == "Counter at $39"
+  expect figure(tab, "Take it now") == "$19.25"
+  expect waiting_and_lowest(tab) == ["$24.43", "$35.76"]
+  expect headline_for(tab, "36") == "Take it" and headline_for(tab, "20") == "Decline"
+}
 
 test "nothing is cut off on a phone" {
   tab = open_page()

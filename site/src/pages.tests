@@ -3,9 +3,14 @@ import clock { FakeClock }
 import test_tabs { BrowserTab, css, open_blank_tab }
 import ./helpers { date }
 
-// Opens the page on January 8, 2027, at a time in UTC.
-pub fn open_page(zone: Str? = none, at: Duration = 12h, browser: Str = "tab") -> BrowserTab {
-  now = date("2027-01-08").start_of_day() + at
+// Opens the page on a day, at a time in UTC.
+pub fn open_page(
+  day: Str = "2027-01-08",
+  zone: Str? = none,
+  at: Duration = 12h,
+  browser: Str = "tab",
+) -> BrowserTab {
+  now = date(day).start_of_day() + at
   with Clock = FakeClock { ms: now.ms() } {
     tab = open_blank_tab(browser: browser)
     if zone is some(name) { tab.set_time_zone(name) }
