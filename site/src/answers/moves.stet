@@ -106,20 +106,12 @@ fn Answers.sell(edit self, price: Price, today: Date) {
   if @sale_in_hand(today) is some(sale) and sale.price == price { @sale = sale }
 }
 
-// The sale that she could make today.
+// The sale that she could make today. It needs all that the advice does, except that a yes can come
+// after the deadline, and then counts as one on the last day.
 pub fn Answers.sale_in_hand(self, today: Date) -> Sale? {
-  price = try @selling_price(try read_price(@price))
-  if not @can_sell(today) { return none }
-  Sale { day: today, price, costs: try @read_costs() }
-}
-
-// A sale needs all that the advice does, except that a yes can come after the deadline.
-fn Answers.can_sell(self, today: Date) -> Bool {
-  claim result == every question: Question {
-    question == :offer or @is_valid(question, today) or (question == :deadline and @is_late(today))
-  }
-
-  @missing(today).all(question => question == :deadline and @is_late(today))
+  days_left = if @is_late(today) { DaysLeft(0) } else { try read_deadline(@deadline, today) }
+  listing = try @listing_with(days_left, today)
+  Sale { day: today, price: try @selling_price(listing.price), costs: listing.costs }
 }
 
 fn Answers.is_late(self, today: Date) -> Bool {
@@ -157,11 +149,6 @@ pub proof fn selling_adds_just_the_sale(answers: Answers, price: Price, today: D
   }
 
   claim if after.sale is some(sale) { after.changed(:put_back_on_sale(sale), later) == answers }
-
-  prove may_sell == answers.can_sell(today)
-  prove if may_sell {
-    answers.read_costs() is some(costs) and answers.describe_costs(costs, today)
-  }
 }
 
 pub spec fn Answers.is_in_hand(self, price: Price, listed: Price) -> Bool {

@@ -6,6 +6,11 @@ pub fn Answers.listing(self, today: Date) -> Listing? {
     == every question: Question { question == :offer or @is_valid(question, today) }
   claim if result is some(listing) { @describe(listing, today) }
 
+  @listing_with(try read_deadline(@deadline, today), today)
+}
+
+// Reads all of the listing but its deadline.
+fn Answers.listing_with(self, days_left: DaysLeft, today: Date) -> Listing? {
   Listing {
     kind: @kind,
     condition: @condition,
@@ -14,7 +19,7 @@ pub fn Answers.listing(self, today: Date) -> Listing? {
     earlier_offers: try read_offers(@earlier_offers),
     costs: try @read_costs(),
     today,
-    days_left: try read_deadline(@deadline, today),
+    days_left,
     fallback: try read_cost(@fallback),
   }
 }
