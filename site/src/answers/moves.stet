@@ -46,7 +46,7 @@ pub fn Answers.awaiting(self) -> Price? {
   last = try @rounds.all.last()
   if @offered() is not none { return none }
 
-  // The rail shows this even while the listed price can't be read, and so can't lower her counter.
+  // The rail shows this even if the listed price can't be read. Her last counter then stands.
   listed = read_price(@price) else return last.counter
   @rounds.asking_price(listed)
 }
@@ -66,8 +66,8 @@ pub proof fn taking_back_removes_the_last_round(answers: Answers, last: Round, t
   typed.plain_amounts_read_back(money.plain(last.offer), last.offer)
 }
 
-// An offer that came to nothing still says something about the ones to come. The forecast goes by
-// first offers, so the buyer's later ones are dropped.
+// This is They walked away. An offer that came to nothing still says something about the ones to
+// come. The forecast goes by first offers, so the buyer's later ones are dropped.
 fn Answers.with_offer_filed(self) -> Answers {
   offer = @first_offer() else return self
   Answers {
@@ -107,7 +107,7 @@ fn Answers.sell(edit self, price: Price, today: Date) {
 }
 
 // The sale that she could make today. It needs all that the advice does, except that a yes can come
-// after the deadline, and then counts as one on the last day.
+// after the deadline, when she has no days left.
 pub fn Answers.sale_in_hand(self, today: Date) -> Sale? {
   days_left = if @is_late(today) { DaysLeft(0) } else { try read_deadline(@deadline, today) }
   listing = try @listing_with(days_left, today)
